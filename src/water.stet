@@ -1,0 +1,83 @@
+// A well-mixed body of water, with the oxygen and the waste that are dissolved in it.
+
+import ./amounts { Micrograms, max_micrograms, milligrams, portion }
+import ./climate { Climate }
+
+// Each kind of waste is counted by its nitrogen, which stays the same as one turns into the next.
+pub data Waste { ammonia: Micrograms = 0, nitrite: Micrograms = 0, nitrate: Micrograms = 0 }
+
+pub fn Waste.total(self) -> Int { @ammonia + @nitrite + @nitrate }
+
+pub fn Waste.add(edit self, other: Waste) {
+  proved require @total() + other.total() <= max_micrograms
+
+  @ammonia += other.ammonia
+  @nitrite += other.nitrite
+  @nitrate += other.nitrate
+}
+
+// Removes the waste that's in a fraction of the water, and returns it.
+pub fn Waste.draw_off(edit self, fraction: F64) -> Waste {
+  claim @ammonia + result.ammonia == old @ammonia
+  claim @nitrite + result.nitrite == old @nitrite
+  claim @nitrate + result.nitrate == old @nitrate
+
+  drawn = Waste {
+    ammonia: portion(@ammonia, fraction),
+    nitrite: portion(@nitrite, fraction),
+    nitrate: portion(@nitrate, fraction),
+  }
+
+  @ammonia -= drawn.ammonia
+  @nitrite -= drawn.nitrite
+  @nitrate -= drawn.nitrate
+  drawn
+}
+
+// The water that passes through in one minute, and the oxygen that it brings.
+pub data Inflow { liters: F64 = 0.0, oxygen_mg: F64 = 0.0 }
+
+pub fn Inflow.plus(self, liters: F64, oxygen_mg_per_l: F64) -> Inflow {
+  Inflow { liters: @liters + liters, oxygen_mg: @oxygen_mg + liters * oxygen_mg_per_l }
+}
+
+// What's in some water, in mg/L. Waste is given as its nitrogen.
+pub data Quality {
+  oxygen: F64,
+  // This is the total, including what's free.
+  ammonia: F64,
+  // The part of the ammonia that's NH3 at the farm's temperature and pH.
+  free_ammonia: F64,
+  nitrite: F64,
+  nitrate: F64,
+}
+
+pub data Water { liters: F64, aeration_per_hour: F64, oxygen_mg_per_l: F64, waste: Waste }
+
+pub fn Water.quality(self, climate: Climate) -> Quality {
+  ammonia = milligrams(@waste.ammonia) / @liters
+  Quality {
+    oxygen: @oxygen_mg_per_l,
+    ammonia,
+    free_ammonia: ammonia * climate.free_ammonia_share,
+    nitrite: milligrams(@waste.nitrite) / @liters,
+    nitrate: milligrams(@waste.nitrate) / @liters,
+  }
+}
+
+// Air pulls the oxygen toward saturation, just as an inflow of saturated water would.
+pub fn Water.aeration(self, climate: Climate) -> Inflow {
+  Inflow {}.plus(@liters * @aeration_per_hour / 60.0, climate.oxygen_saturation)
+}
+
+// Returns the most oxygen that could be used in this minute.
+pub fn Water.oxygen_supply_mg(self, inflow: Inflow) -> F64 {
+  @liters * @oxygen_mg_per_l + inflow.oxygen_mg
+}
+
+// Steps the oxygen by a minute. The outflow leaves at the new level and not the old one (backward
+// Euler), so the level can't overshoot however strong the flow is.
+pub fn Water.use_oxygen(edit self, demand_mg: F64, inflow: Inflow) {
+  left_mg = max(@oxygen_supply_mg(inflow) - demand_mg, 0.0)
+  @oxygen_mg_per_l = left_mg / (@liters + inflow.liters)
+}
