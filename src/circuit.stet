@@ -1,0 +1,214 @@
+// The tanks and the filter, with the water that goes round between them.
+
+import ./amounts { Micrograms, max_micrograms, minutes_per_day }
+import ./climate { Climate }
+import ./filter { Filter }
+import ./stock { Count, Diet, Metabolism, max_fish }
+import ./tank { Tank }
+import ./water { Waste }
+
+// The farm's totals since it began. Feed and waste are in micrograms, and they balance exactly.
+pub data Books {
+  // The fish that are in the tanks now.
+  fish: Count,
+  feed_served: Micrograms = 0,
+  feed_digested: Micrograms = 0,
+  // The undigested feed in fish that were taken off the farm.
+  feed_taken_out: Micrograms = 0,
+  // What was in the water when the farm began.
+  first_waste: Waste,
+  ammonia_excreted: Micrograms = 0,
+  // What the filter has turned into nitrite.
+  ammonia_removed: Micrograms = 0,
+  // What the filter has turned into nitrate.
+  nitrite_removed: Micrograms = 0,
+  // What fresh water has pushed down the drain.
+  discharged: Waste = Waste {},
+}
+
+spec fn fish_in(tanks: [Tank]) -> Int { tanks.sum(tank => tank.stock.count) }
+spec fn feed_in(tanks: [Tank]) -> Int { tanks.sum(tank => tank.stock.undigested()) }
+spec fn ammonia_in(tanks: [Tank]) -> Int { tanks.sum(tank => tank.water.waste.ammonia) }
+spec fn nitrite_in(tanks: [Tank]) -> Int { tanks.sum(tank => tank.water.waste.nitrite) }
+spec fn nitrate_in(tanks: [Tank]) -> Int { tanks.sum(tank => tank.water.waste.nitrate) }
+spec fn waste_in(tanks: [Tank]) -> Int { ammonia_in(tanks) + nitrite_in(tanks) + nitrate_in(tanks) }
+
+pub type Circuit {
+  pub readonly tanks: List<Tank>,
+  pub readonly filter: Filter,
+  pub readonly books: Books,
+  pub readonly diet: Diet,
+  pub climate: Climate,
+  pub fresh_liters_per_day: F64,
+}
+  claim fish_in(@tanks) == @books.fish
+
+  // All the feed that was served is in a fish, or was digested, or left in a fish.
+  claim feed_in(@tanks) + @books.feed_digested + @books.feed_taken_out == @books.feed_served
+
+  // All the waste that was made is in the water, or went on to the next stage, or was discharged.
+  claim ammonia_in(@tanks)
+      + @filter.water.waste.ammonia
+      + @books.ammonia_removed
+      + @books.discharged.ammonia
+    == @books.first_waste.ammonia + @books.ammonia_excreted
+  claim nitrite_in(@tanks)
+      + @filter.water.waste.nitrite
+      + @books.nitrite_removed
+      + @books.discharged.nitrite
+    == @books.first_waste.nitrite + @books.ammonia_removed
+  claim nitrate_in(@tanks) + @filter.water.waste.nitrate + @books.discharged.nitrate
+    == @books.first_waste.nitrate + @books.nitrite_removed
+
+  // Together, these keep every amount in range.
+  claim @books.ammonia_excreted <= @books.feed_digested
+  claim @books.first_waste.total() + @books.feed_served <= max_micrograms
+
+// Returns a circuit that has no tanks yet.
+pub fn Circuit.new(
+  filter: Filter,
+  diet: Diet,
+  climate: Climate,
+  fresh_liters_per_day: F64,
+) -> Circuit {
+  proved require filter.water.waste.total() <= max_micrograms
+
+  books = Books { fish: 0, first_waste: filter.water.waste }
+  Circuit { tanks: [], filter, books, diet, climate, fresh_liters_per_day }
+}
+
+// Returns how much more feed or waste the books could count.
+pub fn Circuit.room_in_books(self) -> Micrograms {
+  max_micrograms - @books.first_waste.total() - @books.feed_served
+}
+
+pub fn Circuit.add_tank(edit self, tank: Tank) {
+  proved require tank.stock.undigested() == 0
+  proved require tank.water.waste.total() <= @room_in_books()
+  proved require @books.fish + tank.stock.count <= max_fish
+
+  @books.fish += tank.stock.count
+  @books.first_waste.add(tank.water.waste)
+  @tanks.push(tank)
+}
+
+pub fn Circuit.set_flow(edit self, at: Size, liters_per_minute: F64) {
+  proved require at < @tanks.size
+
+  @tanks[at].liters_per_minute = liters_per_minute
+}
+
+pub fn Circuit.serve(edit self, at: Size, meal: Micrograms) {
+  proved require at < @tanks.size and meal <= @room_in_books()
+  proved require meal == 0 or @tanks[at].stock.count > 0
+
+  @tanks[at].stock.eat(meal)
+  @books.feed_served += meal
+}
+
+// Steps everything by a minute. Each tank overflows into the filter, the filter works on the
+// mixture, and each tank gets back as much water as it gave. That's the backward Euler step for
+// well-mixed tanks, so it's stable at any flow.
+pub fn Circuit.step(edit self) {
+  claim @tanks.size == old @tanks.size
+  claim every at, tank in @tanks { tank.stock.count == (old @tanks)[at].stock.count }
+
+  metabolism = live_in_all(edit @tanks, @filter.water.oxygen_mg_per_l, @diet, @climate)
+  @books.feed_digested += metabolism.digested
+  @books.ammonia_excreted += metabolism.ammonia
+
+  fresh_liters = @fresh_liters_per_day / minutes_per_day
+  var inflow = @filter.water.aeration(@climate).plus(fresh_liters, @climate.oxygen_saturation)
+  var mixed_liters = @filter.water.liters + fresh_liters
+  for tank in @tanks {
+    inflow = inflow.plus(tank.liters_per_minute, tank.water.oxygen_mg_per_l)
+    mixed_liters += tank.exchanged_liters()
+  }
+
+  removed = @filter.treat(collect_overflow(edit @tanks), mixed_liters, inflow, @climate)
+  @books.ammonia_removed += removed.ammonia
+  @books.nitrite_removed += removed.nitrite
+
+  @books.discharged.add(@filter.water.waste.draw_off(fresh_liters / mixed_liters))
+  refill(edit @tanks, edit @filter.water.waste, mixed_liters - fresh_liters)
+}
+
+// Steps the fish in every tank, and returns what they did in all.
+fn live_in_all(
+  edit tanks: [Tank],
+  filter_oxygen_mg_per_l: F64,
+  diet: Diet,
+  climate: Climate,
+) -> Metabolism {
+  proved require ammonia_in(tanks) + feed_in(tanks) <= max_micrograms
+
+  claim feed_in(tanks) + result.digested == feed_in(old tanks)
+  claim ammonia_in(tanks) == ammonia_in(old tanks) + result.ammonia
+  claim result.ammonia <= result.digested
+  claim nitrite_in(tanks) == nitrite_in(old tanks) and nitrate_in(tanks) == nitrate_in(old tanks)
+  claim fish_in(tanks) == fish_in(old tanks)
+  claim every at, tank in tanks { tank.stock.count == (old tanks)[at].stock.count }
+
+  var total = Metabolism {}
+  for edit tank in tanks {
+    invariant feed_in(tanks) + total.digested == feed_in(old tanks)
+    invariant ammonia_in(tanks) == ammonia_in(old tanks) + total.ammonia
+    invariant total.ammonia <= total.digested
+
+    metabolism = tank.live(filter_oxygen_mg_per_l, diet, climate)
+    total.digested += metabolism.digested
+    total.ammonia += metabolism.ammonia
+    total.oxygen_mg += metabolism.oxygen_mg
+  }
+
+  total
+}
+
+// Removes the waste that overflows from the tanks in a minute, and returns it.
+fn collect_overflow(edit tanks: [Tank]) -> Waste {
+  proved require waste_in(tanks) <= max_micrograms
+
+  claim is_only_waste_moved(old tanks, Waste {}, tanks, result)
+
+  var overflow = Waste {}
+  for edit tank in tanks {
+    invariant is_only_waste_moved(old tanks, Waste {}, tanks, overflow)
+
+    overflow.add(tank.overflow())
+  }
+
+  overflow
+}
+
+// Gives each tank back its water, from a mixture that has `pool` in `mixed_liters`.
+fn refill(edit tanks: [Tank], edit pool: Waste, mixed_liters: F64) {
+  proved require waste_in(tanks) + pool.total() <= max_micrograms
+
+  claim is_only_waste_moved(old tanks, old pool, tanks, pool)
+
+  var liters_left = mixed_liters
+  for edit tank in tanks {
+    invariant is_only_waste_moved(old tanks, old pool, tanks, pool)
+
+    liters = tank.exchanged_liters()
+    tank.water.waste.add(pool.draw_off(liters / liters_left))
+    liters_left -= liters
+  }
+}
+
+// Says that waste has passed between the tanks and a pool with no loss, and the fish are as they
+// were.
+spec fn is_only_waste_moved(
+  before: [Tank],
+  pool_before: Waste,
+  after: [Tank],
+  pool_after: Waste,
+) -> Bool {
+  ammonia_in(after) + pool_after.ammonia == ammonia_in(before) + pool_before.ammonia
+    and nitrite_in(after) + pool_after.nitrite == nitrite_in(before) + pool_before.nitrite
+    and nitrate_in(after) + pool_after.nitrate == nitrate_in(before) + pool_before.nitrate
+    and fish_in(after) == fish_in(before)
+    and feed_in(after) == feed_in(before)
+    and after.size == before.size
+    and every at, tank in after { tank.stock.count == before[at].stock.count }
+}

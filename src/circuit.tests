@@ -1,0 +1,80 @@
+import ./filter { Capacity }
+import ./stock { Stock }
+import ./water { Quality, Water }
+
+const kilogram = 1_000_000_000
+
+fn water_of(liters: F64, waste: Waste = Waste {}, aeration_per_hour: F64 = 0.0) -> Water {
+  Water { liters, aeration_per_hour, oxygen_mg_per_l: 9.0, waste }
+}
+
+fn circuit_of(tanks: [Tank], fresh_liters_per_day: F64 = 0.0) -> Circuit {
+  capacity = Capacity { ammonia_g_per_day: 800.0, nitrite_g_per_day: 800.0 }
+  filter = Filter(water_of(5000.0, aeration_per_hour: 10.0), capacity, 3000.0)
+  diet = Diet { protein_percent: 45.0, conversion_ratio: 1.25 }
+  var circuit = Circuit(filter, diet, Climate(20.0, 7.2), fresh_liters_per_day)
+  for tank in tanks { circuit.add_tank(tank) }
+  circuit
+}
+
+fn stocked(liters_per_minute: F64) -> Tank {
+  stock = Stock(400, 1000.0)
+  Tank { water: water_of(10_000.0), stock, liters_per_minute, inlet_oxygen_mg_per_l: 12.0 }
+}
+
+fn salted(liters_per_minute: F64) -> Tank {
+  Tank {
+    water: water_of(10_000.0, Waste { nitrate: kilogram }),
+    stock: Stock(0, 0.0),
+    liters_per_minute,
+  }
+}
+
+// Returns the quality of one tank's water after each minute.
+fn Circuit.watch(edit self, at: Size, minutes: Int) -> List<Quality> {
+  var history = List<Quality>()
+  for _ in 0..minutes {
+    @step()
+    history.push(@tanks[at].water.quality(@climate))
+  }
+
+  history
+}
+
+test "after a meal, oxygen falls, then ammonia rises, then nitrite, and all three recover" {
+  var circuit = circuit_of([stocked(300.0)])
+  fasting = circuit.watch(0, 600)[599]
+  circuit.serve(0, 2 * kilogram)
+  minutes = circuit.watch(0, 3 * 1440)
+
+  lowest_oxygen = minutes.find_min_by(water => water.oxygen) else panic("no minutes")
+  most_ammonia = minutes.find_max_by(water => water.ammonia) else panic("no minutes")
+  most_nitrite = minutes.find_max_by(water => water.nitrite) else panic("no minutes")
+  expect 240 < lowest_oxygen < most_ammonia < most_nitrite < 720
+  expect minutes[lowest_oxygen].oxygen < fasting.oxygen - 2.0
+
+  last = minutes[minutes.size - 1]
+  expect last.oxygen.is_near(fasting.oxygen, 0.02) and last.ammonia < 0.001 and last.nitrite < 0.001
+}
+
+test "waste spreads evenly through tanks and filter, and never overshoots at any flow" {
+  flow = each(100.0, 10_000.0, 1e9)
+  var circuit = circuit_of([salted(flow), Tank { ..salted(flow), water: water_of(10_000.0) }])
+  minutes = circuit.watch(1, 3000)
+  expect minutes.all(water => water.nitrate < 40.001)
+  expect minutes[2999].nitrate.is_near(40.0, 0.001)
+  expect circuit.filter.water.quality(circuit.climate).nitrate.is_near(40.0, 0.001)
+}
+
+test "a tank with no flow keeps its own waste, and gets none from the others" {
+  var circuit = circuit_of([salted(0.0), stocked(300.0)], fresh_liters_per_day: 5000.0)
+  circuit.serve(1, kilogram)
+  _ = circuit.watch(0, 1440)
+  expect circuit.tanks[0].water.waste == Waste { nitrate: kilogram }
+}
+
+test "as much fresh water as the farm holds leaves 1/e of its nitrate" {
+  var circuit = circuit_of([salted(1000.0)], fresh_liters_per_day: 1500.0)
+  _ = circuit.watch(0, 10 * 1440)
+  expect (F64(circuit.books.discharged.nitrate) / F64(kilogram)).is_near(0.632, 0.001)
+}
