@@ -1,1 +1,131 @@
-// Follows the water of an indoor sturgeon farm, for a program in C.
+// Follows the water of an indoor sturgeon farm, for a program in C. Tanks and pumps are numbered
+// from 0, in the plan's order. A call that fails changes nothing.
+
+// A panic would end the caller's process.
+must not panic
+
+import ./src/amounts { Micrograms }
+import ./src/circuit { Books, Circuit }
+import ./src/filter { Capacity }
+import ./src/plan { Conditions, FilterPlan, TankPlan }
+import ./src/problem { Problem, Quantity }
+import ./src/stock { Count, Diet, max_fish }
+import ./src/water { Quality }
+
+// A pipe from a pump to a tank.
+pub data Outlet { tank: Int, liters_per_minute: F64 }
+
+// A pump sends water from the filter to some tanks, which overflow back into the filter.
+pub data Pump { outlets: List<Outlet>, is_stopped: Bool = false }
+
+pub data Plan {
+  tanks: List<TankPlan>,
+  filter: FilterPlan,
+  pumps: List<Pump>,
+  diet: Diet,
+  conditions: Conditions,
+}
+
+pub type Farm { circuit: Circuit, pumps: List<Pump> }
+
+export fn Farm.new(plan: Plan) -> Farm fails Problem {
+  diet = Diet {
+    protein_percent: Quantity.protein_percent.checked(plan.diet.protein_percent),
+    conversion_ratio: Quantity.conversion_ratio.checked(plan.diet.conversion_ratio),
+  }
+
+  fresh_liters_per_day = Quantity.liters_per_day.checked(plan.conditions.fresh_liters_per_day)
+  var circuit = Circuit(plan.filter.build(), diet, plan.conditions.climate(), fresh_liters_per_day)
+  for tank_plan in plan.tanks {
+    tank = tank_plan.build()
+    if tank.water.waste.total() > circuit.room_in_books() { fail :too_much }
+    if tank.stock.count > max_fish - circuit.books.fish { fail :too_much }
+    circuit.add_tank(tank)
+  }
+
+  for pump in plan.pumps {
+    for outlet in pump.outlets {
+      if not 0 <= outlet.tank < plan.tanks.size { fail :no_such_tank(outlet.tank) }
+      _ = Quantity.liters_per_minute.checked(outlet.liters_per_minute)
+    }
+  }
+
+  var farm = Farm { circuit, pumps: plan.pumps }
+  farm.update_flows()
+  farm
+}
+
+// Lets some time pass. It makes no difference how the minutes are split between calls.
+export fn Farm.advance(edit self, minutes: Int) fails Problem {
+  claim fails == (minutes < 0)
+  claim if fails { identical(self, old self) }
+
+  if minutes < 0 { fail :negative }
+  for _ in 0..minutes { @circuit.step() }
+}
+
+// Starts or stops a pump.
+export fn Farm.set_pump(edit self, pump: Int, is_running: Bool) fails Problem {
+  claim fails == (not 0 <= pump < old @pumps.size)
+  claim if fails { identical(self, old self) }
+
+  if not 0 <= pump < @pumps.size { fail :no_such_pump(pump) }
+  @pumps[pump].is_stopped = not is_running
+  @update_flows()
+}
+
+fn Farm.update_flows(edit self) {
+  for tank in 0..@circuit.tanks.size { @circuit.set_flow(tank, flow_to(tank, @pumps)) }
+}
+
+fn flow_to(tank: Int, pumps: [Pump]) -> F64 {
+  var liters_per_minute = 0.0
+  for pump in pumps {
+    for outlet in pump.outlets {
+      if outlet.tank == tank and not pump.is_stopped {
+        liters_per_minute += outlet.liters_per_minute
+      }
+    }
+  }
+
+  liters_per_minute
+}
+
+// Changes the temperature, the pH and the supply of fresh water, all at once.
+export fn Farm.set_conditions(edit self, conditions: Conditions) fails Problem {
+  claim if fails { identical(self, old self) }
+
+  climate = conditions.climate()
+  @circuit.fresh_liters_per_day = Quantity.liters_per_day.checked(conditions.fresh_liters_per_day)
+  @circuit.climate = climate
+}
+
+pub data TankReading {
+  water: Quality,
+  fish: Count,
+  // Their mean weight, which is 0 if there are none.
+  grams_each: F64,
+  // The feed that's still in their guts, in micrograms.
+  undigested: Micrograms,
+  liters_per_minute: F64,
+}
+
+export fn Farm.read_tank(self, tank: Int) -> TankReading fails Problem {
+  found = @circuit.tanks.get(tank) else fail :no_such_tank(tank)
+  TankReading {
+    water: found.water.quality(@circuit.climate),
+    fish: found.stock.count,
+    grams_each: found.stock.grams_each,
+    undigested: found.stock.undigested(),
+    liters_per_minute: found.liters_per_minute,
+  }
+}
+
+pub data FilterReading { water: Quality, capacity: Capacity }
+
+export fn Farm.read_filter(self) -> FilterReading {
+  water = @circuit.filter.water.quality(@circuit.climate)
+  FilterReading { water, capacity: @circuit.filter.capacity() }
+}
+
+export fn Farm.books(self) -> Books { @circuit.books }

@@ -1,0 +1,44 @@
+// Why a call was refused. Numbers come from C as plain ints and doubles, and are checked here,
+// because a broken range on an export's parameter would end the caller's process.
+
+// The ranges are far wider than any farm needs, and only rule out what can't be real.
+pub table Quantity  | low: F64 | high: F64 {
+  liters            | 1.0      | 1e9
+  liters_per_minute | 0.0      | 1e9
+  liters_per_day    | 0.0      | 1e12
+  aeration_per_hour | 0.0      | 1e4
+  mg_per_l          | 0.0      | 1e4
+  g_per_day         | 0.0      | 1e12
+  celsius           | 0.0      | 40.0
+  ph                | 0.0      | 14.0
+  protein_percent   | 0.0      | 100.0
+  conversion_ratio  | 0.1      | 100.0
+  grams_each        | 0.001    | 1e7
+}
+
+pub type Problem =
+  // A number is outside its range, or isn't a number.
+  | out_of_range(Quantity)
+  // A count of fish, feed or minutes is less than zero.
+  | negative
+  | no_such_tank(Int)
+  | no_such_pump(Int)
+  // The farm would have over a trillion fish, or a million tonnes of feed and waste in its books.
+  | too_much
+
+// Returns a line for a person to read.
+export fn describe(problem: Problem) -> Text {
+  match problem {
+    :out_of_range(kind) => "a value for {kind.name} isn't from {kind.low} to {kind.high}"
+    :negative => "a count of fish, feed or minutes is negative"
+    :no_such_tank(tank) => "there's no tank {tank}"
+    :no_such_pump(pump) => "there's no pump {pump}"
+    :too_much => "that's more fish, feed or waste than the farm's books can count"
+  }
+}
+
+// Returns the value if it's in range.
+pub fn Quantity.checked(self, value: F64) -> F64 fails Problem {
+  if not @low <= value <= @high { fail :out_of_range(self) }
+  value
+}

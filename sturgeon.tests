@@ -1,0 +1,121 @@
+import ./src/plan { Fish, WaterPlan }
+
+const clean = WaterPlan { liters: 10_000.0, oxygen_mg_per_l: 9.0 }
+
+fn tank_of(count: Int, grams_each: F64) -> TankPlan {
+  TankPlan { water: clean, fish: Fish { count, grams_each }, inlet_oxygen_mg_per_l: 12.0 }
+}
+
+// Pump 0 supplies tank 0, pump 1 supplies tank 2, which is empty, and they share tank 1.
+fn small_plan() -> Plan {
+  Plan {
+    tanks: [tank_of(400, 1000.0), tank_of(2000, 50.0), tank_of(0, 0.0)],
+    filter: FilterPlan {
+      water: WaterPlan { ..clean, aeration_per_hour: 10.0 },
+      capacity: Capacity { ammonia_g_per_day: 1500.0, nitrite_g_per_day: 1500.0 },
+      max_g_per_day: 4000.0,
+    },
+    pumps: [pump_to([(0, 300.0), (1, 100.0)]), pump_to([(1, 150.0), (2, 200.0)])],
+    diet: Diet { protein_percent: 45.0, conversion_ratio: 1.25 },
+    conditions: Conditions { celsius: 20.0, ph: 7.2, fresh_liters_per_day: 2000.0 },
+  }
+}
+
+fn pump_to(flows: [(Int, F64)]) -> Pump {
+  Pump { outlets: flows.map(((tank, liters_per_minute)) => Outlet { tank, liters_per_minute }) }
+}
+
+fn Farm.readings(self) -> List<TankReading> {
+  List.filled_by(@circuit.tanks.size, tank => @read_tank(tank))
+}
+
+test "a new farm reads as it was planned" {
+  var plan = small_plan()
+  plan.tanks[1].water = WaterPlan { ..clean, ammonia_mg_per_l: 0.3, nitrate_mg_per_l: 40.0 }
+  farm = Farm(plan)
+  reading = farm.read_tank(1)
+  expect reading.fish == 2000 and reading.grams_each == 50.0 and reading.undigested == 0
+  expect reading.water.oxygen == 9.0 and reading.water.ammonia == 0.3
+  expect reading.water.nitrite == 0.0 and reading.water.nitrate == 40.0
+  expect farm.read_filter().capacity == plan.filter.capacity and farm.books().fish == 2400
+}
+
+test "a tank gets the flow of each of its pumps that's running" {
+  var farm = Farm(small_plan())
+  expect farm.readings().map(tank => tank.liters_per_minute) == [300.0, 250.0, 200.0]
+  farm.set_pump(0, false)
+  expect farm.readings().map(tank => tank.liters_per_minute) == [0.0, 150.0, 200.0]
+  farm.set_pump(0, true)
+  expect farm == Farm(small_plan())
+}
+
+test "it makes no difference how the minutes are split" (first: u8, second: u8) {
+  var whole = Farm(small_plan()), split = Farm(small_plan())
+  whole.advance(Int(first) + second)
+  split.advance(first)
+  split.advance(second)
+  expect whole == split
+}
+
+test "warmer water leaves less oxygen" {
+  var cool = Farm(small_plan()), warm = Farm(small_plan())
+  warm.set_conditions(Conditions { ..small_plan().conditions, celsius: 26.0 })
+  cool.advance(300)
+  warm.advance(300)
+  expect warm.read_tank(0).water.oxygen < cool.read_tank(0).water.oxygen - 1.0
+}
+
+fn problem_with(plan: Plan) -> Problem? {
+  _ = Farm(plan) catch problem { return problem }
+  none
+}
+
+// Makes a number bad in each possible way, and returns what it should be refused as.
+fn spoil(edit number: F64, quantity: Quantity) -> Quantity {
+  number = each(-1.0, 1e13, F64.nan(), F64.infinity())
+  quantity
+}
+
+test "each number in a plan is checked" {
+  var plan = small_plan()
+  quantity = match each(0..17) {
+    0 => spoil(edit plan.tanks[0].water.liters, :liters)
+    1 => spoil(edit plan.tanks[0].water.aeration_per_hour, :aeration_per_hour)
+    2 => spoil(edit plan.tanks[1].water.oxygen_mg_per_l, :mg_per_l)
+    3 => spoil(edit plan.tanks[1].water.ammonia_mg_per_l, :mg_per_l)
+    4 => spoil(edit plan.tanks[2].water.nitrite_mg_per_l, :mg_per_l)
+    5 => spoil(edit plan.filter.water.nitrate_mg_per_l, :mg_per_l)
+    6 => spoil(edit plan.tanks[2].inlet_oxygen_mg_per_l, :mg_per_l)
+    7 => spoil(edit plan.tanks[0].fish.grams_each, :grams_each)
+    8 => spoil(edit plan.filter.capacity.ammonia_g_per_day, :g_per_day)
+    9 => spoil(edit plan.filter.capacity.nitrite_g_per_day, :g_per_day)
+    10 => spoil(edit plan.filter.max_g_per_day, :g_per_day)
+    11 => spoil(edit plan.pumps[1].outlets[1].liters_per_minute, :liters_per_minute)
+    12 => spoil(edit plan.diet.protein_percent, :protein_percent)
+    13 => spoil(edit plan.diet.conversion_ratio, :conversion_ratio)
+    14 => spoil(edit plan.conditions.celsius, :celsius)
+    15 => spoil(edit plan.conditions.ph, :ph)
+    else => spoil(edit plan.conditions.fresh_liters_per_day, :liters_per_day)
+  }
+
+  expect problem_with(plan) == :out_of_range(quantity)
+}
+
+test "a plan that can't be built or counted is refused" {
+  plan = small_plan()
+  expect Farm(Plan { ..plan, pumps: [pump_to([(3, 1.0)])] }) fails :no_such_tank(3)
+  expect Farm(Plan { ..plan, tanks: [tank_of(-1, 1.0)] }) fails :negative
+  expect Farm(Plan { ..plan, tanks: [tank_of(max_fish, 1.0), tank_of(1, 1.0)] }) fails :too_much
+
+  brine = WaterPlan { ..clean, liters: 1e9, nitrate_mg_per_l: 1e4 }
+  tanks = List.filled(101, TankPlan { ..tank_of(0, 0.0), water: brine })
+  expect Farm(Plan { ..plan, tanks }) fails :too_much
+}
+
+test "a call about something that isn't there is refused" {
+  var farm = Farm(small_plan())
+  expect farm.read_tank(3) fails :no_such_tank(3)
+  expect farm.read_tank(-1) fails :no_such_tank(-1)
+  expect farm.set_pump(2, false) fails :no_such_pump(2)
+  expect farm.advance(-1) fails :negative
+}
