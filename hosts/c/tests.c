@@ -1,0 +1,88 @@
+// Tests the library as C sees it. The model's own tests are in Stet, beside its source.
+#include <math.h>
+#include <stdio.h>
+#include <stdlib.h>
+#include <string.h>
+#include "sturgeon.h"
+
+#define EXPECT(condition) expect(condition, #condition, __LINE__)
+
+static void expect(bool is_true, const char *condition, int line) {
+  if (is_true) return;
+  fprintf(stderr, "tests.c:%d: failed: %s\n", line, condition);
+  exit(1);
+}
+
+// Two tanks, each on a pump of its own. The plan's arrays are gone once this returns.
+static sturgeon_FarmOrProblem try_farm(double liters) {
+  sturgeon_WaterPlan water = {.liters = liters, .oxygen_mg_per_l = 9};
+  sturgeon_TankPlan tanks[] = {
+    {.water = water, .fish = {.count = 400, .grams_each = 1000}, .inlet_oxygen_mg_per_l = 12},
+    {.water = water, .fish = {.count = 2000, .grams_each = 50}, .inlet_oxygen_mg_per_l = 12},
+  };
+  sturgeon_Outlet outlets[] = {{.tank = 0, .liters_per_minute = 300}, {.tank = 1, .liters_per_minute = 250}};
+  sturgeon_Pump pumps[] = {{.outlets = {&outlets[0], 1, 0}}, {.outlets = {&outlets[1], 1, 0}}};
+  sturgeon_Plan plan = {
+    .tanks = {tanks, 2, 0},
+    .pumps = {pumps, 2, 0},
+    .filter = {
+      .water = {.liters = 10000, .aeration_per_hour = 10, .oxygen_mg_per_l = 9},
+      .capacity = {.ammonia_g_per_day = 1500, .nitrite_g_per_day = 1500},
+      .max_g_per_day = 4000,
+    },
+    .diet = {.protein_percent = 45, .conversion_ratio = 1.25},
+    .conditions = {.celsius = 20, .ph = 7.2, .fresh_liters_per_day = 2000},
+  };
+  return sturgeon_Farm_new(&plan);
+}
+
+static sturgeon_Farm new_farm(void) {
+  sturgeon_FarmOrProblem made = try_farm(10000);
+  EXPECT(made.kind == sturgeon_FarmOrProblem_ok);
+  return made.ok;
+}
+
+static sturgeon_TankReading read_tank(const sturgeon_Farm *farm, int64_t tank) {
+  sturgeon_TankReadingOrProblem reading = sturgeon_Farm_read_tank(farm, tank);
+  EXPECT(reading.kind == sturgeon_TankReadingOrProblem_ok);
+  return reading.ok;
+}
+
+static bool is_done(sturgeon_NothingOrProblem outcome) { return outcome.kind == sturgeon_NothingOrProblem_ok; }
+
+static bool is_refused(sturgeon_NothingOrProblem outcome, int problem) {
+  return !is_done(outcome) && outcome.failed.kind == problem;
+}
+
+static void test_a_stopped_pump_starves_only_its_own_tank(void) {
+  sturgeon_Farm farm = new_farm();
+  EXPECT(is_done(sturgeon_Farm_set_pump(&farm, 0, false)));
+  EXPECT(is_done(sturgeon_Farm_advance(&farm, 60)));
+  // 400 kg of fasting fish use 44 g of oxygen in an hour, from 10,000 liters.
+  EXPECT(fabs(read_tank(&farm, 0).water.oxygen - (9 - 4.4)) < 1e-9);
+  EXPECT(read_tank(&farm, 1).water.oxygen > 9);
+  sturgeon_drop_Farm(&farm);
+}
+
+static void test_bad_numbers_come_back_as_problems(void) {
+  sturgeon_FarmOrProblem made = try_farm(NAN);
+  EXPECT(made.kind == sturgeon_FarmOrProblem_failed && made.failed.out_of_range == sturgeon_Quantity_liters);
+  sturgeon_Text text = sturgeon_describe(&made.failed);
+  const char *wanted = "a value for liters isn't from 1 to 1000000000";
+  EXPECT(text.size == strlen(wanted) && memcmp(text.data, wanted, text.size) == 0);
+  sturgeon_drop_Text(&text);
+
+  sturgeon_Farm farm = new_farm();
+  sturgeon_Conditions boiling = {.celsius = 100, .ph = 7};
+  EXPECT(is_refused(sturgeon_Farm_set_conditions(&farm, &boiling), sturgeon_Problem_out_of_range));
+  EXPECT(is_refused(sturgeon_Farm_advance(&farm, INT64_MIN), sturgeon_Problem_negative));
+  EXPECT(is_refused(sturgeon_Farm_set_pump(&farm, INT64_MAX, false), sturgeon_Problem_no_such_pump));
+  EXPECT(read_tank(&farm, 0).water.oxygen == 9);
+  sturgeon_drop_Farm(&farm);
+}
+
+int main(void) {
+  test_a_stopped_pump_starves_only_its_own_tank();
+  test_bad_numbers_come_back_as_problems();
+  puts("The C tests passed.");
+}
