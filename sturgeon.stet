@@ -7,9 +7,9 @@ must not panic
 import ./src/amounts { Micrograms }
 import ./src/circuit { Books, Circuit }
 import ./src/filter { Capacity }
-import ./src/plan { Conditions, FilterPlan, TankPlan }
+import ./src/plan { Conditions, FilterPlan, Fish, TankPlan }
 import ./src/problem { Problem, Quantity }
-import ./src/stock { Count, Diet, max_fish }
+import ./src/stock { Count, Diet, max_fish, share_of }
 import ./src/water { Quality }
 
 // A pipe from a pump to a tank.
@@ -59,6 +59,7 @@ export fn Farm.new(plan: Plan) -> Farm fails Problem {
 export fn Farm.advance(edit self, minutes: Int) fails Problem {
   claim fails == (minutes < 0)
   claim if fails { identical(self, old self) }
+  claim every tank: Int { @fish(tank) == (old self).fish(tank) }
 
   if minutes < 0 { fail :negative }
   for _ in 0..minutes { @circuit.step() }
@@ -100,6 +101,87 @@ export fn Farm.set_conditions(edit self, conditions: Conditions) fails Problem {
   @circuit.climate = climate
 }
 
+// Moves fish of a tank's mean weight to another tank, with their share of the undigested feed.
+export fn Farm.move_fish(edit self, from: Int, to: Int, count: Int) fails Problem {
+  spec before = old self
+
+  claim succeeds
+    == (@has_tank(from) and @has_tank(to) and from != to and 0 <= count <= before.fish(from))
+  claim if fails { identical(self, before) }
+  claim if succeeds {
+    @fish(from) == before.fish(from) - count and @fish(to) == before.fish(to) + count
+  }
+
+  claim if succeeds {
+    carried = share_of(before.undigested(from), count, before.fish(from))
+    @undigested(from) == before.undigested(from) - carried
+      and @undigested(to) == before.undigested(to) + carried
+  }
+
+  claim every at, tank in @circuit.tanks {
+    at == from or at == to or identical(tank, before.circuit.tanks[at])
+  }
+
+  claim @circuit.books == before.circuit.books
+
+  netted = @checked_count(from, count)
+  destination = @checked_tank(to)
+  if from == to { fail :same_tank }
+  @circuit.move_fish(from, destination, netted)
+}
+
+// Brings new fish onto the farm.
+export fn Farm.add_fish(edit self, tank: Int, fish: Fish) fails Problem {
+  claim if fails {
+    identical(self, old self)
+  } else {
+    @fish(tank) == (old self).fish(tank) + fish.count
+      and @circuit.books.fish == old @circuit.books.fish + fish.count
+  }
+
+  at = @checked_tank(tank)
+  stock = fish.build()
+  if stock.count > max_fish - @circuit.books.fish { fail :too_much }
+  @circuit.add_fish(at, stock)
+}
+
+// Takes fish off the farm, whether harvested or dead, with their share of the undigested feed.
+export fn Farm.remove_fish(edit self, tank: Int, count: Int) fails Problem {
+  claim succeeds == (@has_tank(tank) and 0 <= count <= (old self).fish(tank))
+  claim if fails {
+    identical(self, old self)
+  } else {
+    @fish(tank) == (old self).fish(tank) - count
+      and @circuit.books.fish == old @circuit.books.fish - count
+  }
+
+  netted = @checked_count(tank, count)
+  @circuit.remove_fish(tank, netted)
+}
+
+fn Farm.checked_tank(self, tank: Int) -> Size fails Problem {
+  if not 0 <= tank < @circuit.tanks.size { fail :no_such_tank(tank) }
+  tank
+}
+
+// Returns the count if the tank has that many fish.
+fn Farm.checked_count(self, tank: Int, count: Int) -> Count fails Problem {
+  held = @circuit.tanks[@checked_tank(tank)].stock.count
+  if count < 0 { fail :negative }
+  if count > held { fail :too_few_fish(held) }
+  count
+}
+
+spec fn Farm.has_tank(self, tank: Int) -> Bool { 0 <= tank < @circuit.tanks.size }
+
+spec fn Farm.fish(self, tank: Int) -> Int {
+  if @has_tank(tank) { @circuit.tanks[tank].stock.count } else { 0 }
+}
+
+spec fn Farm.undigested(self, tank: Int) -> Int {
+  if @has_tank(tank) { @circuit.tanks[tank].stock.undigested() } else { 0 }
+}
+
 pub data TankReading {
   water: Quality,
   fish: Count,
@@ -111,7 +193,12 @@ pub data TankReading {
 }
 
 export fn Farm.read_tank(self, tank: Int) -> TankReading fails Problem {
-  found = @circuit.tanks.get(tank) else fail :no_such_tank(tank)
+  claim succeeds == @has_tank(tank)
+  claim if succeeds {
+    result.fish == @fish(tank) and result.undigested == @undigested(tank)
+  }
+
+  found = @circuit.tanks[@checked_tank(tank)]
   TankReading {
     water: found.water.quality(@circuit.climate),
     fish: found.stock.count,

@@ -1,4 +1,4 @@
-import ./src/plan { Fish, WaterPlan }
+import ./src/plan { WaterPlan }
 
 const clean = WaterPlan { liters: 10_000.0, oxygen_mg_per_l: 9.0 }
 
@@ -118,4 +118,47 @@ test "a call about something that isn't there is refused" {
   expect farm.read_tank(-1) fails :no_such_tank(-1)
   expect farm.set_pump(2, false) fails :no_such_pump(2)
   expect farm.advance(-1) fails :negative
+}
+
+const kilogram = 1_000_000_000
+
+test "moved fish take their weight and their undigested feed along" {
+  var farm = Farm(small_plan())
+  farm.circuit.serve(0, 2 * kilogram)
+  farm.move_fish(0, 2, 100)
+  expect farm.readings().map(tank => tank.fish) == [300, 2000, 100]
+  expect farm.readings().map(tank => tank.undigested) == [1_500_000_000, 0, 500_000_000]
+
+  farm.move_fish(0, 1, 300)
+  expect farm.readings().map(tank => tank.undigested) == [0, 1_500_000_000, 500_000_000]
+  expect farm.read_tank(0).grams_each == 0.0 and farm.read_tank(2).grams_each == 1000.0
+  expect (farm.read_tank(1).grams_each * 2300.0).is_near(400_000.0, 1e-6)
+}
+
+test "a meal's ammonia comes out in the tank that the fish were moved to" {
+  var farm = Farm(Plan { ..small_plan(), pumps: [] })
+  farm.circuit.serve(0, kilogram)
+  farm.move_fish(0, 2, 400)
+  farm.advance(600)
+  expect farm.read_tank(0).water.ammonia == 0.0 and farm.read_tank(2).water.ammonia > 2.0
+}
+
+test "fish that join or leave the farm are in the books" {
+  var farm = Farm(small_plan())
+  farm.circuit.serve(0, kilogram)
+  farm.remove_fish(0, 100)
+  farm.add_fish(0, Fish { count: 100, grams_each: 200.0 })
+  expect farm.read_tank(0).grams_each == 800.0 and farm.read_tank(0).undigested == 750_000_000
+  expect farm.books().fish == 2400 and farm.books().feed_taken_out == 250_000_000
+}
+
+test "fish that aren't there can't be moved" {
+  var farm = Farm(small_plan())
+  expect farm.move_fish(0, 1, 401) fails :too_few_fish(400)
+  expect farm.move_fish(0, 1, -1) fails :negative
+  expect farm.move_fish(0, 3, 1) fails :no_such_tank(3)
+  expect farm.move_fish(0, 0, 1) fails :same_tank
+  expect farm.remove_fish(2, 1) fails :too_few_fish(0)
+  expect farm.add_fish(2, Fish { count: 1, grams_each: 0.0 }) fails :out_of_range(:grams_each)
+  expect farm.add_fish(2, Fish { count: max_fish, grams_each: 1.0 }) fails :too_much
 }

@@ -3,7 +3,7 @@
 import ./amounts { Micrograms, max_micrograms, minutes_per_day }
 import ./climate { Climate }
 import ./filter { Filter }
-import ./stock { Count, Diet, Metabolism, max_fish }
+import ./stock { Count, Diet, Metabolism, Stock, max_fish }
 import ./tank { Tank }
 import ./water { Waste }
 
@@ -104,6 +104,29 @@ pub fn Circuit.serve(edit self, at: Size, meal: Micrograms) {
 
   @tanks[at].stock.eat(meal)
   @books.feed_served += meal
+}
+
+pub fn Circuit.add_fish(edit self, at: Size, fish: Stock) {
+  proved require at < @tanks.size and fish.undigested() == 0
+  proved require @books.fish + fish.count <= max_fish
+
+  @tanks[at].stock.join(fish)
+  @books.fish += fish.count
+}
+
+pub fn Circuit.remove_fish(edit self, at: Size, count: Count) {
+  proved require at < @tanks.size and count <= @tanks[at].stock.count
+
+  netted = @tanks[at].stock.net(count)
+  @books.fish -= count
+  @books.feed_taken_out += netted.undigested()
+}
+
+pub fn Circuit.move_fish(edit self, from: Size, to: Size, count: Count) {
+  proved require from < @tanks.size and to < @tanks.size and count <= @tanks[from].stock.count
+
+  netted = @tanks[from].stock.net(count)
+  @tanks[to].stock.join(netted)
 }
 
 // Steps everything by a minute. Each tank overflows into the filter, the filter works on the

@@ -1,5 +1,4 @@
 import ./filter { Capacity }
-import ./stock { Stock }
 import ./water { Quality, Water }
 
 const kilogram = 1_000_000_000

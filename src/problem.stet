@@ -23,6 +23,9 @@ pub type Problem =
   | negative
   | no_such_tank(Int)
   | no_such_pump(Int)
+  // The tank has only this many.
+  | too_few_fish(Int)
+  | same_tank
   // The farm would have over a trillion fish, or a million tonnes of feed and waste in its books.
   | too_much
 
@@ -33,6 +36,8 @@ export fn describe(problem: Problem) -> Text {
     :negative => "a count of fish, feed or minutes is negative"
     :no_such_tank(tank) => "there's no tank {tank}"
     :no_such_pump(pump) => "there's no pump {pump}"
+    :too_few_fish(count) => "that tank has only {count} fish"
+    :same_tank => "fish can't be moved to the tank that they're in"
     :too_much => "that's more fish, feed or waste than the farm's books can count"
   }
 }

@@ -43,13 +43,52 @@ pub fn Stock.new(count: Count, grams_each: F64) -> Stock { Stock { count, grams_
 
 pub fn Stock.undigested(self) -> Micrograms { @stomach + @intestine }
 
-pub fn Stock.total_grams(self) -> F64 { F64(@count) * @grams_each }
-
 pub fn Stock.eat(edit self, meal: Micrograms) {
   proved require @undigested() + meal <= max_micrograms
   proved require meal == 0 or @count > 0
 
   @stomach += meal
+}
+
+// Nets some of the fish, which take their share of the undigested feed.
+pub fn Stock.net(edit self, count: Count) -> Stock {
+  proved require count <= @count
+
+  claim result.count == count and @count == old @count - count
+  claim @undigested() + result.undigested() == old @undigested()
+  claim result.undigested() == share_of(old @undigested(), count, old @count)
+
+  if count == 0 { return Stock {} }
+
+  feed = @undigested().mul_div(count, @count, :floor) else never
+  stomach = @stomach.mul_div(count, @count, :floor) else never
+  netted = Stock { count, grams_each: @grams_each, stomach, intestine: feed - stomach }
+
+  @count -= count
+  @stomach -= netted.stomach
+  @intestine -= netted.intestine
+  if @count == 0 { @grams_each = 0.0 }
+  netted
+}
+
+// The feed that's in `part` of the fish out of `whole`, rounded down to a microgram.
+pub spec fn share_of(feed: Int, part: Int, whole: Int) -> Int {
+  if whole <= 0 { 0 } else { feed * part / whole }
+}
+
+// Puts other fish in with these.
+pub fn Stock.join(edit self, other: Stock) {
+  proved require @count + other.count <= max_fish
+  proved require @undigested() + other.undigested() <= max_micrograms
+
+  if other.count == 0 { return }
+
+  @count += other.count
+  @stomach += other.stomach
+  @intestine += other.intestine
+
+  // In this form, fish of one size keep exactly that size, and so stay in their row of the table.
+  @grams_each += (other.grams_each - @grams_each) * (F64(other.count) / F64(@count))
 }
 
 // What some fish did in one minute.

@@ -35,3 +35,22 @@ test "an empty tank does nothing" {
   var stock = Stock {}
   expect stock.live(pellets, mild) == Metabolism {} and stock == Stock {}
 }
+
+test "netted fish carry on digesting from where they were" {
+  var stock = Stock(100, 1000.0)
+  stock.eat(kilogram)
+  for _ in 0..100 { _ = stock.live(pellets, mild) }
+
+  var untouched = copy stock, netted = stock.net(25)
+  whole = untouched.live(pellets, mild).digested
+  expect (4 * netted.live(pellets, mild).digested - whole).abs() <= 4
+}
+
+test "netting fish and putting them back changes nothing" (stock: Stock, count: Count) {
+  if count > stock.count or not 0.001 <= stock.grams_each <= 1e7 or stock.count == 0 { return }
+
+  var changed = copy stock
+  netted = changed.net(count)
+  changed.join(netted)
+  expect changed == stock
+}

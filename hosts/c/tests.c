@@ -64,6 +64,19 @@ static void test_a_stopped_pump_starves_only_its_own_tank(void) {
   sturgeon_drop_Farm(&farm);
 }
 
+static void test_fish_are_counted_exactly(void) {
+  sturgeon_Farm farm = new_farm();
+  EXPECT(is_done(sturgeon_Farm_move_fish(&farm, 1, 0, 100)));
+  EXPECT(is_done(sturgeon_Farm_remove_fish(&farm, 0, 7)));
+  EXPECT(is_done(sturgeon_Farm_add_fish(&farm, 1, &(sturgeon_Fish){.count = 3, .grams_each = 50})));
+  EXPECT(read_tank(&farm, 0).fish == 493 && read_tank(&farm, 1).fish == 1903);
+  EXPECT(sturgeon_Farm_books(&farm).fish == 2396);
+
+  sturgeon_NothingOrProblem outcome = sturgeon_Farm_move_fish(&farm, 0, 1, 494);
+  EXPECT(is_refused(outcome, sturgeon_Problem_too_few_fish) && outcome.failed.too_few_fish == 493);
+  sturgeon_drop_Farm(&farm);
+}
+
 static void test_bad_numbers_come_back_as_problems(void) {
   sturgeon_FarmOrProblem made = try_farm(NAN);
   EXPECT(made.kind == sturgeon_FarmOrProblem_failed && made.failed.out_of_range == sturgeon_Quantity_liters);
@@ -83,6 +96,7 @@ static void test_bad_numbers_come_back_as_problems(void) {
 
 int main(void) {
   test_a_stopped_pump_starves_only_its_own_tank();
+  test_fish_are_counted_exactly();
   test_bad_numbers_come_back_as_problems();
   puts("The C tests passed.");
 }
