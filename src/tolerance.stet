@@ -1,0 +1,118 @@
+// The farm's table of what fish of each size can stand.
+
+import ./problem { Problem }
+import ./water { Quality }
+
+pub type Measure = oxygen | ammonia | free_ammonia | nitrite | nitrate
+
+// These are in mg/L, as in Quality. Water that's exactly at a limit is within it. A maximum may be
+// infinite, for no limit.
+pub data Limits {
+  min_oxygen: F64,
+  max_ammonia: F64,
+  max_free_ammonia: F64,
+  max_nitrite: F64,
+  max_nitrate: F64,
+}
+
+pub spec fn is_within(water: Quality, limits: Limits) -> Bool {
+  water.oxygen >= limits.min_oxygen
+    and water.ammonia <= limits.max_ammonia
+    and water.free_ammonia <= limits.max_free_ammonia
+    and water.nitrite <= limits.max_nitrite
+    and water.nitrate <= limits.max_nitrate
+}
+
+// Returns the first measure that's beyond its limit. A NaN would count as beyond it.
+pub fn Limits.breach(self, water: Quality) -> Measure? {
+  claim (result is none) == is_within(water, self)
+
+  if not water.oxygen >= @min_oxygen { return :oxygen }
+  @waste_breach(water)
+}
+
+pub fn Limits.waste_breach(self, water: Quality) -> Measure? {
+  if not water.ammonia <= @max_ammonia { return :ammonia }
+  if not water.free_ammonia <= @max_free_ammonia { return :free_ammonia }
+  if not water.nitrite <= @max_nitrite { return :nitrite }
+  if not water.nitrate <= @max_nitrate { return :nitrate }
+  none
+}
+
+// Returns the worst water that's within the limits.
+fn Limits.worst_water(self) -> Quality {
+  Quality {
+    oxygen: @min_oxygen,
+    ammonia: @max_ammonia,
+    free_ammonia: @max_free_ammonia,
+    nitrite: @max_nitrite,
+    nitrate: @max_nitrate,
+  }
+}
+
+// One row of the table. It's for fish from its weight up to, but not including, the next row's.
+pub data Tolerance {
+  from_grams: F64,
+  // The most undigested feed that a fish can hold, as a percentage of its weight.
+  full_gut_percent: F64,
+  // Beyond these, meals are withheld.
+  feeding: Limits,
+  // Beyond these, the fish are in danger. None may be stricter than its feeding limit.
+  danger: Limits,
+}
+
+fn Tolerance.is_sound(self) -> Bool {
+  worst = @feeding.worst_water()
+  are_maxima_real =
+    [worst.ammonia, worst.free_ammonia, worst.nitrite, worst.nitrate].all(limit => limit >= 0.0)
+
+  0.0 <= @full_gut_percent <= 100.0
+    and @danger.min_oxygen >= 0.0
+    and are_maxima_real
+    and @danger.breach(worst) is none
+}
+
+pub type Tolerances { pub readonly rows: List<Tolerance> }
+  claim @rows.size > 0
+  claim every i in 0..@rows.size {
+    every j in i + 1..@rows.size { @rows[i].from_grams < @rows[j].from_grams }
+  }
+
+// The rows have to start from 0 g and go up, so that every fish has exactly one.
+pub fn Tolerances.new(rows: [Tolerance]) -> Tolerances fails Problem {
+  claim if succeeds { identical(result.rows, rows) }
+
+  if rows.is_empty() { fail :bad_tolerance(0) }
+  for at, row in rows {
+    invariant every i in 0..at {
+      every j in i + 1..at { rows[i].from_grams < rows[j].from_grams }
+    }
+
+    is_in_order = if at == 0 {
+      row.from_grams == 0.0
+    } else {
+      rows[at - 1].from_grams < row.from_grams
+    }
+
+    if not is_in_order or not row.is_sound() { fail :bad_tolerance(at) }
+  }
+
+  Tolerances { rows }
+}
+
+// Says that the row at `at` is the one for fish of this weight.
+pub spec fn Tolerances.covers(self, at: Int, grams_each: F64) -> Bool {
+  0 <= at < @rows.size
+    and @rows[at].from_grams <= grams_each
+    and (at + 1 == @rows.size or grams_each < @rows[at + 1].from_grams)
+}
+
+pub fn Tolerances.row_for(self, grams_each: F64) -> Tolerance {
+  claim every at, row in @rows {
+    if @covers(at, grams_each) { identical(result, row) }
+  }
+
+  var at = @rows.size - 1
+  while at > 0 and grams_each < @rows[at].from_grams { at -= 1 }
+  @rows[at]
+}
