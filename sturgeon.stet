@@ -9,7 +9,9 @@ import ./src/circuit { Books, Circuit }
 import ./src/filter { Capacity }
 import ./src/plan { Conditions, FilterPlan, Fish, TankPlan }
 import ./src/problem { Problem, Quantity }
+import ./src/rations { Ration, is_allowed, is_fit_to_feed }
 import ./src/stock { Count, Diet, max_fish, share_of }
+import ./src/tolerance { Tolerance, Tolerances }
 import ./src/water { Quality }
 
 // A pipe from a pump to a tank.
@@ -22,13 +24,17 @@ pub data Plan {
   tanks: List<TankPlan>,
   filter: FilterPlan,
   pumps: List<Pump>,
+  // The rows start from 0 g, and go up.
+  tolerances: List<Tolerance>,
   diet: Diet,
   conditions: Conditions,
 }
 
-pub type Farm { circuit: Circuit, pumps: List<Pump> }
+pub type Farm { circuit: Circuit, pumps: List<Pump>, tolerances: Tolerances }
 
 export fn Farm.new(plan: Plan) -> Farm fails Problem {
+  claim if succeeds { identical(result.tolerances.rows, plan.tolerances) }
+
   diet = Diet {
     protein_percent: Quantity.protein_percent.checked(plan.diet.protein_percent),
     conversion_ratio: Quantity.conversion_ratio.checked(plan.diet.conversion_ratio),
@@ -50,7 +56,7 @@ export fn Farm.new(plan: Plan) -> Farm fails Problem {
     }
   }
 
-  var farm = Farm { circuit, pumps: plan.pumps }
+  var farm = Farm { circuit, pumps: plan.pumps, tolerances: Tolerances(plan.tolerances) }
   farm.update_flows()
   farm
 }
@@ -99,6 +105,43 @@ export fn Farm.set_conditions(edit self, conditions: Conditions) fails Problem {
   climate = conditions.climate()
   @circuit.fresh_liters_per_day = Quantity.liters_per_day.checked(conditions.fresh_liters_per_day)
   @circuit.climate = climate
+}
+
+// Serves a round of meals, given the micrograms that are wanted for each tank, and returns what
+// each tank got. Those are the amounts to put in the feeders.
+export fn Farm.feed(edit self, wanted: [Int]) -> List<Ration> fails Problem {
+  spec before = old self
+
+  // No feed gets into a tank whose water is beyond its limits.
+  claim every at, tank in before.circuit.tanks {
+    is_fit_to_feed(tank, before.tolerances, before.circuit.climate)
+      or @undigested(at) == before.undigested(at)
+  }
+
+  claim if fails {
+    identical(self, before)
+  } else {
+    result.size == wanted.size == before.circuit.tanks.size and every at, ration in result {
+      is_allowed(
+        ration,
+        wanted[at],
+        before.circuit.tanks[at],
+        before.tolerances,
+        before.circuit.climate,
+      ) and @undigested(at) == before.undigested(at) + ration.micrograms
+    }
+  }
+
+  claim every tank: Int { @fish(tank) == before.fish(tank) }
+
+  decided = @rations(wanted)
+  rations.serve(edit @circuit, decided)
+  decided
+}
+
+// Returns what `feed` would serve now, and serves nothing.
+export fn Farm.rations(self, wanted: [Int]) -> List<Ration> fails Problem {
+  rations.decide(@circuit, @tolerances, wanted)
 }
 
 // Moves fish of a tank's mean weight to another tank, with their share of the undigested feed.

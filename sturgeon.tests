@@ -1,4 +1,32 @@
 import ./src/plan { WaterPlan }
+import ./src/tolerance { Limits, Measure }
+
+const feeding = Limits {
+  min_oxygen: 6.0,
+  max_ammonia: 2.0,
+  max_free_ammonia: 0.02,
+  max_nitrite: 1.0,
+  max_nitrate: 150.0,
+}
+
+const danger = Limits {
+  min_oxygen: 3.0,
+  max_ammonia: 10.0,
+  max_free_ammonia: 0.2,
+  max_nitrite: 5.0,
+  max_nitrate: 400.0,
+}
+
+// Fish under 100 g eat more for their size, and need more oxygen.
+const tolerances: List<Tolerance> = [
+  Tolerance {
+    from_grams: 0.0,
+    full_gut_percent: 2.0,
+    feeding: Limits { ..feeding, min_oxygen: 7.0 },
+    danger: Limits { ..danger, min_oxygen: 4.0 },
+  },
+  Tolerance { from_grams: 100.0, full_gut_percent: 1.0, feeding, danger },
+]
 
 const clean = WaterPlan { liters: 10_000.0, oxygen_mg_per_l: 9.0 }
 
@@ -16,6 +44,7 @@ fn small_plan() -> Plan {
       max_g_per_day: 4000.0,
     },
     pumps: [pump_to([(0, 300.0), (1, 100.0)]), pump_to([(1, 150.0), (2, 200.0)])],
+    tolerances,
     diet: Diet { protein_percent: 45.0, conversion_ratio: 1.25 },
     conditions: Conditions { celsius: 20.0, ph: 7.2, fresh_liters_per_day: 2000.0 },
   }
@@ -124,7 +153,7 @@ const kilogram = 1_000_000_000
 
 test "moved fish take their weight and their undigested feed along" {
   var farm = Farm(small_plan())
-  farm.circuit.serve(0, 2 * kilogram)
+  _ = farm.feed([2 * kilogram, 0, 0])
   farm.move_fish(0, 2, 100)
   expect farm.readings().map(tank => tank.fish) == [300, 2000, 100]
   expect farm.readings().map(tank => tank.undigested) == [1_500_000_000, 0, 500_000_000]
@@ -137,7 +166,7 @@ test "moved fish take their weight and their undigested feed along" {
 
 test "a meal's ammonia comes out in the tank that the fish were moved to" {
   var farm = Farm(Plan { ..small_plan(), pumps: [] })
-  farm.circuit.serve(0, kilogram)
+  _ = farm.feed([kilogram, 0, 0])
   farm.move_fish(0, 2, 400)
   farm.advance(600)
   expect farm.read_tank(0).water.ammonia == 0.0 and farm.read_tank(2).water.ammonia > 2.0
@@ -145,7 +174,7 @@ test "a meal's ammonia comes out in the tank that the fish were moved to" {
 
 test "fish that join or leave the farm are in the books" {
   var farm = Farm(small_plan())
-  farm.circuit.serve(0, kilogram)
+  _ = farm.feed([kilogram, 0, 0])
   farm.remove_fish(0, 100)
   farm.add_fish(0, Fish { count: 100, grams_each: 200.0 })
   expect farm.read_tank(0).grams_each == 800.0 and farm.read_tank(0).undigested == 750_000_000
@@ -161,4 +190,61 @@ test "fish that aren't there can't be moved" {
   expect farm.remove_fish(2, 1) fails :too_few_fish(0)
   expect farm.add_fish(2, Fish { count: 1, grams_each: 0.0 }) fails :out_of_range(:grams_each)
   expect farm.add_fish(2, Fish { count: max_fish, grams_each: 1.0 }) fails :too_much
+}
+
+fn full(micrograms: Micrograms) -> Ration { Ration { micrograms, verdict: :in_full } }
+
+test "good water gets its meal, as was foretold, and an empty tank gets none" {
+  var farm = Farm(small_plan())
+  foretold = farm.rations([kilogram, 5, kilogram])
+  expect foretold == [full(kilogram), full(5), Ration { micrograms: 0, verdict: :no_fish }]
+  expect farm.books().feed_served == 0
+  expect farm.feed([kilogram, 5, kilogram]) == foretold and farm.books().feed_served == kilogram + 5
+}
+
+test "any one measure withholds a meal, and only from its own tank" {
+  var plan = small_plan()
+  edit water = plan.tanks[0].water
+  measure = each(Measure.all)
+  match measure {
+    :oxygen => water.oxygen_mg_per_l = 5.9
+    :ammonia => water.ammonia_mg_per_l = 2.1
+    :free_ammonia => (water.ammonia_mg_per_l, plan.conditions.ph) = (0.6, 8.0)
+    :nitrite => water.nitrite_mg_per_l = 1.1
+    :nitrate => water.nitrate_mg_per_l = 151.0
+  }
+
+  var farm = Farm(plan)
+  expect farm.feed([1000, 1000, 0])[..2]
+    == [Ration { micrograms: 0, verdict: :withheld(measure) }, full(1000)]
+}
+
+test "the limits are those for the size of the fish that are in the tank now" {
+  var plan = small_plan()
+  plan.tanks[2].water.oxygen_mg_per_l = 6.5
+  var farm = Farm(plan)
+  farm.move_fish(0, 2, 10)
+  expect farm.rations([0, 0, 1000])[2] == full(1000)
+  farm.move_fish(1, 2, 1000)
+  expect farm.rations([0, 0, 1000])[2].verdict == :withheld(:oxygen)
+}
+
+test "fish take only what they have room for, and get hungry again" {
+  var farm = Farm(small_plan())
+  _ = farm.feed([3 * kilogram, 0, 0])
+  expect farm.feed([Int.max_value(), 0, 0])[0]
+    == Ration { micrograms: kilogram, verdict: :trimmed_to_appetite }
+  expect farm.feed([1, 0, 0])[0] == Ration { micrograms: 0, verdict: :trimmed_to_appetite }
+  farm.advance(1440)
+  expect farm.feed([3 * kilogram, 0, 0])[0] == full(3 * kilogram)
+}
+
+test "a round of meals that makes no sense is refused" {
+  var farm = Farm(small_plan())
+  expect farm.feed([1, 1]) fails :wrong_meal_count
+  expect farm.feed([1, 1, -1]) fails :negative
+
+  whales = tank_of(1_000_000_000, 1e7)
+  farm = Farm(Plan { ..small_plan(), tanks: [whales, whales, whales] })
+  expect farm.feed([Int.max_value(), 1, 0]) fails :too_much
 }

@@ -26,6 +26,8 @@ pub type Problem =
   // The tank has only this many.
   | too_few_fish(Int)
   | same_tank
+  // There has to be one meal for each tank.
+  | wrong_meal_count
   // This row of the tolerance table is missing, out of order, or has a number that makes no sense.
   | bad_tolerance(Int)
   // The farm would have over a trillion fish, or a million tonnes of feed and waste in its books.
@@ -40,6 +42,7 @@ export fn describe(problem: Problem) -> Text {
     :no_such_pump(pump) => "there's no pump {pump}"
     :too_few_fish(count) => "that tank has only {count} fish"
     :same_tank => "fish can't be moved to the tank that they're in"
+    :wrong_meal_count => "there has to be one meal for each tank"
     :bad_tolerance(row) => "tolerance row {row} is missing, out of order, or has a bad limit"
     :too_much => "that's more fish, feed or waste than the farm's books can count"
   }

@@ -43,6 +43,12 @@ pub fn Stock.new(count: Count, grams_each: F64) -> Stock { Stock { count, grams_
 
 pub fn Stock.undigested(self) -> Micrograms { @stomach + @intestine }
 
+// Returns how much more the fish could hold, if a full gut is this percentage of their weight.
+pub fn Stock.appetite(self, full_gut_percent: F64) -> Micrograms {
+  full = up_to(max_micrograms, F64(@count) * @grams_each * 1e6 * full_gut_percent / 100.0)
+  max(full - @undigested(), 0)
+}
+
 pub fn Stock.eat(edit self, meal: Micrograms) {
   proved require @undigested() + meal <= max_micrograms
   proved require meal == 0 or @count > 0

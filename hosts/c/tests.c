@@ -5,6 +5,7 @@
 #include <string.h>
 #include "sturgeon.h"
 
+#define GRAM INT64_C(1000000)
 #define EXPECT(condition) expect(condition, #condition, __LINE__)
 
 static void expect(bool is_true, const char *condition, int line) {
@@ -22,9 +23,15 @@ static sturgeon_FarmOrProblem try_farm(double liters) {
   };
   sturgeon_Outlet outlets[] = {{.tank = 0, .liters_per_minute = 300}, {.tank = 1, .liters_per_minute = 250}};
   sturgeon_Pump pumps[] = {{.outlets = {&outlets[0], 1, 0}}, {.outlets = {&outlets[1], 1, 0}}};
+  sturgeon_Tolerance tolerance = {
+    .full_gut_percent = 1,
+    .feeding = {.min_oxygen = 6, .max_ammonia = 2, .max_free_ammonia = 0.02, .max_nitrite = 1, .max_nitrate = INFINITY},
+    .danger = {.min_oxygen = 3, .max_ammonia = 10, .max_free_ammonia = 0.2, .max_nitrite = 5, .max_nitrate = INFINITY},
+  };
   sturgeon_Plan plan = {
     .tanks = {tanks, 2, 0},
     .pumps = {pumps, 2, 0},
+    .tolerances = {&tolerance, 1, 0},
     .filter = {
       .water = {.liters = 10000, .aeration_per_hour = 10, .oxygen_mg_per_l = 9},
       .capacity = {.ammonia_g_per_day = 1500, .nitrite_g_per_day = 1500},
@@ -64,6 +71,22 @@ static void test_a_stopped_pump_starves_only_its_own_tank(void) {
   sturgeon_drop_Farm(&farm);
 }
 
+static void test_a_meal_is_withheld_from_a_tank_that_lacks_oxygen(void) {
+  sturgeon_Farm farm = new_farm();
+  EXPECT(is_done(sturgeon_Farm_set_pump(&farm, 0, false)));
+  EXPECT(is_done(sturgeon_Farm_advance(&farm, 60)));
+
+  int64_t wanted[] = {500 * GRAM, 500 * GRAM};
+  sturgeon_RationListOrProblem served = sturgeon_Farm_feed(&farm, (sturgeon_IntSlice){wanted, 2});
+  EXPECT(served.kind == sturgeon_RationListOrProblem_ok && served.ok.size == 2);
+  sturgeon_Verdict verdict = served.ok.data[0].verdict;
+  EXPECT(verdict.kind == sturgeon_Verdict_withheld && verdict.withheld == sturgeon_Measure_oxygen);
+  EXPECT(served.ok.data[0].micrograms == 0 && read_tank(&farm, 0).undigested == 0);
+  EXPECT(served.ok.data[1].micrograms == 500 * GRAM && read_tank(&farm, 1).undigested == 500 * GRAM);
+  sturgeon_drop_RationList(&served.ok);
+  sturgeon_drop_Farm(&farm);
+}
+
 static void test_fish_are_counted_exactly(void) {
   sturgeon_Farm farm = new_farm();
   EXPECT(is_done(sturgeon_Farm_move_fish(&farm, 1, 0, 100)));
@@ -96,6 +119,7 @@ static void test_bad_numbers_come_back_as_problems(void) {
 
 int main(void) {
   test_a_stopped_pump_starves_only_its_own_tank();
+  test_a_meal_is_withheld_from_a_tank_that_lacks_oxygen();
   test_fish_are_counted_exactly();
   test_bad_numbers_come_back_as_problems();
   puts("The C tests passed.");
