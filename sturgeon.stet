@@ -7,6 +7,7 @@ must not panic
 import ./src/amounts { Micrograms }
 import ./src/circuit { Books, Circuit }
 import ./src/filter { Capacity }
+import ./src/outlook { Reserve }
 import ./src/plan { Conditions, FilterPlan, Fish, TankPlan }
 import ./src/problem { Problem, Quantity }
 import ./src/rations { Ration, is_allowed, is_fit_to_feed }
@@ -79,6 +80,20 @@ export fn Farm.set_pump(edit self, pump: Int, is_running: Bool) fails Problem {
   if not 0 <= pump < @pumps.size { fail :no_such_pump(pump) }
   @pumps[pump].is_stopped = not is_running
   @update_flows()
+}
+
+// Returns how long each tank would last if these pumps stopped now, and no more meals were served.
+// Name one pump for a breakdown, all of them for a power cut, or none for things as they are. It
+// looks no further ahead than `horizon` minutes.
+export fn Farm.minutes_available(self, stopped: [Int], horizon: Int) -> List<Reserve>
+    fails Problem {
+  claim if succeeds { result.size == @circuit.tanks.size }
+
+  if horizon < 0 { fail :negative }
+
+  var trial = copy self
+  for pump in stopped { trial.set_pump(pump, is_running: false) }
+  outlook.reserves(trial.circuit, @tolerances, horizon)
 }
 
 fn Farm.update_flows(edit self) {

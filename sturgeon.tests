@@ -248,3 +248,55 @@ test "a round of meals that makes no sense is refused" {
   farm = Farm(Plan { ..small_plan(), tanks: [whales, whales, whales] })
   expect farm.feed([Int.max_value(), 1, 0]) fails :too_much
 }
+
+fn lasts(minutes: Int) -> Reserve { Reserve { minutes, runs_out: none } }
+
+fn suffocates(minutes: Int) -> Reserve { Reserve { minutes, runs_out: :oxygen } }
+
+test "a stopped pump leaves the minutes that are worked out by hand" {
+  // Tank 0 has 60 g of oxygen to spare, and uses 733 mg a minute. Tank 1 has a second pump, and
+  // without either it has 50 g, and uses 334 mg a minute.
+  farm = Farm(small_plan())
+  expect farm.minutes_available([0], 600) == [suffocates(81), lasts(600), lasts(600)]
+  expect farm.minutes_available([0, 1], 600) == [suffocates(81), suffocates(149), lasts(600)]
+  expect farm.minutes_available([], 600) == [lasts(600), lasts(600), lasts(600)]
+}
+
+test "the horizon is the last minute that's looked at" {
+  farm = Farm(small_plan())
+  expect farm.minutes_available([0], 81)[0] == lasts(81)
+  expect farm.minutes_available([0], 82)[0] == suffocates(81)
+  expect farm.minutes_available([0, 1], Int.max_value())[1] == suffocates(149)
+}
+
+test "fish that are digesting have fewer minutes" {
+  var fasting = Farm(small_plan()), fed = Farm(small_plan())
+  _ = fed.feed([2 * kilogram, 0, 0])
+  fasting.advance(240)
+  fed.advance(240)
+  expect 2 * fed.minutes_available([0], 600)[0].minutes
+    < fasting.minutes_available([0], 600)[0].minutes
+}
+
+test "with an aerator running, it's the ammonia that runs out" {
+  var plan = small_plan()
+  plan.tanks[0].water.aeration_per_hour = 6.0
+  var farm = Farm(plan)
+  _ = farm.feed([3 * kilogram, 0, 0])
+  expect farm.minutes_available([0], 1440)[0]
+    is Reserve { minutes: 600..=900, runs_out: some(:ammonia) }
+}
+
+test "fish that are in danger now have no minutes, even if the water is about to recover" {
+  var plan = small_plan()
+  plan.tanks[0].water.oxygen_mg_per_l = 2.99
+  expect Farm(plan).minutes_available([], each(0, 600))[0] == suffocates(0)
+}
+
+test "a pump that has already stopped stays stopped in the forecast" {
+  var farm = Farm(small_plan())
+  farm.set_pump(0, false)
+  expect farm.minutes_available([1], 600)[1] == suffocates(149)
+  expect farm.minutes_available([2], 600) fails :no_such_pump(2)
+  expect farm.minutes_available([1], -1) fails :negative
+}

@@ -87,6 +87,22 @@ static void test_a_meal_is_withheld_from_a_tank_that_lacks_oxygen(void) {
   sturgeon_drop_Farm(&farm);
 }
 
+static void test_the_minutes_available_come_true(void) {
+  sturgeon_Farm farm = new_farm();
+  int64_t stopped[] = {0};
+  sturgeon_ReserveListOrProblem outlook = sturgeon_Farm_minutes_available(&farm, (sturgeon_IntSlice){stopped, 1}, 600);
+  EXPECT(outlook.kind == sturgeon_ReserveListOrProblem_ok && outlook.ok.size == 2);
+  sturgeon_Reserve first = outlook.ok.data[0], second = outlook.ok.data[1];
+  sturgeon_drop_ReserveList(&outlook.ok);
+  EXPECT(first.runs_out.is_some && first.runs_out.value == sturgeon_Measure_oxygen);
+  EXPECT(!second.runs_out.is_some && second.minutes == 600);
+
+  EXPECT(is_done(sturgeon_Farm_set_pump(&farm, 0, false)));
+  EXPECT(is_done(sturgeon_Farm_advance(&farm, first.minutes)) && read_tank(&farm, 0).water.oxygen >= 3);
+  EXPECT(is_done(sturgeon_Farm_advance(&farm, 1)) && read_tank(&farm, 0).water.oxygen < 3);
+  sturgeon_drop_Farm(&farm);
+}
+
 static void test_fish_are_counted_exactly(void) {
   sturgeon_Farm farm = new_farm();
   EXPECT(is_done(sturgeon_Farm_move_fish(&farm, 1, 0, 100)));
@@ -120,6 +136,7 @@ static void test_bad_numbers_come_back_as_problems(void) {
 int main(void) {
   test_a_stopped_pump_starves_only_its_own_tank();
   test_a_meal_is_withheld_from_a_tank_that_lacks_oxygen();
+  test_the_minutes_available_come_true();
   test_fish_are_counted_exactly();
   test_bad_numbers_come_back_as_problems();
   puts("The C tests passed.");
