@@ -10,7 +10,7 @@ import ./src/filter { Capacity }
 import ./src/outlook { Reserve }
 import ./src/plan { Conditions, FilterPlan, Fish, TankPlan }
 import ./src/problem { Problem, Quantity }
-import ./src/rations { Ration, is_allowed, is_fit_to_feed }
+import ./src/rations { Ration, are_allowed, is_fit_to_feed, is_sensible }
 import ./src/stock { Count, Diet, max_fish, share_of }
 import ./src/tolerance { Tolerance, Tolerances }
 import ./src/water { Quality }
@@ -29,9 +29,17 @@ pub data Plan {
   tolerances: List<Tolerance>,
   diet: Diet,
   conditions: Conditions,
+  // How far ahead each round of meals is tried out. At 20 °C, 720 covers a meal's peak, and colder
+  // water needs longer. With 0, rations are trimmed only to appetite.
+  look_ahead_minutes: Int,
 }
 
-pub type Farm { circuit: Circuit, pumps: List<Pump>, tolerances: Tolerances }
+pub type Farm {
+  circuit: Circuit,
+  pumps: List<Pump>,
+  tolerances: Tolerances,
+  look_ahead_minutes: Int,
+}
 
 export fn Farm.new(plan: Plan) -> Farm fails Problem {
   claim if succeeds { identical(result.tolerances.rows, plan.tolerances) }
@@ -57,7 +65,16 @@ export fn Farm.new(plan: Plan) -> Farm fails Problem {
     }
   }
 
-  var farm = Farm { circuit, pumps: plan.pumps, tolerances: Tolerances(plan.tolerances) }
+  look_ahead_minutes = plan.look_ahead_minutes
+  if look_ahead_minutes < 0 { fail :negative }
+
+  var farm = Farm {
+    circuit,
+    pumps: plan.pumps,
+    tolerances: Tolerances(plan.tolerances),
+    look_ahead_minutes,
+  }
+
   farm.update_flows()
   farm
 }
@@ -136,17 +153,12 @@ export fn Farm.feed(edit self, wanted: [Int]) -> List<Ration> fails Problem {
   claim if fails {
     identical(self, before)
   } else {
-    result.size == wanted.size == before.circuit.tanks.size and every at, ration in result {
-      is_allowed(
-        ration,
-        wanted[at],
-        before.circuit.tanks[at],
-        before.tolerances,
-        before.circuit.climate,
-      ) and @undigested(at) == before.undigested(at) + ration.micrograms
+    are_allowed(result, wanted, before.circuit, before.tolerances) and every at, ration in result {
+      @undigested(at) == before.undigested(at) + ration.micrograms
     }
   }
 
+  claim if is_sensible(wanted, before.circuit) { succeeds }
   claim every tank: Int { @fish(tank) == before.fish(tank) }
 
   decided = @rations(wanted)
@@ -156,7 +168,7 @@ export fn Farm.feed(edit self, wanted: [Int]) -> List<Ration> fails Problem {
 
 // Returns what `feed` would serve now, and serves nothing.
 export fn Farm.rations(self, wanted: [Int]) -> List<Ration> fails Problem {
-  rations.decide(@circuit, @tolerances, wanted)
+  rations.decide(@circuit, @tolerances, wanted, @look_ahead_minutes)
 }
 
 // Moves fish of a tank's mean weight to another tank, with their share of the undigested feed.

@@ -47,6 +47,7 @@ fn small_plan() -> Plan {
     tolerances,
     diet: Diet { protein_percent: 45.0, conversion_ratio: 1.25 },
     conditions: Conditions { celsius: 20.0, ph: 7.2, fresh_liters_per_day: 2000.0 },
+    look_ahead_minutes: 0,
   }
 }
 
@@ -133,6 +134,7 @@ test "each number in a plan is checked" {
 test "a plan that can't be built or counted is refused" {
   plan = small_plan()
   expect Farm(Plan { ..plan, pumps: [pump_to([(3, 1.0)])] }) fails :no_such_tank(3)
+  expect Farm(Plan { ..plan, look_ahead_minutes: -1 }) fails :negative
   expect Farm(Plan { ..plan, tanks: [tank_of(-1, 1.0)] }) fails :negative
   expect Farm(Plan { ..plan, tanks: [tank_of(max_fish, 1.0), tank_of(1, 1.0)] }) fails :too_much
 
@@ -233,8 +235,8 @@ test "fish take only what they have room for, and get hungry again" {
   var farm = Farm(small_plan())
   _ = farm.feed([3 * kilogram, 0, 0])
   expect farm.feed([Int.max_value(), 0, 0])[0]
-    == Ration { micrograms: kilogram, verdict: :trimmed_to_appetite }
-  expect farm.feed([1, 0, 0])[0] == Ration { micrograms: 0, verdict: :trimmed_to_appetite }
+    == Ration { micrograms: kilogram, verdict: :trimmed(:appetite) }
+  expect farm.feed([1, 0, 0])[0] == Ration { micrograms: 0, verdict: :trimmed(:appetite) }
   farm.advance(1440)
   expect farm.feed([3 * kilogram, 0, 0])[0] == full(3 * kilogram)
 }
@@ -299,4 +301,62 @@ test "a pump that has already stopped stays stopped in the forecast" {
   expect farm.minutes_available([1], 600)[1] == suffocates(149)
   expect farm.minutes_available([2], 600) fails :no_such_pump(2)
   expect farm.minutes_available([1], -1) fails :negative
+}
+
+fn careful_plan() -> Plan { Plan { ..small_plan(), look_ahead_minutes: 720 } }
+
+// Serves the meals with no look ahead, and returns the worst water that a tank has in 12 hours.
+fn worst_after(plan: Plan, meals: [Int], tank: Int) -> Quality {
+  var farm = Farm(Plan { ..plan, look_ahead_minutes: 0 })
+  _ = farm.feed(meals)
+
+  var worst = farm.read_tank(tank).water
+  for _ in 0..720 {
+    farm.advance(1)
+    worst = worst.worst_with(farm.read_tank(tank).water)
+  }
+
+  worst
+}
+
+test "a meal is trimmed to the most tenths that the oxygen will bear" {
+  plan = careful_plan()
+  rations = Farm(plan).rations([4 * kilogram, kilogram, 0])
+  expect rations[0] == Ration { micrograms: 2_800_000_000, verdict: :trimmed(:water(:oxygen)) }
+  expect rations[1] == full(kilogram)
+  expect worst_after(plan, [2_800_000_000, kilogram, 0], 0).oxygen >= 6.0
+  expect worst_after(plan, [3_200_000_000, kilogram, 0], 0).oxygen < 6.0
+}
+
+test "tanks share a weak filter equally" {
+  var plan = careful_plan()
+  plan.tanks[1] = plan.tanks[0]
+  plan.pumps = [pump_to([(0, 1000.0), (1, 1000.0)])]
+  plan.filter.capacity = Capacity { ammonia_g_per_day: 0.0, nitrite_g_per_day: 0.0 }
+  share = Ration { micrograms: 800_000_000, verdict: :trimmed(:water(:ammonia)) }
+  expect Farm(plan).rations([2 * kilogram, 2 * kilogram, 0])[..2] == [share, share]
+}
+
+test "a tank whose pump has just stopped gets nothing, and doesn't starve the others" {
+  var farm = Farm(careful_plan())
+  farm.set_pump(0, false)
+  nothing = Ration { micrograms: 0, verdict: :trimmed(:water(:oxygen)) }
+  expect farm.rations([each(1, 15, kilogram), kilogram / 2, 0])[..2]
+    == [nothing, full(kilogram / 2)]
+}
+
+test "a tank that's short of oxygen on its own account doesn't starve the others" {
+  var plan = careful_plan()
+  plan.tanks[1].water.oxygen_mg_per_l = 2.0
+  expect Farm(plan).rations([kilogram, kilogram, 0])[0] == full(kilogram)
+}
+
+test "hardy fish aren't fed so much that the fry next door are endangered" {
+  var plan = careful_plan()
+  plan.tolerances[0].feeding.max_nitrite = 0.05
+  plan.tolerances[0].danger.max_nitrite = 0.1
+  ration = Farm(plan).rations([2 * kilogram, 0, 0])[0]
+  expect ration.verdict == :trimmed(:other_tank(1))
+  expect worst_after(plan, [ration.micrograms, 0, 0], 1).nitrite <= 0.1
+  expect worst_after(plan, [ration.micrograms + kilogram / 5, 0, 0], 1).nitrite > 0.1
 }

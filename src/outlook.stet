@@ -5,6 +5,7 @@ import ./circuit { Circuit }
 import ./climate { Climate }
 import ./tank { Tank }
 import ./tolerance { Measure, Tolerances }
+import ./water { Quality }
 
 // How long a tank's water stays within its danger limits.
 pub data Reserve {
@@ -44,4 +45,19 @@ pub fn reserves(take circuit: Circuit, tolerances: Tolerances, horizon: Int) -> 
 
 fn danger_in(tank: Tank, tolerances: Tolerances, climate: Climate) -> Measure? {
   tolerances.row_for(tank.stock.grams_each).danger.breach(tank.water.quality(climate))
+}
+
+// Returns the worst that each measure gets in each tank, from now until `minutes` have passed.
+pub fn worst_water(take circuit: Circuit, minutes: Int) -> List<Quality> {
+  claim result.size == old circuit.tanks.size
+
+  var worst = circuit.tanks.map(tank => tank.water.quality(circuit.climate))
+  for _ in 0..minutes {
+    circuit.step()
+    for at, tank in circuit.tanks {
+      worst[at] = worst[at].worst_with(tank.water.quality(circuit.climate))
+    }
+  }
+
+  worst
 }

@@ -3,9 +3,11 @@
 import ./amounts { Micrograms }
 import ./circuit { Circuit }
 import ./climate { Climate }
+import ./outlook { worst_water }
 import ./problem { Problem }
 import ./tank { Tank }
 import ./tolerance { Measure, Tolerances, is_within }
+import ./water { Quality }
 
 // Why a ration is the size that it is.
 pub type Verdict =
@@ -13,8 +15,17 @@ pub type Verdict =
   | no_fish
   // This measure is beyond its feeding limit now, so the tank gets nothing.
   | withheld(Measure)
-  // The fish have no room for more.
-  | trimmed_to_appetite
+  // The tank gets less than was wanted, and perhaps nothing.
+  | trimmed(Cause)
+
+// What more feed would have done.
+pub type Cause =
+  // It wouldn't have fitted in the fish.
+  | appetite
+  // It would have taken this measure beyond the tank's feeding limit.
+  | water(Measure)
+  // It would have endangered the fish in this tank, through the water that they share.
+  | other_tank(Int)
 
 pub data Ration { micrograms: Micrograms, verdict: Verdict }
 
@@ -24,7 +35,7 @@ pub spec fn is_fit_to_feed(tank: Tank, tolerances: Tolerances, climate: Climate)
 }
 
 // Says what holds of every ration, however it was trimmed.
-pub spec fn is_allowed(
+spec fn is_allowed(
   ration: Ration,
   wanted: Int,
   tank: Tank,
@@ -40,22 +51,121 @@ pub spec fn is_allowed(
       == (tank.stock.count > 0 and is_fit and ration.micrograms == wanted)
 }
 
-// Returns a ration for each tank, given the micrograms that are wanted for each.
-pub fn decide(circuit: Circuit, tolerances: Tolerances, wanted: [Int]) -> List<Ration>
-    fails Problem {
-  claim if succeeds {
-    result.size == wanted.size == circuit.tanks.size and every at, ration in result {
-      is_allowed(ration, wanted[at], circuit.tanks[at], tolerances, circuit.climate)
-    }
+pub spec fn are_allowed(
+  rations: [Ration],
+  wanted: [Int],
+  circuit: Circuit,
+  tolerances: Tolerances,
+) -> Bool {
+  rations.size == wanted.size == circuit.tanks.size and every at, ration in rations {
+    is_allowed(ration, wanted[at], circuit.tanks[at], tolerances, circuit.climate)
   }
+}
+
+// Says that there's a meal for each tank, and that the books could count them all.
+pub spec fn is_sensible(wanted: [Int], circuit: Circuit) -> Bool {
+  wanted.size == circuit.tanks.size
+    and wanted.all(meal => meal >= 0)
+    and wanted.sum() <= circuit.room_in_books()
+}
+
+// A ration that's too much for the water is cut by a tenth of its first size at a time.
+const trim_steps = 10
+
+// Returns a ration for each tank, given the micrograms that are wanted for each. The whole round is
+// tried out together, so a tank's place in the list doesn't give it first call on the filter.
+pub fn decide(
+  circuit: Circuit,
+  tolerances: Tolerances,
+  wanted: [Int],
+  look_ahead_minutes: Int,
+) -> List<Ration> fails Problem {
+  claim if succeeds { are_allowed(result, wanted, circuit, tolerances) }
+  claim if is_sensible(wanted, circuit) { succeeds and total(result) <= wanted.sum() }
 
   if wanted.size != circuit.tanks.size { fail :wrong_meal_count }
   if wanted.any(meal => meal < 0) { fail :negative }
 
-  List.filled_by(
+  offers = List.filled_by(
     wanted.size,
     at => offer(wanted[at], circuit.tanks[at], tolerances, circuit.climate),
   )
+
+  var rations = copy offers
+  loop {
+    invariant are_allowed(rations, wanted, circuit, tolerances)
+    invariant every at, ration in rations { ration.micrograms <= offers[at].micrograms }
+
+    proof total_at_most(rations, wanted)
+    objections = find_objections(circuit, tolerances, rations, look_ahead_minutes)
+    var is_any_cut = false
+    for at, edit ration in rations {
+      invariant are_allowed(rations, wanted, circuit, tolerances)
+      invariant every i, other in rations { other.micrograms <= offers[i].micrograms }
+
+      if ration.micrograms > 0 and objections[at] is some(cause) {
+        cut = offers[at].micrograms.ceil_div(trim_steps)
+        ration = Ration { micrograms: max(ration.micrograms - cut, 0), verdict: :trimmed(cause) }
+        is_any_cut = true
+      }
+    }
+
+    proof total_at_most(rations, wanted)
+    if not is_any_cut { return rations }
+  }
+}
+
+// Tries out some rations, and returns the reason to cut each one, if it has any.
+fn find_objections(
+  circuit: Circuit,
+  tolerances: Tolerances,
+  rations: [Ration],
+  look_ahead_minutes: Int,
+) -> List<Cause?> fails Problem {
+  proved require can_eat(circuit.tanks, rations)
+
+  claim fails == (total(rations) > circuit.room_in_books())
+  claim if succeeds { result.size == rations.size }
+
+  var trial = copy circuit
+  serve(edit trial, rations)
+  worst = worst_water(trial, look_ahead_minutes)
+
+  // A tank that can't take its own meal is cut first, since that may be all that's wrong.
+  own = List.filled_by(rations.size, at => {
+    limits = tolerances.row_for(circuit.tanks[at].stock.grams_each).feeding
+    if rations[at].micrograms == 0 { return none }
+    some(Cause.water(try limits.breach(worst[at])))
+  })
+
+  if own.any(objection => objection is not none) { return own }
+
+  endangered = find_endangered(circuit, tolerances, worst, look_ahead_minutes)
+  List.filled(rations.size, endangered.map(at => Cause.other_tank(at)))
+}
+
+// Returns a tank that the meals would take beyond a danger limit, or further beyond it than it
+// would go without them. So a tank that's in trouble of its own doesn't starve the others.
+fn find_endangered(
+  circuit: Circuit,
+  tolerances: Tolerances,
+  worst_if_fed: [Quality],
+  look_ahead_minutes: Int,
+) -> Size? {
+  proved require worst_if_fed.size == circuit.tanks.size
+
+  var worst_if_unfed: List<Quality>? = none
+  for at, tank in circuit.tanks {
+    danger = tolerances.row_for(tank.stock.grams_each).danger
+    if tank.stock.count == 0 or danger.breach(worst_if_fed[at]) is none { continue }
+
+    // This second forecast is seldom needed, so it isn't made until now.
+    unfed = worst_if_unfed.take() else worst_water(circuit, look_ahead_minutes)
+    if danger.loosened_for(unfed[at]).breach(worst_if_fed[at]) is not none { return at }
+    worst_if_unfed = unfed
+  }
+
+  none
 }
 
 // Returns the most that a tank could be given, going by how things are in it now.
@@ -73,7 +183,7 @@ fn offer(wanted: Int, tank: Tank, tolerances: Tolerances, climate: Climate) -> R
 
   appetite = tank.stock.appetite(row.full_gut_percent)
   if wanted > appetite {
-    return Ration { micrograms: appetite, verdict: :trimmed_to_appetite }
+    return Ration { micrograms: appetite, verdict: :trimmed(:appetite) }
   }
 
   Ration { micrograms: wanted, verdict: :in_full }
@@ -81,10 +191,7 @@ fn offer(wanted: Int, tank: Tank, tolerances: Tolerances, climate: Climate) -> R
 
 // Puts each ration in its tank, or fails and puts none.
 pub fn serve(edit circuit: Circuit, rations: [Ration]) fails Problem {
-  proved require rations.size == circuit.tanks.size
-  proved require every at, ration in rations {
-    ration.micrograms == 0 or circuit.tanks[at].stock.count > 0
-  }
+  proved require can_eat(circuit.tanks, rations)
 
   spec before = old circuit
 
@@ -117,4 +224,20 @@ pub fn serve(edit circuit: Circuit, rations: [Ration]) fails Problem {
   }
 }
 
+spec fn can_eat(tanks: [Tank], rations: [Ration]) -> Bool {
+  rations.size == tanks.size
+    and every at, ration in rations { ration.micrograms == 0 or tanks[at].stock.count > 0 }
+}
+
 spec fn total(rations: [Ration]) -> Int { rations.sum(ration => ration.micrograms) }
+
+proof fn total_at_most(rations: [Ration], wanted: [Int]) {
+  require rations.size == wanted.size
+  require every at, ration in rations { ration.micrograms <= wanted[at] }
+
+  claim total(rations) <= wanted.sum()
+
+  if rations.size > 0 {
+    total_at_most(rations[..rations.size - 1], wanted[..wanted.size - 1])
+  }
+}

@@ -28,15 +28,23 @@ pub fn Limits.breach(self, water: Quality) -> Measure? {
   claim (result is none) == is_within(water, self)
 
   if not water.oxygen >= @min_oxygen { return :oxygen }
-  @waste_breach(water)
-}
-
-pub fn Limits.waste_breach(self, water: Quality) -> Measure? {
   if not water.ammonia <= @max_ammonia { return :ammonia }
   if not water.free_ammonia <= @max_free_ammonia { return :free_ammonia }
   if not water.nitrite <= @max_nitrite { return :nitrite }
   if not water.nitrate <= @max_nitrate { return :nitrate }
   none
+}
+
+// Returns the limits, loosened just enough for this water to be within them.
+pub fn Limits.loosened_for(self, water: Quality) -> Limits {
+  worst = @worst_water().worst_with(water)
+  Limits {
+    min_oxygen: worst.oxygen,
+    max_ammonia: worst.ammonia,
+    max_free_ammonia: worst.free_ammonia,
+    max_nitrite: worst.nitrite,
+    max_nitrate: worst.nitrate,
+  }
 }
 
 // Returns the worst water that's within the limits.

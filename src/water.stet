@@ -52,6 +52,17 @@ pub data Quality {
   nitrate: F64,
 }
 
+// Returns the worse of the two for each measure.
+pub fn Quality.worst_with(self, other: Quality) -> Quality {
+  Quality {
+    oxygen: min(@oxygen, other.oxygen),
+    ammonia: max(@ammonia, other.ammonia),
+    free_ammonia: max(@free_ammonia, other.free_ammonia),
+    nitrite: max(@nitrite, other.nitrite),
+    nitrate: max(@nitrate, other.nitrate),
+  }
+}
+
 pub data Water { liters: F64, aeration_per_hour: F64, oxygen_mg_per_l: F64, waste: Waste }
 
 pub fn Water.quality(self, climate: Climate) -> Quality {
