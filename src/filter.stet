@@ -48,7 +48,12 @@ fn Colony.appetite_mg(self, food_mg: F64, habitat: Habitat) -> F64 {
   breath = habitat.oxygen_mg_per_l / (half_pace_oxygen + habitat.oxygen_mg_per_l)
   pace = habitat.climate.bacteria_pace * habitat.climate.bacteria_comfort * breath
   most_mg = @size * 1e3 / minutes_per_day * pace
-  most_mg * food_mg / (half_pace_food * habitat.liters + food_mg + most_mg)
+  half_mg = half_pace_food * habitat.liters
+
+  // This solves eaten = most * left / (half + left), where left = food - eaten. It's arranged so
+  // that rounding can't make the square root's argument negative.
+  root = ((food_mg - most_mg).powi(2) + half_mg * (half_mg + 2.0 * (food_mg + most_mg))).sqrt()
+  2.0 * most_mg * food_mg / (half_mg + food_mg + most_mg + root)
 }
 
 // The grams of nitrogen that each stage could convert in a day at 20 °C, if it lacked nothing. A

@@ -1,0 +1,176 @@
+// Compares the library with its equations, written out plainly in concentrations and stepped every
+// two seconds. This shares no code with the library, so it shows what the library's one-minute
+// steps and whole micrograms cost in accuracy.
+
+import /sturgeon { Farm, Outlet, Plan, Pump }
+import /src/filter { Capacity }
+import /src/plan { Conditions, FilterPlan, Fish, TankPlan, WaterPlan }
+import /src/stock { Diet }
+import /src/tolerance { Limits, Tolerance }
+import /src/water { Quality }
+
+// Amounts are in mg and liters, and times are in minutes.
+const step = 1.0 / 30.0
+const celsius = 18.0
+const ph = 7.2
+const saturation = 9.467
+const filter_liters = 8000.0
+const fresh_flow = 3.0
+
+data Pool { oxygen: F64 = 9.0, ammonia: F64 = 0.2, nitrite: F64 = 0.1, nitrate: F64 = 30.0 }
+
+data Basin {
+  liters: F64,
+  flow: F64,
+  inlet_oxygen: F64,
+  count: F64,
+  grams_each: F64,
+  stomach: F64 = 0.0,
+  intestine: F64 = 0.0,
+  pool: Pool = Pool {},
+}
+
+data Model {
+  basins: List<Basin>,
+  filter: Pool = Pool {},
+  first_g_per_day: F64 = 500.0,
+  second_g_per_day: F64 = 400.0,
+}
+
+fn Pool.move_toward(edit self, other: Pool, rate: F64) {
+  @oxygen += (other.oxygen - @oxygen) * rate * step
+  @ammonia += (other.ammonia - @ammonia) * rate * step
+  @nitrite += (other.nitrite - @nitrite) * rate * step
+  @nitrate += (other.nitrate - @nitrate) * rate * step
+}
+
+fn Model.tick(edit self) {
+  filter = @filter
+  fish_pace = F64(2.0).pow((celsius - 20.0) / 10.0)
+  for edit basin in @basins {
+    @filter.move_toward(basin.pool, basin.flow / filter_liters)
+    pumped = Pool { ..filter, oxygen: max(filter.oxygen, basin.inlet_oxygen) }
+    basin.pool.move_toward(pumped, basin.flow / basin.liters)
+
+    swallowed = basin.stomach * fish_pace / 240.0 * step
+    digested = basin.intestine * fish_pace / 240.0 * step
+    resting = basin.count * 110.0 / 60.0 * (basin.grams_each / 1000.0).pow(0.8) * fish_pace * step
+    basin.stomach -= swallowed
+    basin.intestine += swallowed - digested
+    basin.grams_each += digested / 1000.0 / 1.25 / basin.count
+    basin.pool.oxygen -= (resting + 0.25 * digested) / basin.liters
+    basin.pool.ammonia += 0.092 * 0.45 * digested / basin.liters
+  }
+
+  warmth = F64(1.07).pow(celsius - 20.0)
+  pace = warmth / (1.0 + F64(10.0).pow(6.2 - ph)) * filter.oxygen / (0.8 + filter.oxygen)
+  days = step / 1440.0
+  first_g = @first_g_per_day * pace * filter.ammonia / (1.0 + filter.ammonia) * days
+  second_g = @second_g_per_day * pace * filter.nitrite / (1.0 + filter.nitrite) * days
+  @first_g_per_day += 0.55 * first_g - 0.10 * warmth * @first_g_per_day * days
+  @second_g_per_day += 0.45 * second_g - 0.08 * warmth * @second_g_per_day * days
+
+  @filter.ammonia -= first_g * 1000.0 / filter_liters
+  @filter.nitrite += (first_g - second_g) * 1000.0 / filter_liters
+  @filter.nitrate += second_g * 1000.0 / filter_liters
+  @filter.oxygen -= (3.43 * first_g + 1.14 * second_g) * 1000.0 / filter_liters
+  @filter.oxygen += (saturation - filter.oxygen) * 10.0 / 60.0 * step
+
+  fresh = Pool { oxygen: saturation, ammonia: 0.0, nitrite: 0.0, nitrate: 0.0 }
+  @filter.move_toward(fresh, fresh_flow / filter_liters)
+}
+
+// Returns the same farm in the library, with limits that never hold back a meal.
+fn Model.farm(self) -> Farm {
+  water = WaterPlan {
+    liters: filter_liters,
+    oxygen_mg_per_l: 9.0,
+    ammonia_mg_per_l: 0.2,
+    nitrite_mg_per_l: 0.1,
+    nitrate_mg_per_l: 30.0,
+  }
+
+  lax = Limits {
+    min_oxygen: 0.0,
+    max_ammonia: 1e4,
+    max_free_ammonia: 1e4,
+    max_nitrite: 1e4,
+    max_nitrate: 1e4,
+  }
+
+  var tanks = List<TankPlan>(), outlets = List<Outlet>()
+  for tank, basin in @basins {
+    fish = Fish {
+      count: basin.count.to_int() else panic("it's whole"),
+      grams_each: basin.grams_each,
+    }
+
+    tanks.push(TankPlan {
+      water: WaterPlan { ..water, liters: basin.liters },
+      fish,
+      inlet_oxygen_mg_per_l: basin.inlet_oxygen,
+    })
+
+    outlets.push(Outlet { tank, liters_per_minute: basin.flow })
+  }
+
+  Farm(Plan {
+    tanks,
+    pumps: [Pump { outlets }],
+    filter: FilterPlan {
+      water: WaterPlan { ..water, aeration_per_hour: 10.0 },
+      capacity: Capacity {
+        ammonia_g_per_day: @first_g_per_day,
+        nitrite_g_per_day: @second_g_per_day,
+      },
+      max_g_per_day: 10_000.0,
+    },
+    tolerances: [Tolerance { from_grams: 0.0, full_gut_percent: 100.0, feeding: lax, danger: lax }],
+    diet: Diet { protein_percent: 45.0, conversion_ratio: 1.25 },
+    conditions: Conditions { celsius, ph, fresh_liters_per_day: fresh_flow * 1440.0 },
+    look_ahead_minutes: 0,
+  })
+}
+
+// The two agree to 1%, give or take 0.01 mg/L.
+fn expect_close(water: Quality, pool: Pool) {
+  for (found, wanted) in [
+    (water.oxygen, pool.oxygen),
+    (water.ammonia, pool.ammonia),
+    (water.nitrite, pool.nitrite),
+    (water.nitrate, pool.nitrate),
+  ] {
+    expect found.is_near(wanted, 0.01 * wanted + 0.01)
+  }
+}
+
+test "ten days of ever larger meals agree with the plain model at every hour" {
+  var model = Model {
+    basins: [
+      Basin { liters: 10_000.0, flow: 350.0, inlet_oxygen: 13.0, count: 400.0, grams_each: 1000.0 },
+      Basin { liters: 3000.0, flow: 200.0, inlet_oxygen: 0.0, count: 1500.0, grams_each: 40.0 },
+    ],
+  }
+
+  var farm = model.farm()
+  for hour in 0..240 {
+    if hour % 12 == 0 {
+      meals_mg = [1_500_000 + 10_000 * hour, 500_000]
+      _ = farm.feed(meals_mg.map(meal => meal * 1000))
+      for tank, meal in meals_mg { model.basins[tank].stomach += F64(meal) }
+    }
+
+    farm.advance(60)
+    for _ in 0..1800 { model.tick() }
+
+    expect_close(farm.read_filter().water, model.filter)
+    for tank, basin in model.basins {
+      expect_close(farm.read_tank(tank).water, basin.pool)
+      expect (farm.read_tank(tank).grams_each / basin.grams_each).is_near(1.0, 0.001)
+    }
+  }
+
+  capacity = farm.read_filter().capacity
+  expect (capacity.ammonia_g_per_day / model.first_g_per_day).is_near(1.0, 0.01)
+  expect (capacity.nitrite_g_per_day / model.second_g_per_day).is_near(1.0, 0.01)
+}
