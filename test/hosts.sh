@@ -10,3 +10,7 @@ compile() {
 
 compile tests
 dist/tests
+
+compile demo
+dist/demo > dist/demo.txt
+diff -u hosts/c/demo.txt dist/demo.txt
