@@ -14,3 +14,7 @@ dist/tests
 compile demo
 dist/demo > dist/demo.txt
 diff -u hosts/c/demo.txt dist/demo.txt
+
+compile large_farm
+dist/large_farm 1000 2
+dist/large_farm 4 365
