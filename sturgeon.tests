@@ -328,6 +328,15 @@ test "a meal is trimmed to the most tenths that the oxygen will bear" {
   expect worst_after(plan, [3_200_000_000, kilogram, 0], 0).oxygen < 6.0
 }
 
+test "a tank that can bear less than a tenth of its meal is still fed" {
+  var plan = careful_plan()
+  plan.pumps = [pump_to([(0, 130.0)])]
+  ration = Farm(plan).rations([4 * kilogram, 0, 0])[0]
+  expect 0 < ration.micrograms < 400_000_000
+  expect worst_after(plan, [ration.micrograms, 0, 0], 0).oxygen >= 6.0
+  expect worst_after(plan, [ration.micrograms * 3 / 2, 0, 0], 0).oxygen < 6.0
+}
+
 test "tanks share a weak filter equally" {
   var plan = careful_plan()
   plan.tanks[1] = plan.tanks[0]

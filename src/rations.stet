@@ -69,9 +69,6 @@ pub spec fn is_sensible(wanted: [Int], circuit: Circuit) -> Bool {
     and wanted.sum() <= circuit.room_in_books()
 }
 
-// A ration that's too much for the water is cut by a tenth of its first size at a time.
-const trim_steps = 10
-
 // Returns a ration for each tank, given the micrograms that are wanted for each. The whole round is
 // tried out together, so a tank's place in the list doesn't give it first call on the filter.
 pub fn decide(
@@ -104,8 +101,8 @@ pub fn decide(
       invariant every i, other in rations { other.micrograms <= offers[i].micrograms }
 
       if ration.micrograms > 0 and objections[at] is some(cause) {
-        cut = offers[at].micrograms.ceil_div(trim_steps)
-        ration = Ration { micrograms: max(ration.micrograms - cut, 0), verdict: :trimmed(cause) }
+        micrograms = next_smaller(ration.micrograms, offers[at].micrograms)
+        ration = Ration { micrograms, verdict: :trimmed(cause) }
         is_any_cut = true
       }
     }
@@ -113,6 +110,26 @@ pub fn decide(
     proof total_at_most(rations, wanted)
     if not is_any_cut { return rations }
   }
+}
+
+// Cuts a ration by a tenth of what was first offered. Small rations lose only a third at a time, or
+// a tank that can never bear a whole tenth would never be fed. Under a hundredth, it gives up.
+fn next_smaller(ration: Micrograms, offered: Micrograms) -> Micrograms {
+  proved require 0 < ration <= offered
+
+  claim result < ration
+
+  smaller = ration - min(offered.ceil_div(10), ration.ceil_div(3))
+  if smaller < offered / 100 { 0 } else { smaller }
+}
+
+test next_smaller {
+  1000, 1000 => 900
+  300, 1000  => 200
+  200, 1000  => 133
+  15, 1000   => 10
+  14, 1000   => 0
+  1, 1       => 0
 }
 
 // Tries out some rations, and returns the reason to cut each one, if it has any.
