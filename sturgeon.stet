@@ -40,7 +40,14 @@ pub type Farm {
   tolerances: Tolerances,
   look_ahead_minutes: Int,
 }
+  // The limits stay those that the farm gave.
+  claim every method { identical(@tolerances, old @tolerances) }
+  // The head count changes only when the farm says that fish came or went.
+  claim every method except [add_fish, remove_fish] {
+    @circuit.books.fish == old @circuit.books.fish
+  }
 
+// Starts a farm. It keeps its own copy of the plan.
 export fn Farm.new(plan: Plan) -> Farm fails Problem {
   claim if succeeds { identical(result.tolerances.rows, plan.tolerances) }
 
@@ -209,6 +216,8 @@ export fn Farm.add_fish(edit self, tank: Int, fish: Fish) fails Problem {
       and @circuit.books.fish == old @circuit.books.fish + fish.count
   }
 
+  claim every other: Int { other == tank or @fish(other) == (old self).fish(other) }
+
   at = @checked_tank(tank)
   stock = fish.build()
   if stock.count > max_fish - @circuit.books.fish { fail :too_much }
@@ -224,6 +233,8 @@ export fn Farm.remove_fish(edit self, tank: Int, count: Int) fails Problem {
     @fish(tank) == (old self).fish(tank) - count
       and @circuit.books.fish == old @circuit.books.fish - count
   }
+
+  claim every other: Int { other == tank or @fish(other) == (old self).fish(other) }
 
   netted = @checked_count(tank, count)
   @circuit.remove_fish(tank, netted)
@@ -266,6 +277,11 @@ export fn Farm.read_tank(self, tank: Int) -> TankReading fails Problem {
   claim succeeds == @has_tank(tank)
   claim if succeeds {
     result.fish == @fish(tank) and result.undigested == @undigested(tank)
+  }
+
+  // This is the same water that `feed` judges.
+  claim if succeeds {
+    identical(result.water, @circuit.tanks[tank].water.quality(@circuit.climate))
   }
 
   found = @circuit.tanks[@checked_tank(tank)]
