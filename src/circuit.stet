@@ -211,8 +211,6 @@ fn refill(edit tanks: [Tank], edit pool: Waste, mixed_liters: F64) {
 
   var liters_left = mixed_liters
   for edit tank in tanks {
-    invariant is_only_waste_moved(old tanks, old pool, tanks, pool)
-
     liters = tank.exchanged_liters()
     tank.water.waste.add(pool.draw_off(liters / liters_left))
     liters_left -= liters

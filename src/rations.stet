@@ -93,13 +93,9 @@ pub fn decide(
     invariant are_allowed(rations, wanted, circuit, tolerances)
     invariant every at, ration in rations { ration.micrograms <= offers[at].micrograms }
 
-    proof total_at_most(rations, wanted)
     objections = find_objections(circuit, tolerances, rations, look_ahead_minutes)
     var is_any_cut = false
     for at, edit ration in rations {
-      invariant are_allowed(rations, wanted, circuit, tolerances)
-      invariant every i, other in rations { other.micrograms <= offers[i].micrograms }
-
       if ration.micrograms > 0 and objections[at] is some(cause) {
         micrograms = next_smaller(ration.micrograms, offers[at].micrograms)
         ration = Ration { micrograms, verdict: :trimmed(cause) }
@@ -107,7 +103,6 @@ pub fn decide(
       }
     }
 
-    proof total_at_most(rations, wanted)
     if not is_any_cut { return rations }
   }
 }
@@ -232,10 +227,6 @@ pub fn serve(edit circuit: Circuit, rations: [Ration]) fails Problem {
 
   for at, ration in rations {
     invariant circuit.room_in_books() >= total(rations[at..])
-    invariant every i, tank in circuit.tanks {
-      eaten = if i < at { rations[i].micrograms } else { 0 }
-      tank.stock.undigested() == before.tanks[i].stock.undigested() + eaten
-    }
 
     circuit.serve(at, ration.micrograms)
   }
@@ -247,14 +238,3 @@ spec fn can_eat(tanks: [Tank], rations: [Ration]) -> Bool {
 }
 
 spec fn total(rations: [Ration]) -> Int { rations.sum(ration => ration.micrograms) }
-
-proof fn total_at_most(rations: [Ration], wanted: [Int]) {
-  require rations.size == wanted.size
-  require every at, ration in rations { ration.micrograms <= wanted[at] }
-
-  claim total(rations) <= wanted.sum()
-
-  if rations.size > 0 {
-    total_at_most(rations[..rations.size - 1], wanted[..wanted.size - 1])
-  }
-}

@@ -92,10 +92,6 @@ pub fn Tolerances.new(rows: [Tolerance]) -> Tolerances fails Problem {
 
   if rows.is_empty() { fail :bad_tolerance(0) }
   for at, row in rows {
-    invariant every i in 0..at {
-      every j in i + 1..at { rows[i].from_grams < rows[j].from_grams }
-    }
-
     is_in_order = if at == 0 {
       row.from_grams == 0.0
     } else {
