@@ -95,6 +95,13 @@ test "warmer water leaves less oxygen" {
   expect warm.read_tank(0).water.oxygen < cool.read_tank(0).water.oxygen - 1.0
 }
 
+test "changed conditions are just as if they had been planned" {
+  conditions = Conditions { celsius: 15.0, ph: 8.0, fresh_liters_per_day: 9000.0 }
+  var farm = Farm(small_plan())
+  farm.set_conditions(conditions)
+  expect farm == Farm(Plan { ..small_plan(), conditions })
+}
+
 fn problem_with(plan: Plan) -> Problem? {
   _ = Farm(plan) catch problem { return problem }
   none
