@@ -11,6 +11,8 @@
   on the minutes.
 - **Mixed sizes?** A tank has one mean weight, as if its fish were graded. If fry are put in with
   adults, the table's row for their mean applies to them all.
+- **Probes and restarts?** The spec mentions neither. The water is measured only at the start, and a
+  farm can't be saved. One that's rebuilt from its readings begins with empty guts.
 
 ## Rules that must always hold
 1. No meal goes into a tank whose oxygen or waste is beyond the farm's limits.
@@ -19,3 +21,41 @@
 4. A tank never gets more feed than I asked for, and I'm told just what it got.
 5. If I'm told that a tank has so many minutes without a pump, it has at least that many.
 6. A call that's refused changes nothing, and a bad number never brings down my program.
+
+## Other rules
+**Meals**
+- Water that's exactly at a limit is within it. Waste means total ammonia, free ammonia, nitrite and
+  nitrate, and any one of them can withhold a meal.
+- A meal is first trimmed to the room in the fishes' guts, by the table's `full_gut_percent`.
+- It's then cut until its tank stays within the feeding limits for the plan's `look_ahead_minutes`.
+  Each cut is a tenth of the meal, or a third of what's left if that's less. Under a hundredth, the
+  tank gets nothing. The reason that's given is the one for the last cut.
+- If the round would take any tank's fish beyond a danger limit, or further beyond it than they'd go
+  anyway, every meal in the round is cut.
+- Tanks with the same limits share a weak filter evenly. Fish with stricter limits lose their meals
+  first.
+- The look-ahead uses the limits for the fishes' present size, and assumes no later meals and no
+  change to the pumps. Feed that's withheld or trimmed isn't owed later.
+
+**Minutes available**
+- They run until any measure passes a danger limit, with no more meals served. Aerators keep running,
+  even if every pump stops, but an inlet's oxygenator does nothing without flow.
+- A tank with no fish, or one that outlasts the horizon, gets the horizon and no cause.
+
+**Fish**
+- Fish never die or lose weight by themselves, and they breathe as fast in poor water as in good. The
+  farm reports deaths with `remove_fish`.
+- Only digested feed makes ammonia. Solids, carbon dioxide and alkalinity aren't followed.
+- A move carries no water, and moving no fish is allowed.
+
+**Water and the filter**
+- Every tank overflows into the one filter. Fresh water enters there, clean and saturated with oxygen
+  at sea level. Temperature and pH are the same everywhere, and stay as the farm sets them.
+- Each stage of the filter is kept between 0.2% of `max_g_per_day` and all of it, even if the plan's
+  starting capacity is outside that.
+
+**Input**
+- The tolerance table has to start from 0 g and go up, and no danger limit may be stricter than its
+  feeding limit.
+- A number outside its range in src/problem.stet is refused. So are more than a trillion fish, and
+  more than a million tonnes of feed and starting waste in a farm's life.
