@@ -40,6 +40,10 @@ pub type Farm {
   tolerances: Tolerances,
   look_ahead_minutes: Int,
 }
+  // The water that a tank gets is never out of date with the pumps.
+  claim has_flows_of(@circuit, @pumps)
+  // No pump starts or stops by itself.
+  claim every method except [set_pump] { identical(@pumps, old @pumps) }
   // The limits stay those that the farm gave.
   claim every method { identical(@tolerances, old @tolerances) }
   // The head count changes only when the farm says that fish came or went.
@@ -50,6 +54,7 @@ pub type Farm {
 // Starts a farm. It keeps its own copy of the plan.
 export fn Farm.new(plan: Plan) -> Farm fails Problem {
   claim if succeeds { identical(result.tolerances.rows, plan.tolerances) }
+  claim if succeeds { identical(result.pumps, plan.pumps) }
 
   diet = Diet {
     protein_percent: Quantity.protein_percent.checked(plan.diet.protein_percent),
@@ -75,15 +80,8 @@ export fn Farm.new(plan: Plan) -> Farm fails Problem {
   look_ahead_minutes = plan.look_ahead_minutes
   if look_ahead_minutes < 0 { fail :negative }
 
-  var farm = Farm {
-    circuit,
-    pumps: plan.pumps,
-    tolerances: Tolerances(plan.tolerances),
-    look_ahead_minutes,
-  }
-
-  farm.update_flows()
-  farm
+  set_flows(edit circuit, plan.pumps)
+  Farm { circuit, pumps: plan.pumps, tolerances: Tolerances(plan.tolerances), look_ahead_minutes }
 }
 
 // Lets some time pass. It makes no difference how the minutes are split between calls.
@@ -100,10 +98,19 @@ export fn Farm.advance(edit self, minutes: Int) fails Problem {
 export fn Farm.set_pump(edit self, pump: Int, is_running: Bool) fails Problem {
   claim fails == (not 0 <= pump < old @pumps.size)
   claim if fails { identical(self, old self) }
+  claim @pumps.size == old @pumps.size
+  claim if succeeds {
+    every at, was in old @pumps {
+      identical(
+        @pumps[at],
+        if at == pump { Pump { ..was, is_stopped: not is_running } } else { was },
+      )
+    }
+  }
 
   if not 0 <= pump < @pumps.size { fail :no_such_pump(pump) }
   @pumps[pump].is_stopped = not is_running
-  @update_flows()
+  set_flows(edit @circuit, @pumps)
 }
 
 // Returns how long each tank would last if these pumps stopped now, and no more meals were served.
@@ -120,11 +127,22 @@ export fn Farm.minutes_available(self, stopped: [Int], horizon: Int) -> List<Res
   outlook.reserves(trial.circuit, @tolerances, horizon)
 }
 
-fn Farm.update_flows(edit self) {
-  for tank in 0..@circuit.tanks.size { @circuit.set_flow(tank, flow_to(tank, @pumps)) }
+fn set_flows(edit circuit: Circuit, pumps: [Pump]) {
+  claim has_flows_of(circuit, pumps)
+
+  for tank in 0..circuit.tanks.size { circuit.set_flow(tank, flow_to(tank, pumps)) }
+}
+
+spec fn has_flows_of(circuit: Circuit, pumps: [Pump]) -> Bool {
+  every at, tank in circuit.tanks { identical(tank.liters_per_minute, flow_to(at, pumps)) }
 }
 
 fn flow_to(tank: Int, pumps: [Pump]) -> F64 {
+  // Nothing comes from a pump that's stopped, or down another tank's pipe.
+  claim if pumps.all(pump => pump.is_stopped or pump.outlets.all(outlet => outlet.tank != tank)) {
+    result == 0.0
+  }
+
   var liters_per_minute = 0.0
   for pump in pumps {
     for outlet in pump.outlets {

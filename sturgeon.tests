@@ -79,6 +79,24 @@ test "a tank gets the flow of each of its pumps that's running" {
   expect farm == Farm(small_plan())
 }
 
+test "a pump that the plan has stopped sends nothing until it's started" {
+  var plan = small_plan(), switched_off = Farm(small_plan())
+  plan.pumps[0].is_stopped = true
+  switched_off.set_pump(0, false)
+
+  var farm = Farm(plan)
+  expect farm.readings().map(tank => tank.liters_per_minute) == [0.0, 150.0, 200.0]
+  expect farm.minutes_available([], 600)[0] == suffocates(81)
+  expect farm == switched_off
+  farm.set_pump(0, true)
+  expect farm == Farm(small_plan())
+}
+
+test "two outlets from one pump to one tank add up" {
+  farm = Farm(Plan { ..small_plan(), pumps: [pump_to([(1, 100.0), (0, 5.0), (1, 20.0)])] })
+  expect farm.readings().map(tank => tank.liters_per_minute) == [5.0, 120.0, 0.0]
+}
+
 test "it makes no difference how the minutes are split" (first: u8, second: u8) {
   var whole = Farm(small_plan()), split = Farm(small_plan())
   whole.advance(Int(first) + second)
