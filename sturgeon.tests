@@ -330,7 +330,8 @@ test "a pump that has already stopped stays stopped in the forecast" {
 
 fn careful_plan() -> Plan { Plan { ..small_plan(), look_ahead_minutes: 720 } }
 
-// Serves the meals with no look ahead, and returns the worst water that a tank has in 12 hours.
+// Serves the meals with no look ahead, and returns the worst water that a tank has in 12 hours. It
+// doesn't use `worst_with`, since the trimming that it checks does.
 fn worst_after(plan: Plan, meals: [Int], tank: Int) -> Quality {
   var farm = Farm(Plan { ..plan, look_ahead_minutes: 0 })
   _ = farm.feed(meals)
@@ -338,10 +339,39 @@ fn worst_after(plan: Plan, meals: [Int], tank: Int) -> Quality {
   var worst = farm.read_tank(tank).water
   for _ in 0..720 {
     farm.advance(1)
-    worst = worst.worst_with(farm.read_tank(tank).water)
+    water = farm.read_tank(tank).water
+    if water.oxygen < worst.oxygen { worst.oxygen = water.oxygen }
+    if water.ammonia > worst.ammonia { worst.ammonia = water.ammonia }
+    if water.free_ammonia > worst.free_ammonia { worst.free_ammonia = water.free_ammonia }
+    if water.nitrite > worst.nitrite { worst.nitrite = water.nitrite }
+    if water.nitrate > worst.nitrate { worst.nitrate = water.nitrate }
   }
 
   worst
+}
+
+// Sets one limit so low that 2 kg of feed in tank 0 would take its water beyond it. A waste would
+// pass it in tank 1 too.
+fn Limits.tighten(edit self, measure: Measure) {
+  match measure {
+    :oxygen => @min_oxygen = 8.0
+    :ammonia => @max_ammonia = 0.15
+    :free_ammonia => @max_free_ammonia = 0.0008
+    :nitrite => @max_nitrite = 0.1
+    :nitrate => @max_nitrate = 0.5
+  }
+}
+
+test "a meal is trimmed for any one measure that it would take beyond its limit" {
+  measure = each(Measure.all)
+  var plan = careful_plan()
+  plan.tolerances[1].feeding.tighten(measure)
+  limits = plan.tolerances[1].feeding
+
+  ration = Farm(plan).rations([2 * kilogram, 0, 0])[0]
+  expect ration.micrograms > 0 and ration.verdict == :trimmed(:water(measure))
+  expect limits.breach(worst_after(plan, [ration.micrograms, 0, 0], 0)) is none
+  expect limits.breach(worst_after(plan, [ration.micrograms + kilogram / 5, 0, 0], 0)) == measure
 }
 
 test "a meal is trimmed to the most tenths that the oxygen will bear" {
@@ -393,4 +423,27 @@ test "hardy fish aren't fed so much that the fry next door are endangered" {
   expect ration.verdict == :trimmed(:other_tank(1))
   expect worst_after(plan, [ration.micrograms, 0, 0], 1).nitrite <= 0.1
   expect worst_after(plan, [ration.micrograms + kilogram / 5, 0, 0], 1).nitrite > 0.1
+}
+
+test "a round is trimmed for any one waste that would endanger another tank's fish" {
+  measure = each(Measure.ammonia, :free_ammonia, :nitrite, :nitrate)
+  var plan = careful_plan()
+  plan.tolerances[0].feeding.tighten(measure)
+  plan.tolerances[0].danger.tighten(measure)
+  limits = plan.tolerances[0].danger
+
+  ration = Farm(plan).rations([2 * kilogram, 0, 0])[0]
+  expect ration.micrograms > 0 and ration.verdict == :trimmed(:other_tank(1))
+  expect limits.breach(worst_after(plan, [ration.micrograms, 0, 0], 1)) is none
+  expect limits.breach(worst_after(plan, [ration.micrograms + kilogram / 5, 0, 0], 1)) == measure
+}
+
+test "a round isn't served if it would add to the danger that another tank is in" {
+  var plan = careful_plan()
+  plan.tanks[0].water.nitrate_mg_per_l = 100.0
+  plan.tolerances[0].feeding.max_nitrate = 10.0
+  plan.tolerances[0].danger.max_nitrate = 10.0
+  expect worst_after(plan, [0, 0, 0], 1).nitrate > 10.0
+  expect Farm(plan).rations([kilogram, 0, 0])[0]
+    == Ration { micrograms: 0, verdict: :trimmed(:other_tank(1)) }
 }

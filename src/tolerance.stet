@@ -23,6 +23,15 @@ pub spec fn is_within(water: Quality, limits: Limits) -> Bool {
     and water.nitrate <= limits.max_nitrate
 }
 
+// Says that each measure is within its limit, or else no worse than it is in `anyway`.
+pub spec fn is_excused(water: Quality, limits: Limits, anyway: Quality) -> Bool {
+  (water.oxygen >= limits.min_oxygen or water.oxygen >= anyway.oxygen)
+    and (water.ammonia <= limits.max_ammonia or water.ammonia <= anyway.ammonia)
+    and (water.free_ammonia <= limits.max_free_ammonia or water.free_ammonia <= anyway.free_ammonia)
+    and (water.nitrite <= limits.max_nitrite or water.nitrite <= anyway.nitrite)
+    and (water.nitrate <= limits.max_nitrate or water.nitrate <= anyway.nitrate)
+}
+
 // Returns the first measure that's beyond its limit. A NaN would count as beyond it.
 pub fn Limits.breach(self, water: Quality) -> Measure? {
   claim (result is none) == is_within(water, self)
@@ -37,6 +46,11 @@ pub fn Limits.breach(self, water: Quality) -> Measure? {
 
 // Returns the limits, loosened just enough for this water to be within them.
 pub fn Limits.loosened_for(self, water: Quality) -> Limits {
+  // They let nothing through but what's within the old limits, or no worse than this water.
+  claim every other: Quality {
+    if is_within(other, result) { is_excused(other, self, water) }
+  }
+
   worst = @worst_water().worst_with(water)
   Limits {
     min_oxygen: worst.oxygen,

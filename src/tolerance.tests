@@ -58,3 +58,19 @@ test "a maximum can be left open" {
   open = Limits { ..feeding, max_nitrate: F64.infinity() }
   expect Tolerances([Tolerance { ..row_from(0.0), feeding: open, danger: open }]).rows.size == 1
 }
+
+test "only the limit that the water is beyond is loosened, and only as far as the water" {
+  var water = Quality { oxygen: 9.0, ammonia: 0.0, free_ammonia: 0.0, nitrite: 0.0, nitrate: 0.0 }
+  var loosened = feeding
+  expect feeding.loosened_for(water) == feeding
+
+  match each(Measure.all) {
+    :oxygen => (water.oxygen, loosened.min_oxygen) = (4.0, 4.0)
+    :ammonia => (water.ammonia, loosened.max_ammonia) = (3.0, 3.0)
+    :free_ammonia => (water.free_ammonia, loosened.max_free_ammonia) = (0.5, 0.5)
+    :nitrite => (water.nitrite, loosened.max_nitrite) = (7.0, 7.0)
+    :nitrate => (water.nitrate, loosened.max_nitrate) = (200.0, 200.0)
+  }
+
+  expect feeding.loosened_for(water) == loosened
+}

@@ -2,6 +2,7 @@
 
 import ./amounts { Micrograms, max_micrograms, milligrams, portion }
 import ./climate { Climate }
+import ./tolerance { Limits, is_within }
 
 // Each kind of waste is counted by its nitrogen, which stays the same as one turns into the next.
 pub data Waste { ammonia: Micrograms = 0, nitrite: Micrograms = 0, nitrate: Micrograms = 0 }
@@ -54,6 +55,11 @@ pub data Quality {
 
 // Returns the worse of the two for each measure.
 pub fn Quality.worst_with(self, other: Quality) -> Quality {
+  // So it can stand for both of them, whatever the limits are.
+  claim every limits: Limits {
+    is_within(result, limits) == (is_within(self, limits) and is_within(other, limits))
+  }
+
   Quality {
     oxygen: min(@oxygen, other.oxygen),
     ammonia: max(@ammonia, other.ammonia),

@@ -42,3 +42,10 @@ test "aeration brings water to saturation from either side" {
   for _ in 0..300 { water.use_oxygen(0.0, water.aeration(mild)) }
   expect water.oxygen_mg_per_l.is_near(mild.oxygen_saturation, 1e-6)
 }
+
+test "the worst of two waters has the lower oxygen, and the higher of each waste" {
+  first = Quality { oxygen: 5.0, ammonia: 1.0, free_ammonia: 0.02, nitrite: 0.3, nitrate: 90.0 }
+  second = Quality { oxygen: 8.0, ammonia: 2.0, free_ammonia: 0.01, nitrite: 0.4, nitrate: 80.0 }
+  worst = Quality { oxygen: 5.0, ammonia: 2.0, free_ammonia: 0.02, nitrite: 0.4, nitrate: 90.0 }
+  expect first.worst_with(second) == worst and second.worst_with(first) == worst
+}
