@@ -11,6 +11,10 @@
   on the minutes.
 - **Mixed sizes?** A tank has one mean weight, as if its fish were graded. If fry are put in with
   adults, the table's row for their mean applies to them all.
+- **How long may one call run?** The spec sets no limit on minutes, but each is stepped, so a wild
+  number would hang the caller. `advance` refuses more than 366 days at once, and a plan can't look
+  more than 30 days ahead. A `horizon` beyond 366 days is cut to that and not refused, since it's a
+  fair way to ask for as long as possible, and the answer still keeps rule 5.
 - **Probes and restarts?** The spec mentions neither. The water is measured only at the start, and a
   farm can't be saved. One that's rebuilt from its readings begins with empty guts.
 
@@ -40,7 +44,8 @@
 **Minutes available**
 - They run until any measure passes a danger limit, with no more meals served. Aerators keep running,
   even if every pump stops, but an inlet's oxygenator does nothing without flow.
-- A tank with no fish, or one that outlasts the horizon, gets the horizon and no cause.
+- A tank with no fish, or one that outlasts the horizon, gets the horizon and no cause. The horizon
+  is never more than 366 days.
 
 **Fish**
 - Fish never die or lose weight by themselves, and they breathe as fast in poor water as in good. The
@@ -58,4 +63,5 @@
 - The tolerance table has to start from 0 g and go up, and no danger limit may be stricter than its
   feeding limit.
 - A number outside its range in src/problem.stet is refused. So are more than a trillion fish, and
-  more than a million tonnes of feed and starting waste in a farm's life.
+  more than a million tonnes of feed and starting waste in a farm's life, more than 366 days in one
+  `advance`, and a `look_ahead_minutes` of more than 30 days.

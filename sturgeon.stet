@@ -9,7 +9,7 @@ import ./src/circuit { Books, Circuit }
 import ./src/filter { Capacity }
 import ./src/outlook { Reserve }
 import ./src/plan { Conditions, FilterPlan, Fish, TankPlan }
-import ./src/problem { Problem, Quantity }
+import ./src/problem { Problem, Quantity, checked_minutes, max_look_ahead_minutes, max_minutes }
 import ./src/rations { Ration, are_allowed, is_fit_to_feed, is_sensible }
 import ./src/stock { Count, Diet, max_fish, share_of }
 import ./src/tolerance { Tolerance, Tolerances }
@@ -30,7 +30,7 @@ pub data Plan {
   diet: Diet,
   conditions: Conditions,
   // How far ahead each round of meals is tried out. At 20 °C, 720 covers a meal's peak, and colder
-  // water needs longer. With 0, rations are trimmed only to appetite.
+  // water needs longer. With 0, rations are trimmed only to appetite. The most is 43200 (30 days).
   look_ahead_minutes: Int,
 }
 
@@ -40,6 +40,7 @@ pub type Farm {
   tolerances: Tolerances,
   look_ahead_minutes: Int,
 }
+  claim 0 <= @look_ahead_minutes <= max_look_ahead_minutes
   // The water that a tank gets is never out of date with the pumps.
   claim has_flows_of(@circuit, @pumps)
   // No pump starts or stops by itself.
@@ -77,21 +78,19 @@ export fn Farm.new(plan: Plan) -> Farm fails Problem {
     }
   }
 
-  look_ahead_minutes = plan.look_ahead_minutes
-  if look_ahead_minutes < 0 { fail :negative }
-
+  look_ahead_minutes = checked_minutes(plan.look_ahead_minutes, max_look_ahead_minutes)
   set_flows(edit circuit, plan.pumps)
   Farm { circuit, pumps: plan.pumps, tolerances: Tolerances(plan.tolerances), look_ahead_minutes }
 }
 
-// Lets some time pass. It makes no difference how the minutes are split between calls.
+// Lets some time pass, up to 527040 minutes (366 days). It makes no difference how the minutes are
+// split between calls.
 export fn Farm.advance(edit self, minutes: Int) fails Problem {
-  claim fails == (minutes < 0)
+  claim succeeds == (0 <= minutes <= max_minutes)
   claim if fails { identical(self, old self) }
   claim every tank: Int { @fish(tank) == (old self).fish(tank) }
 
-  if minutes < 0 { fail :negative }
-  for _ in 0..minutes { @circuit.step() }
+  for _ in 0..checked_minutes(minutes, max_minutes) { @circuit.step() }
 }
 
 // Starts or stops a pump.
@@ -115,7 +114,7 @@ export fn Farm.set_pump(edit self, pump: Int, is_running: Bool) fails Problem {
 
 // Returns how long each tank would last if these pumps stopped now, and no more meals were served.
 // Name one pump for a breakdown, all of them for a power cut, or none for things as they are. It
-// looks no further ahead than `horizon` minutes.
+// looks no further ahead than `horizon` minutes, and never more than 527040 (366 days).
 export fn Farm.minutes_available(self, stopped: [Int], horizon: Int) -> List<Reserve>
     fails Problem {
   claim if succeeds { result.size == @circuit.tanks.size }
@@ -124,7 +123,7 @@ export fn Farm.minutes_available(self, stopped: [Int], horizon: Int) -> List<Res
 
   var trial = copy self
   for pump in stopped { trial.set_pump(pump, is_running: false) }
-  outlook.reserves(trial.circuit, @tolerances, horizon)
+  outlook.reserves(trial.circuit, @tolerances, min(horizon, max_minutes))
 }
 
 fn set_flows(edit circuit: Circuit, pumps: [Pump]) {

@@ -176,6 +176,18 @@ test "a call about something that isn't there is refused" {
   expect farm.advance(-1) fails :negative
 }
 
+test "a call can advance a leap year, a plan can look 30 days ahead, and any more is refused" {
+  var farm = Farm(Plan { ..small_plan(), tanks: [], pumps: [], look_ahead_minutes: 43_200 })
+  expect farm.advance(527_040) succeeds
+  for minutes in [527_041, Int.max_value()] {
+    expect farm.advance(minutes) fails :too_many_minutes(527_040)
+  }
+
+  for look_ahead_minutes in [43_201, Int.max_value()] {
+    expect Farm(Plan { ..small_plan(), look_ahead_minutes }) fails :too_many_minutes(43_200)
+  }
+}
+
 const kilogram = 1_000_000_000
 
 test "moved fish take their weight and their undigested feed along" {
@@ -294,6 +306,12 @@ test "the horizon is the last minute that's looked at" {
   expect farm.minutes_available([0], 81)[0] == lasts(81)
   expect farm.minutes_available([0], 82)[0] == suffocates(81)
   expect farm.minutes_available([0, 1], Int.max_value())[1] == suffocates(149)
+}
+
+test "a horizon beyond a year is cut to a year, so that a tank that lasts can't hang the call" {
+  farm = Farm(small_plan())
+  expect farm.minutes_available([0], Int.max_value())
+    == [suffocates(81), lasts(527_040), lasts(527_040)]
 }
 
 test "fish that are digesting have fewer minutes" {

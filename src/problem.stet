@@ -16,6 +16,14 @@ pub table Quantity  | low: F64 | high: F64 {
   grams_each        | 0.001    | 1e7
 }
 
+// Time is stepped a minute at a time, so these keep a wild number from hanging the caller. One call
+// can advance or forecast a leap year.
+pub const max_minutes = 366 * 24 * 60
+
+// A round of meals is tried out many times, so it gets less. Even at 0 °C, a meal is all but
+// digested in a week.
+pub const max_look_ahead_minutes = 30 * 24 * 60
+
 pub type Problem =
   // A number is outside its range, or isn't a number.
   | out_of_range(Quantity)
@@ -32,6 +40,8 @@ pub type Problem =
   | bad_tolerance(Int)
   // The farm would have over a trillion fish, or a million tonnes of feed and waste in its books.
   | too_much
+  // The most that's allowed is this many.
+  | too_many_minutes(Int)
 
 // Returns a line for a person to read.
 export fn describe(problem: Problem) -> Text {
@@ -45,6 +55,7 @@ export fn describe(problem: Problem) -> Text {
     :wrong_meal_count => "there has to be one meal for each tank"
     :bad_tolerance(row) => "tolerance row {row} is missing, out of order, or has a bad limit"
     :too_much => "that's more fish, feed or waste than the farm's books can count"
+    :too_many_minutes(most) => "that's more than the limit of {most} minutes"
   }
 }
 
@@ -52,4 +63,11 @@ export fn describe(problem: Problem) -> Text {
 pub fn Quantity.checked(self, value: F64) -> F64 fails Problem {
   if not @low <= value <= @high { fail :out_of_range(self) }
   value
+}
+
+// Returns the minutes if they're from 0 to `most`.
+pub fn checked_minutes(minutes: Int, most: Int) -> Int fails Problem {
+  if minutes < 0 { fail :negative }
+  if minutes > most { fail :too_many_minutes(most) }
+  minutes
 }

@@ -3,9 +3,11 @@
 #include <stdio.h>
 #include <stdlib.h>
 #include <string.h>
+#include <unistd.h>
 #include "sturgeon.h"
 
 #define GRAM INT64_C(1000000)
+#define YEAR (366 * 24 * 60)
 #define EXPECT(condition) expect(condition, #condition, __LINE__)
 
 static void expect(bool is_true, const char *condition, int line) {
@@ -133,11 +135,29 @@ static void test_bad_numbers_come_back_as_problems(void) {
   sturgeon_drop_Farm(&farm);
 }
 
+static void test_no_number_of_minutes_hangs_a_call(void) {
+  alarm(60);  // If a call does hang, this ends the tests. They take well under a second.
+  sturgeon_Farm farm = new_farm();
+  sturgeon_NothingOrProblem outcome = sturgeon_Farm_advance(&farm, INT64_MAX);
+  EXPECT(is_refused(outcome, sturgeon_Problem_too_many_minutes) && outcome.failed.too_many_minutes == YEAR);
+
+  int64_t stopped[] = {0};
+  sturgeon_ReserveListOrProblem outlook = sturgeon_Farm_minutes_available(&farm, (sturgeon_IntSlice){stopped, 1}, INT64_MAX);
+  EXPECT(outlook.kind == sturgeon_ReserveListOrProblem_ok && outlook.ok.data[0].minutes == 81);
+  EXPECT(!outlook.ok.data[1].runs_out.is_some && outlook.ok.data[1].minutes == YEAR);
+  sturgeon_drop_ReserveList(&outlook.ok);
+
+  EXPECT(is_done(sturgeon_Farm_advance(&farm, YEAR)));
+  sturgeon_drop_Farm(&farm);
+  alarm(0);
+}
+
 int main(void) {
   test_a_stopped_pump_starves_only_its_own_tank();
   test_a_meal_is_withheld_from_a_tank_that_lacks_oxygen();
   test_the_minutes_available_come_true();
   test_fish_are_counted_exactly();
   test_bad_numbers_come_back_as_problems();
+  test_no_number_of_minutes_hangs_a_call();
   puts("The C tests passed.");
 }
