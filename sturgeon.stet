@@ -45,17 +45,55 @@ pub type Farm {
   claim has_flows_of(@circuit, @pumps)
   // No pump starts or stops by itself.
   claim every method except [set_pump] { identical(@pumps, old @pumps) }
-  // The limits stay those that the farm gave.
-  claim every method { identical(@tolerances, old @tolerances) }
+  // A call that's refused changes nothing.
+  claim every method {
+    if fails { identical(self, old self) }
+  }
+  // The limits stay those that the farm gave, and so do the look-ahead and the diet.
+  claim every method {
+    identical(@tolerances, old @tolerances)
+      and @look_ahead_minutes == old @look_ahead_minutes
+      and identical(@circuit.diet, old @circuit.diet)
+  }
+  claim every method except [set_conditions] {
+    identical(@circuit.climate, old @circuit.climate)
+      and identical(@circuit.fresh_liters_per_day, old @circuit.fresh_liters_per_day)
+  }
+  // Only time changes the water or the filter. So fish that are moved carry no water.
+  claim every method except [advance] { has_same_water(@circuit, old @circuit) }
   // The head count changes only when the farm says that fish came or went.
   claim every method except [add_fish, remove_fish] {
     @circuit.books.fish == old @circuit.books.fish
   }
+  // Changing a pump or the conditions does nothing to the fish until time passes.
+  claim every method except [advance, feed, move_fish, add_fish, remove_fish] {
+    every at, tank in @circuit.tanks { identical(tank.stock, (old @circuit.tanks)[at].stock) }
+  }
+  // Feed gets in only through `feed`, and is taken out only in fish that leave.
+  claim every method except [feed] { @circuit.books.feed_served == old @circuit.books.feed_served }
+  claim every method except [remove_fish] {
+    @circuit.books.feed_taken_out == old @circuit.books.feed_taken_out
+  }
+
+spec fn has_same_water(circuit: Circuit, before: Circuit) -> Bool {
+  identical(circuit.filter, before.filter)
+    and circuit.tanks.size == before.tanks.size
+    and every at, tank in circuit.tanks {
+      identical(tank.water, before.tanks[at].water)
+        and identical(tank.inlet_oxygen_mg_per_l, before.tanks[at].inlet_oxygen_mg_per_l)
+    }
+}
 
 // Starts a farm. It keeps its own copy of the plan.
 export fn Farm.new(plan: Plan) -> Farm fails Problem {
   claim if succeeds { identical(result.tolerances.rows, plan.tolerances) }
   claim if succeeds { identical(result.pumps, plan.pumps) }
+  claim if succeeds { result.look_ahead_minutes == plan.look_ahead_minutes }
+  claim if succeeds {
+    result.circuit.tanks.size == plan.tanks.size and every at, tank in plan.tanks {
+      result.fish(at) == tank.fish.count and result.undigested(at) == 0
+    }
+  }
 
   diet = Diet {
     protein_percent: Quantity.protein_percent.checked(plan.diet.protein_percent),
@@ -64,7 +102,9 @@ export fn Farm.new(plan: Plan) -> Farm fails Problem {
 
   fresh_liters_per_day = Quantity.liters_per_day.checked(plan.conditions.fresh_liters_per_day)
   var circuit = Circuit(plan.filter.build(), diet, plan.conditions.climate(), fresh_liters_per_day)
-  for tank_plan in plan.tanks {
+  for at, tank_plan in plan.tanks {
+    invariant circuit.tanks.size == at
+
     tank = tank_plan.build()
     if tank.water.waste.total() > circuit.room_in_books() { fail :too_much }
     if tank.stock.count > max_fish - circuit.books.fish { fail :too_much }
@@ -182,6 +222,15 @@ export fn Farm.feed(edit self, wanted: [Int]) -> List<Ration> fails Problem {
     }
   }
 
+  // It serves just what `rations` foretold, and is refused just when that is.
+  claim succeeds == (before.rations(wanted) returns _)
+  claim if succeeds { result == before.rations(wanted) }
+
+  claim if succeeds {
+    @circuit.books.feed_served
+      == before.circuit.books.feed_served + result.sum(ration => ration.micrograms)
+  }
+
   claim if is_sensible(wanted, before.circuit) { succeeds }
   claim every tank: Int { @fish(tank) == before.fish(tank) }
 
@@ -192,6 +241,9 @@ export fn Farm.feed(edit self, wanted: [Int]) -> List<Ration> fails Problem {
 
 // Returns what `feed` would serve now, and serves nothing.
 export fn Farm.rations(self, wanted: [Int]) -> List<Ration> fails Problem {
+  claim if succeeds { are_allowed(result, wanted, @circuit, @tolerances) }
+  claim if is_sensible(wanted, @circuit) { succeeds }
+
   rations.decide(@circuit, @tolerances, wanted, @look_ahead_minutes)
 }
 
@@ -234,6 +286,10 @@ export fn Farm.add_fish(edit self, tank: Int, fish: Fish) fails Problem {
   }
 
   claim every other: Int { other == tank or @fish(other) == (old self).fish(other) }
+  claim every at: Int { @undigested(at) == (old self).undigested(at) }
+  claim every at, other in @circuit.tanks {
+    at == tank or identical(other, (old @circuit.tanks)[at])
+  }
 
   at = @checked_tank(tank)
   stock = fish.build()
@@ -251,7 +307,16 @@ export fn Farm.remove_fish(edit self, tank: Int, count: Int) fails Problem {
       and @circuit.books.fish == old @circuit.books.fish - count
   }
 
+  claim if succeeds {
+    carried = share_of((old self).undigested(tank), count, (old self).fish(tank))
+    @undigested(tank) == (old self).undigested(tank) - carried
+      and @circuit.books.feed_taken_out == old @circuit.books.feed_taken_out + carried
+  }
+
   claim every other: Int { other == tank or @fish(other) == (old self).fish(other) }
+  claim every at, other in @circuit.tanks {
+    at == tank or identical(other, (old @circuit.tanks)[at])
+  }
 
   netted = @checked_count(tank, count)
   @circuit.remove_fish(tank, netted)
@@ -296,9 +361,10 @@ export fn Farm.read_tank(self, tank: Int) -> TankReading fails Problem {
     result.fish == @fish(tank) and result.undigested == @undigested(tank)
   }
 
-  // This is the same water that `feed` judges.
+  // This is the same water that `feed` judges, and the weight that picks its limits.
   claim if succeeds {
     identical(result.water, @circuit.tanks[tank].water.quality(@circuit.climate))
+      and identical(result.grams_each, @circuit.tanks[tank].stock.grams_each)
   }
 
   found = @circuit.tanks[@checked_tank(tank)]
@@ -318,4 +384,14 @@ export fn Farm.read_filter(self) -> FilterReading {
   FilterReading { water, capacity: @circuit.filter.capacity() }
 }
 
-export fn Farm.books(self) -> Books { @circuit.books }
+export fn Farm.books(self) -> Books {
+  claim result.fish == @circuit.tanks.sum(tank => tank.stock.count)
+  claim result.feed_served - result.feed_digested - result.feed_taken_out
+    == @circuit.tanks.sum(tank => tank.stock.undigested())
+
+  // The filter has never removed more than the farm has made.
+  claim result.ammonia_removed <= result.first_waste.ammonia + result.ammonia_excreted
+  claim result.nitrite_removed <= result.first_waste.nitrite + result.ammonia_removed
+
+  @circuit.books
+}

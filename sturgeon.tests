@@ -203,6 +203,15 @@ test "moved fish take their weight and their undigested feed along" {
   expect (farm.read_tank(1).grams_each * 2300.0).is_near(400_000.0, 1e-6)
 }
 
+test "a move carries no water" {
+  var farm = Farm(small_plan())
+  _ = farm.feed([2 * kilogram, 0, 0])
+  farm.advance(300)
+  before = farm.readings().map(tank => tank.water)
+  farm.move_fish(0, 2, 100)
+  expect farm.readings().map(tank => tank.water) == before and before[0] != before[2]
+}
+
 test "a meal's ammonia comes out in the tank that the fish were moved to" {
   var farm = Farm(Plan { ..small_plan(), pumps: [] })
   _ = farm.feed([kilogram, 0, 0])

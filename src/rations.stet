@@ -78,6 +78,7 @@ pub fn decide(
   look_ahead_minutes: Int,
 ) -> List<Ration> fails Problem {
   claim if succeeds { are_allowed(result, wanted, circuit, tolerances) }
+  claim if succeeds { total(result) <= circuit.room_in_books() }
   claim if is_sensible(wanted, circuit) { succeeds and total(result) <= wanted.sum() }
 
   if wanted.size != circuit.tanks.size { fail :wrong_meal_count }
