@@ -129,8 +129,13 @@ export fn Farm.advance(edit self, minutes: Int) fails Problem {
   claim succeeds == (0 <= minutes <= max_minutes)
   claim if fails { identical(self, old self) }
   claim every tank: Int { @fish(tank) == (old self).fish(tank) }
+  claim if succeeds { identical(@circuit, (old @circuit).after(minutes)) }
 
-  for _ in 0..checked_minutes(minutes, max_minutes) { @circuit.step() }
+  for minute in 0..checked_minutes(minutes, max_minutes) {
+    invariant identical(@circuit, (old @circuit).after(minute))
+
+    @circuit.step()
+  }
 }
 
 // Starts or stops a pump.

@@ -156,6 +156,21 @@ pub fn Circuit.step(edit self) {
   refill(edit @tanks, edit @filter.water.waste, mixed_liters - fresh_liters)
 }
 
+// The circuit as it will be after some minutes, if nobody touches it.
+pub spec fn Circuit.after(self, minutes: Int) -> Circuit {
+  claim result.tanks.size == @tanks.size
+  claim every at, tank in result.tanks { tank.stock.count == @tanks[at].stock.count }
+
+  if minutes <= 0 { self } else { @after(minutes - 1).stepped() }
+}
+
+// Only claims use this, since they can't call `step` themselves.
+fn Circuit.stepped(self) -> Circuit {
+  var next = copy self
+  next.step()
+  next
+}
+
 // Steps the fish in every tank, and returns what they did in all.
 fn live_in_all(
   edit tanks: [Tank],

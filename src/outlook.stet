@@ -4,7 +4,7 @@
 import ./circuit { Circuit }
 import ./climate { Climate }
 import ./tank { Tank }
-import ./tolerance { Measure, Tolerances }
+import ./tolerance { Measure, Tolerances, is_within }
 import ./water { Quality }
 
 // How long a tank's water stays within its danger limits.
@@ -15,19 +15,69 @@ pub data Reserve {
   runs_out: Measure?,
 }
 
+// Says that a tank has no fish, or that its water is within the danger limits for their size.
+pub spec fn is_safe(circuit: Circuit, at: Int, tolerances: Tolerances) -> Bool {
+  0 <= at < circuit.tanks.size and {
+    tank = circuit.tanks[at]
+    danger = tolerances.row_for(tank.stock.grams_each).danger
+    tank.stock.count == 0 or is_within(tank.water.quality(circuit.climate), danger)
+  }
+}
+
+// Says that a reserve is just what waiting would show.
+pub spec fn comes_true(
+  reserve: Reserve,
+  circuit: Circuit,
+  at: Int,
+  tolerances: Tolerances,
+  horizon: Int,
+) -> Bool {
+  if not is_safe(circuit.after(0), at, tolerances) {
+    return reserve.minutes == 0 and reserve.runs_out is not none
+  }
+
+  lasts = every minute in 0..=reserve.minutes { is_safe(circuit.after(minute), at, tolerances) }
+  if reserve.runs_out is none { return lasts and reserve.minutes == horizon }
+  lasts
+    and 0 <= reserve.minutes < horizon
+    and not is_safe(circuit.after(reserve.minutes + 1), at, tolerances)
+}
+
 // Returns each tank's reserve, looking no further ahead than `horizon` minutes.
 pub fn reserves(take circuit: Circuit, tolerances: Tolerances, horizon: Int) -> List<Reserve> {
   proved require horizon >= 0
 
   claim result.size == old circuit.tanks.size
   claim every reserve in result { 0 <= reserve.minutes <= horizon }
+  claim every at, reserve in result { comes_true(reserve, old circuit, at, tolerances, horizon) }
 
   var found = List.filled(circuit.tanks.size, Reserve { minutes: horizon, runs_out: none })
   for minute in 0..=horizon {
+    invariant identical(circuit, (old circuit).after(minute - 1))
+    invariant every at, reserve in found {
+      is_true_so_far(reserve, old circuit, at, tolerances, horizon, minute)
+    }
+
     if minute > 0 { circuit.step() }
+    prove identical(circuit, (old circuit).after(minute))
 
     var is_any_left = false
     for at, tank in circuit.tanks {
+      invariant every other, reserve in found {
+        is_true_so_far(
+          reserve,
+          old circuit,
+          other,
+          tolerances,
+          horizon,
+          if other < at { minute + 1 } else { minute },
+        )
+      }
+
+      invariant is_any_left or every other in 0..at {
+        circuit.tanks[other].stock.count == 0 or found[other].runs_out is not none
+      }
+
       if tank.stock.count == 0 or found[at].runs_out is not none { continue }
 
       if danger_in(tank, tolerances, circuit.climate) is some(measure) {
@@ -41,6 +91,20 @@ pub fn reserves(take circuit: Circuit, tolerances: Tolerances, horizon: Int) -> 
   }
 
   found
+}
+
+// Says that a reserve is right as far as the minutes before `now` can show.
+spec fn is_true_so_far(
+  reserve: Reserve,
+  circuit: Circuit,
+  at: Int,
+  tolerances: Tolerances,
+  horizon: Int,
+  now: Int,
+) -> Bool {
+  if reserve.runs_out is not none { return comes_true(reserve, circuit, at, tolerances, horizon) }
+  reserve.minutes == horizon
+    and every minute in 0..now { is_safe(circuit.after(minute), at, tolerances) }
 }
 
 fn danger_in(tank: Tank, tolerances: Tolerances, climate: Climate) -> Measure? {
