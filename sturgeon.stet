@@ -4,10 +4,12 @@
 // A panic would end the caller's process.
 must not panic
 
+part promises
+
 import ./src/amounts { Micrograms }
 import ./src/circuit { Books, Circuit }
 import ./src/filter { Capacity }
-import ./src/outlook { Reserve }
+import ./src/outlook { Reserve, comes_true }
 import ./src/plan { Conditions, FilterPlan, Fish, TankPlan }
 import ./src/problem { Problem, Quantity, checked_minutes, max_look_ahead_minutes, max_minutes }
 import ./src/rations { Ration, are_allowed, is_fit_to_feed, is_sensible }
@@ -162,17 +164,56 @@ export fn Farm.set_pump(edit self, pump: Int, is_running: Bool) fails Problem {
 // looks no further ahead than `horizon` minutes, and never more than 527040 (366 days).
 export fn Farm.minutes_available(self, stopped: [Int], horizon: Int) -> List<Reserve>
     fails Problem {
+  claim succeeds == (horizon >= 0 and @has_pumps(stopped))
   claim if succeeds { result.size == @circuit.tanks.size }
+  claim if succeeds {
+    every at, reserve in result {
+      comes_true(reserve, @without(stopped).circuit, at, @tolerances, min(horizon, max_minutes))
+    }
+  }
 
   if horizon < 0 { fail :negative }
+  outlook.reserves(@without(stopped).circuit, @tolerances, min(horizon, max_minutes))
+}
 
-  var trial = copy self
-  for pump in stopped { trial.set_pump(pump, is_running: false) }
-  outlook.reserves(trial.circuit, @tolerances, min(horizon, max_minutes))
+// Returns the farm as it would be if these pumps stopped.
+fn Farm.without(self, stopped: [Int]) -> Farm fails Problem {
+  claim succeeds == @has_pumps(stopped)
+  claim if succeeds { result.is_stopped_from(self, stopped) }
+
+  var pumps = copy @pumps
+  for done, pump in stopped {
+    invariant are_stopped(pumps, @pumps, stopped[..done])
+
+    if not 0 <= pump < pumps.size { fail :no_such_pump(pump) }
+    pumps[pump].is_stopped = true
+  }
+
+  // The flows are worked out just once, since a power cut names every pump.
+  var circuit = copy @circuit
+  set_flows(edit circuit, pumps)
+  Farm { ..self, circuit, pumps }
+}
+
+spec fn Farm.has_pumps(self, pumps: [Int]) -> Bool { pumps.all(pump => 0 <= pump < @pumps.size) }
+
+// Says that this farm differs from `before` only in that these pumps are stopped. Its flows follow
+// from that, as every farm's do.
+spec fn Farm.is_stopped_from(self, before: Farm, stopped: [Int]) -> Bool {
+  are_stopped(@pumps, before.pumps, stopped)
+    and identical(@tolerances, before.tolerances)
+    and @circuit.is_same_but_for_flows(before.circuit)
+}
+
+spec fn are_stopped(pumps: [Pump], before: [Pump], stopped: [Int]) -> Bool {
+  pumps.size == before.size and every at, was in before {
+    identical(pumps[at], Pump { ..was, is_stopped: was.is_stopped or stopped.has(at) })
+  }
 }
 
 fn set_flows(edit circuit: Circuit, pumps: [Pump]) {
   claim has_flows_of(circuit, pumps)
+  claim circuit.is_same_but_for_flows(old circuit)
 
   for tank in 0..circuit.tanks.size { circuit.set_flow(tank, flow_to(tank, pumps)) }
 }

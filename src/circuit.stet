@@ -98,6 +98,18 @@ pub fn Circuit.set_flow(edit self, at: Size, liters_per_minute: F64) {
   @tanks[at].liters_per_minute = liters_per_minute
 }
 
+pub spec fn Circuit.is_same_but_for_flows(self, other: Circuit) -> Bool {
+  identical(@filter, other.filter)
+    and @books == other.books
+    and identical(@diet, other.diet)
+    and identical(@climate, other.climate)
+    and identical(@fresh_liters_per_day, other.fresh_liters_per_day)
+    and @tanks.size == other.tanks.size
+    and every at, tank in other.tanks {
+      identical(@tanks[at], Tank { ..tank, liters_per_minute: @tanks[at].liters_per_minute })
+    }
+}
+
 pub fn Circuit.serve(edit self, at: Size, meal: Micrograms) {
   proved require at < @tanks.size and meal <= @room_in_books()
   proved require meal == 0 or @tanks[at].stock.count > 0

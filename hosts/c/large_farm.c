@@ -1,5 +1,6 @@
 // Runs a large farm that's always offered more feed than its water can take, which is the slowest
-// case, and then checks the books. Usage: large_farm TANKS DAYS
+// case, and then forecasts a power cut and checks the books.
+// Usage: large_farm TANKS DAYS
 #include <assert.h>
 #include <stdio.h>
 #include <stdlib.h>
@@ -63,6 +64,16 @@ int main(int argc, char **argv) {
     sturgeon_NothingOrProblem advanced = sturgeon_Farm_advance(&farm, 8 * 60);
     assert(moved.kind == sturgeon_NothingOrProblem_ok && advanced.kind == sturgeon_NothingOrProblem_ok);
   }
+
+  // A power cut names every pump.
+  int64_t *pumps = calloc(count, sizeof *pumps);
+  assert(pumps);
+  for (size_t i = 0; i < count; i++) pumps[i] = i;
+  sturgeon_ReserveListOrProblem reserves = sturgeon_Farm_minutes_available(&farm, (sturgeon_IntSlice){pumps, count}, INT64_MAX);
+  assert(reserves.kind == sturgeon_ReserveListOrProblem_ok && reserves.ok.size == count);
+  for (size_t i = 0; i < count; i++) assert(reserves.ok.data[i].runs_out.is_some && reserves.ok.data[i].minutes > 0);
+  sturgeon_drop_ReserveList(&reserves.ok);
+  free(pumps);
 
   int64_t fish = 0, undigested = 0;
   for (size_t i = 0; i < count; i++) {

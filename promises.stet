@@ -1,0 +1,39 @@
+// Promises that take more than one call to state. Each function makes the calls that a C program
+// would, and is proved for every farm. None of them is exported.
+
+part of sturgeon
+
+// If I'm told that a tank has so many minutes without some pumps, and I stop them and wait no
+// longer than that, its fish are safe. If I was given a cause too, they aren't a minute later. A
+// tank with no minutes may be in danger already, which `comes_true` covers.
+pub fn the_minutes_come_true(farm: Farm, stopped: [Int], horizon: Int, tank: Int, wait: Int) -> Bool
+    fails Problem {
+  claim if horizon >= 0
+      and farm.has_pumps(stopped)
+      and farm.has_tank(tank)
+      and 0 <= wait <= max_minutes {
+    succeeds and result
+  }
+
+  reserve = farm.minutes_available(stopped, horizon).get(tank) else fail :no_such_tank(tank)
+  if reserve.minutes == 0 { return true }
+
+  var later = copy farm
+  for done, pump in stopped {
+    invariant later.is_stopped_from(farm, stopped[..done])
+
+    later.set_pump(pump, is_running: false)
+  }
+
+  prove identical(later.pumps, farm.without(stopped).pumps)
+  prove identical(later.circuit.tanks, farm.without(stopped).circuit.tanks)
+  prove identical(later.circuit, farm.without(stopped).circuit)
+  later.advance(wait)
+  reading = later.read_tank(tank)
+  danger = farm.tolerances.row_for(reading.grams_each).danger
+  is_safe = reading.fish == 0 or danger.breach(reading.water) is none
+
+  if wait <= reserve.minutes { return is_safe }
+  if wait - 1 == reserve.minutes and reserve.runs_out is not none { return not is_safe }
+  true
+}
