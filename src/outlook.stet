@@ -4,7 +4,7 @@
 import ./circuit { Circuit }
 import ./climate { Climate }
 import ./tank { Tank }
-import ./tolerance { Measure, Tolerances, is_within }
+import ./tolerance { Limits, Measure, Tolerances, is_within }
 import ./water { Quality }
 
 // How long a tank's water stays within its danger limits.
@@ -111,14 +111,47 @@ fn danger_in(tank: Tank, tolerances: Tolerances, climate: Climate) -> Measure? {
   tolerances.row_for(tank.stock.grams_each).danger.breach(tank.water.quality(climate))
 }
 
+// Says that a tank's water is within some limits now, and in each of the next `minutes`.
+pub spec fn stays_within(circuit: Circuit, at: Int, limits: Limits, minutes: Int) -> Bool {
+  0 <= at < circuit.tanks.size and every minute in 0..=max(minutes, 0) {
+    later = circuit.after(minute)
+    is_within(later.tanks[at].water.quality(later.climate), limits)
+  }
+}
+
+// Says that a list has the worst water of each tank, so that it's within just the limits that the
+// tank stays within.
+pub spec fn is_worst_water(worst: [Quality], circuit: Circuit, minutes: Int) -> Bool {
+  worst.size == circuit.tanks.size and every at, water in worst {
+    every limits: Limits {
+      is_within(water, limits) == stays_within(circuit, at, limits, minutes)
+    }
+  }
+}
+
 // Returns the worst that each measure gets in each tank, from now until `minutes` have passed.
 pub fn worst_water(take circuit: Circuit, minutes: Int) -> List<Quality> {
-  claim result.size == old circuit.tanks.size
+  claim is_worst_water(result, old circuit, minutes)
 
   var worst = circuit.tanks.map(tank => tank.water.quality(circuit.climate))
-  for _ in 0..minutes {
+  for minute in 0..minutes {
+    invariant identical(circuit, (old circuit).after(minute))
+    invariant is_worst_water(worst, old circuit, minute)
+
     circuit.step()
+    prove identical(circuit, (old circuit).after(minute + 1))
     for at, tank in circuit.tanks {
+      invariant every other, water in worst {
+        every limits: Limits {
+          is_within(water, limits) == stays_within(
+            old circuit,
+            other,
+            limits,
+            if other < at { minute + 1 } else { minute },
+          )
+        }
+      }
+
       worst[at] = worst[at].worst_with(tank.water.quality(circuit.climate))
     }
   }

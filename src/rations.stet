@@ -3,7 +3,7 @@
 import ./amounts { Micrograms }
 import ./circuit { Circuit }
 import ./climate { Climate }
-import ./outlook { worst_water }
+import ./outlook { is_worst_water, stays_within, worst_water }
 import ./problem { Problem }
 import ./tank { Tank }
 import ./tolerance { Measure, Tolerances, is_within }
@@ -62,6 +62,21 @@ pub spec fn are_allowed(
   }
 }
 
+// Says that each tank that's fed stays within its feeding limits for some minutes. `fed` is the
+// circuit just after the meals were served.
+pub spec fn are_borne(
+  rations: [Ration],
+  before: Circuit,
+  fed: Circuit,
+  tolerances: Tolerances,
+  minutes: Int,
+) -> Bool {
+  rations.size == before.tanks.size and every at, tank in before.tanks {
+    feeding = tolerances.row_for(tank.stock.grams_each).feeding
+    rations[at].micrograms == 0 or stays_within(fed, at, feeding, minutes)
+  }
+}
+
 // Says that there's a meal for each tank, and that the books could count them all.
 pub spec fn is_sensible(wanted: [Int], circuit: Circuit) -> Bool {
   wanted.size == circuit.tanks.size
@@ -79,6 +94,10 @@ pub fn decide(
 ) -> List<Ration> fails Problem {
   claim if succeeds { are_allowed(result, wanted, circuit, tolerances) }
   claim if succeeds { total(result) <= circuit.room_in_books() }
+  claim if succeeds {
+    are_borne(result, circuit, served(circuit, result), tolerances, look_ahead_minutes)
+  }
+
   claim if is_sensible(wanted, circuit) { succeeds and total(result) <= wanted.sum() }
 
   if wanted.size != circuit.tanks.size { fail :wrong_meal_count }
@@ -95,8 +114,11 @@ pub fn decide(
     invariant every at, ration in rations { ration.micrograms <= offers[at].micrograms }
 
     objections = find_objections(circuit, tolerances, rations, look_ahead_minutes)
+    spec tried = rations
     var is_any_cut = false
     for at, edit ration in rations {
+      invariant is_any_cut or (identical(rations, tried) and are_unopposed(tried[..at], objections))
+
       if ration.micrograms > 0 and objections[at] is some(cause) {
         micrograms = next_smaller(ration.micrograms, offers[at].micrograms)
         ration = Ration { micrograms, verdict: :trimmed(cause) }
@@ -139,10 +161,11 @@ fn find_objections(
 
   claim fails == (total(rations) > circuit.room_in_books())
   claim if succeeds { result.size == rations.size }
+  claim if succeeds and are_unopposed(rations, result) {
+    are_borne(rations, circuit, served(circuit, rations), tolerances, look_ahead_minutes)
+  }
 
-  var trial = copy circuit
-  serve(edit trial, rations)
-  worst = worst_water(trial, look_ahead_minutes)
+  worst = worst_water(served(circuit, rations), look_ahead_minutes)
 
   // A tank that can't take its own meal is cut first, since that may be all that's wrong.
   own = List.filled_by(rations.size, at => {
@@ -155,6 +178,11 @@ fn find_objections(
 
   endangered = find_endangered(circuit, tolerances, worst, look_ahead_minutes)
   List.filled(rations.size, endangered.map(at => Cause.other_tank(at)))
+}
+
+spec fn are_unopposed(rations: [Ration], objections: [Cause?]) -> Bool {
+  rations.size <= objections.size
+    and every at, ration in rations { ration.micrograms == 0 or objections[at] is none }
 }
 
 // Returns a tank that the meals would take beyond a danger limit, or further beyond it than it
@@ -200,6 +228,15 @@ fn offer(wanted: Int, tank: Tank, tolerances: Tolerances, climate: Climate) -> R
   }
 
   Ration { micrograms: wanted, verdict: :in_full }
+}
+
+// Returns the circuit as it would be just after these rations.
+pub fn served(circuit: Circuit, rations: [Ration]) -> Circuit fails Problem {
+  proved require can_eat(circuit.tanks, rations)
+
+  var fed = copy circuit
+  serve(edit fed, rations)
+  fed
 }
 
 // Puts each ration in its tank, or fails and puts none.
