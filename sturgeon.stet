@@ -12,7 +12,7 @@ import ./src/filter { Capacity }
 import ./src/outlook { Reserve, comes_true }
 import ./src/plan { Conditions, FilterPlan, Fish, TankPlan }
 import ./src/problem { Problem, Quantity, checked_minutes, max_look_ahead_minutes, max_minutes }
-import ./src/rations { Ration, are_allowed, are_borne, is_fit_to_feed, is_sensible }
+import ./src/rations { Ration, are_allowed, are_borne, endanger_none, is_fit_to_feed, is_sensible }
 import ./src/stock { Count, Diet, max_fish, share_of }
 import ./src/tolerance { Tolerance, Tolerances }
 import ./src/water { Quality }
@@ -271,6 +271,11 @@ export fn Farm.feed(edit self, wanted: [Int]) -> List<Ration> fails Problem {
   // No meal takes its own tank beyond the feeding limits during the look-ahead.
   claim if succeeds {
     are_borne(result, before.circuit, @circuit, @tolerances, @look_ahead_minutes)
+  }
+
+  // Nor does the round endanger any tank's fish in that time, whether they were fed or not.
+  claim if succeeds {
+    endanger_none(before.circuit, @circuit, @tolerances, @look_ahead_minutes)
   }
 
   // It serves just what `rations` foretold, and is refused just when that is.

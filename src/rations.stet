@@ -6,7 +6,7 @@ import ./climate { Climate }
 import ./outlook { is_worst_water, stays_within, worst_water }
 import ./problem { Problem }
 import ./tank { Tank }
-import ./tolerance { Measure, Tolerances, is_within }
+import ./tolerance { Limits, Measure, Tolerances, is_excused, is_within }
 import ./water { Quality }
 
 // Why a ration is the size that it is.
@@ -77,6 +77,25 @@ pub spec fn are_borne(
   }
 }
 
+// Says that the meals take no fish beyond a danger limit, or further beyond it than they'd go
+// anyway. That is, wherever a line is drawn at the danger limits or past them, a tank that would
+// have kept to it for these minutes still does.
+pub spec fn endanger_none(
+  before: Circuit,
+  fed: Circuit,
+  tolerances: Tolerances,
+  minutes: Int,
+) -> Bool {
+  every at, tank in before.tanks {
+    danger = tolerances.row_for(tank.stock.grams_each).danger
+    tank.stock.count == 0 or every line: Limits {
+      if line.is_no_stricter_than(danger) and stays_within(before, at, line, minutes) {
+        stays_within(fed, at, line, minutes)
+      }
+    }
+  }
+}
+
 // Says that there's a meal for each tank, and that the books could count them all.
 pub spec fn is_sensible(wanted: [Int], circuit: Circuit) -> Bool {
   wanted.size == circuit.tanks.size
@@ -96,6 +115,7 @@ pub fn decide(
   claim if succeeds { total(result) <= circuit.room_in_books() }
   claim if succeeds {
     are_borne(result, circuit, served(circuit, result), tolerances, look_ahead_minutes)
+      and endanger_none(circuit, served(circuit, result), tolerances, look_ahead_minutes)
   }
 
   claim if is_sensible(wanted, circuit) { succeeds and total(result) <= wanted.sum() }
@@ -163,6 +183,7 @@ fn find_objections(
   claim if succeeds { result.size == rations.size }
   claim if succeeds and are_unopposed(rations, result) {
     are_borne(rations, circuit, served(circuit, rations), tolerances, look_ahead_minutes)
+      and endanger_none(circuit, served(circuit, rations), tolerances, look_ahead_minutes)
   }
 
   worst = worst_water(served(circuit, rations), look_ahead_minutes)
@@ -195,8 +216,23 @@ fn find_endangered(
 ) -> Size? {
   proved require worst_if_fed.size == circuit.tanks.size
 
+  claim if result is none {
+    every at, tank in circuit.tanks {
+      tank.stock.count == 0
+        or is_excused(
+          worst_if_fed[at],
+          tolerances.row_for(tank.stock.grams_each).danger,
+          worst_water(circuit, look_ahead_minutes)[at],
+        )
+    }
+  }
+
   var worst_if_unfed: List<Quality>? = none
   for at, tank in circuit.tanks {
+    invariant if worst_if_unfed is some(known) {
+      identical(known, worst_water(circuit, look_ahead_minutes))
+    }
+
     danger = tolerances.row_for(tank.stock.grams_each).danger
     if tank.stock.count == 0 or danger.breach(worst_if_fed[at]) is none { continue }
 
@@ -246,7 +282,7 @@ pub fn serve(edit circuit: Circuit, rations: [Ration]) fails Problem {
   spec before = old circuit
 
   claim fails == (total(rations) > before.room_in_books())
-  claim if fails { identical(circuit, before) }
+  claim if fails or rations.all(ration => ration.micrograms == 0) { identical(circuit, before) }
   claim circuit.tanks.size == before.tanks.size
   claim every at, tank in circuit.tanks { tank.stock.count == before.tanks[at].stock.count }
   claim if succeeds {

@@ -32,6 +32,15 @@ pub spec fn is_excused(water: Quality, limits: Limits, anyway: Quality) -> Bool 
     and (water.nitrate <= limits.max_nitrate or water.nitrate <= anyway.nitrate)
 }
 
+// Says that none of these limits is stricter than the other's.
+pub spec fn Limits.is_no_stricter_than(self, other: Limits) -> Bool {
+  not (@min_oxygen > other.min_oxygen
+    or @max_ammonia < other.max_ammonia
+    or @max_free_ammonia < other.max_free_ammonia
+    or @max_nitrite < other.max_nitrite
+    or @max_nitrate < other.max_nitrate)
+}
+
 // Returns the first measure that's beyond its limit. A NaN would count as beyond it.
 pub fn Limits.breach(self, water: Quality) -> Measure? {
   claim (result is none) == is_within(water, self)
