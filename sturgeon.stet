@@ -12,7 +12,10 @@ import ./src/filter { Capacity }
 import ./src/outlook { Reserve, comes_true }
 import ./src/plan { Conditions, FilterPlan, Fish, TankPlan }
 import ./src/problem { Problem, Quantity, checked_minutes, max_look_ahead_minutes, max_minutes }
-import ./src/rations { Ration, are_allowed, are_borne, endanger_none, is_fit_to_feed, is_sensible }
+import ./src/rations {
+  Ration, are_allowed, are_borne, are_harmless, are_untrimmed, endanger_none, is_fit_to_feed,
+  is_sensible, offer_all,
+}
 import ./src/stock { Count, Diet, max_fish, share_of }
 import ./src/tolerance { Tolerance, Tolerances }
 import ./src/water { Quality }
@@ -299,6 +302,17 @@ export fn Farm.feed(edit self, wanted: [Int]) -> List<Ration> fails Problem {
 export fn Farm.rations(self, wanted: [Int]) -> List<Ration> fails Problem {
   claim if succeeds { are_allowed(result, wanted, @circuit, @tolerances) }
   claim if is_sensible(wanted, @circuit) { succeeds }
+
+  // A round that would do no harm is cut only to the fishes' appetite.
+  claim if is_sensible(wanted, @circuit)
+      and are_harmless(
+        offer_all(@circuit, @tolerances, wanted),
+        @circuit,
+        @tolerances,
+        @look_ahead_minutes,
+      ) {
+    succeeds and are_untrimmed(result, wanted, @circuit, @tolerances)
+  }
 
   rations.decide(@circuit, @tolerances, wanted, @look_ahead_minutes)
 }

@@ -43,7 +43,9 @@ spec fn is_allowed(
   climate: Climate,
 ) -> Bool {
   is_fit = is_fit_to_feed(tank, tolerances, climate)
+  full_gut_percent = tolerances.row_for(tank.stock.grams_each).full_gut_percent
   ration.micrograms <= wanted
+    and ration.micrograms <= tank.stock.appetite(full_gut_percent)
     and (ration.micrograms == 0 or (is_fit and tank.stock.count > 0))
     and (ration.verdict is :no_fish) == (tank.stock.count == 0)
     and (ration.verdict is :withheld(_)) == (tank.stock.count > 0 and not is_fit)
@@ -96,6 +98,41 @@ pub spec fn endanger_none(
   }
 }
 
+// Says that with these rations served, every tank with fish would stay within both its sets of
+// limits for some minutes.
+pub spec fn are_harmless(
+  rations: [Ration],
+  circuit: Circuit,
+  tolerances: Tolerances,
+  minutes: Int,
+) -> Bool {
+  can_eat(circuit.tanks, rations)
+    and total(rations) <= circuit.room_in_books()
+    and every at, tank in circuit.tanks {
+      row = tolerances.row_for(tank.stock.grams_each)
+      fed = served(circuit, rations)
+      tank.stock.count == 0
+        or (stays_within(fed, at, row.feeding, minutes)
+          and stays_within(fed, at, row.danger, minutes))
+    }
+}
+
+// Says that each ration is all that was wanted, or else all that the fish have room for, unless its
+// tank is empty or beyond its limits now.
+pub spec fn are_untrimmed(
+  rations: [Ration],
+  wanted: [Int],
+  circuit: Circuit,
+  tolerances: Tolerances,
+) -> Bool {
+  are_allowed(rations, wanted, circuit, tolerances) and every at, tank in circuit.tanks {
+    appetite = tank.stock.appetite(tolerances.row_for(tank.stock.grams_each).full_gut_percent)
+    tank.stock.count == 0
+      or not is_fit_to_feed(tank, tolerances, circuit.climate)
+      or rations[at].micrograms == min(wanted[at], appetite)
+  }
+}
+
 // Says that there's a meal for each tank, and that the books could count them all.
 pub spec fn is_sensible(wanted: [Int], circuit: Circuit) -> Bool {
   wanted.size == circuit.tanks.size
@@ -119,25 +156,34 @@ pub fn decide(
   }
 
   claim if is_sensible(wanted, circuit) { succeeds and total(result) <= wanted.sum() }
+  claim if succeeds
+      and are_harmless(
+        offer_all(circuit, tolerances, wanted),
+        circuit,
+        tolerances,
+        look_ahead_minutes,
+      ) {
+    are_untrimmed(result, wanted, circuit, tolerances)
+  }
 
   if wanted.size != circuit.tanks.size { fail :wrong_meal_count }
   if wanted.any(meal => meal < 0) { fail :negative }
 
-  offers = List.filled_by(
-    wanted.size,
-    at => offer(wanted[at], circuit.tanks[at], tolerances, circuit.climate),
-  )
-
+  offers = offer_all(circuit, tolerances, wanted)
   var rations = copy offers
   loop {
     invariant are_allowed(rations, wanted, circuit, tolerances)
     invariant every at, ration in rations { ration.micrograms <= offers[at].micrograms }
+    invariant if are_harmless(offers, circuit, tolerances, look_ahead_minutes) {
+      identical(rations, offers)
+    }
 
     objections = find_objections(circuit, tolerances, rations, look_ahead_minutes)
     spec tried = rations
     var is_any_cut = false
     for at, edit ration in rations {
       invariant is_any_cut or (identical(rations, tried) and are_unopposed(tried[..at], objections))
+      invariant if objections.all(objection => objection is none) { not is_any_cut }
 
       if ration.micrograms > 0 and objections[at] is some(cause) {
         micrograms = next_smaller(ration.micrograms, offers[at].micrograms)
@@ -186,6 +232,10 @@ fn find_objections(
       and endanger_none(circuit, served(circuit, rations), tolerances, look_ahead_minutes)
   }
 
+  claim if succeeds and are_harmless(rations, circuit, tolerances, look_ahead_minutes) {
+    result.all(objection => objection is none)
+  }
+
   worst = worst_water(served(circuit, rations), look_ahead_minutes)
 
   // A tank that can't take its own meal is cut first, since that may be all that's wrong.
@@ -227,6 +277,15 @@ fn find_endangered(
     }
   }
 
+  claim if result is some(at) {
+    at < circuit.tanks.size
+      and circuit.tanks[at].stock.count > 0
+      and not is_within(
+        worst_if_fed[at],
+        tolerances.row_for(circuit.tanks[at].stock.grams_each).danger,
+      )
+  }
+
   var worst_if_unfed: List<Quality>? = none
   for at, tank in circuit.tanks {
     invariant if worst_if_unfed is some(known) {
@@ -243,6 +302,18 @@ fn find_endangered(
   }
 
   none
+}
+
+// Returns the rations as they are before any look ahead.
+pub fn offer_all(circuit: Circuit, tolerances: Tolerances, wanted: [Int]) -> List<Ration> {
+  proved require wanted.size == circuit.tanks.size and wanted.all(meal => meal >= 0)
+
+  claim are_untrimmed(result, wanted, circuit, tolerances)
+
+  List.filled_by(
+    wanted.size,
+    at => offer(wanted[at], circuit.tanks[at], tolerances, circuit.climate),
+  )
 }
 
 // Returns the most that a tank could be given, going by how things are in it now.
