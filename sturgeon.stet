@@ -91,6 +91,7 @@ spec fn has_same_water(circuit: Circuit, before: Circuit) -> Bool {
 
 // Starts a farm. It keeps its own copy of the plan.
 export fn Farm.new(plan: Plan) -> Farm fails Problem {
+  claim terminates
   claim if succeeds { identical(result.tolerances.rows, plan.tolerances) }
   claim if succeeds { identical(result.pumps, plan.pumps) }
   claim if succeeds { result.look_ahead_minutes == plan.look_ahead_minutes }
@@ -131,6 +132,7 @@ export fn Farm.new(plan: Plan) -> Farm fails Problem {
 // Lets some time pass, up to 527040 minutes (366 days). It makes no difference how the minutes are
 // split between calls.
 export fn Farm.advance(edit self, minutes: Int) fails Problem {
+  claim terminates
   claim succeeds == (0 <= minutes <= max_minutes)
   claim if fails { identical(self, old self) }
   claim every tank: Int { @fish(tank) == (old self).fish(tank) }
@@ -167,6 +169,7 @@ export fn Farm.set_pump(edit self, pump: Int, is_running: Bool) fails Problem {
 // looks no further ahead than `horizon` minutes, and never more than 527040 (366 days).
 export fn Farm.minutes_available(self, stopped: [Int], horizon: Int) -> List<Reserve>
     fails Problem {
+  claim terminates
   claim succeeds == (horizon >= 0 and @has_pumps(stopped))
   claim if succeeds { result.size == @circuit.tanks.size }
   claim if succeeds {
@@ -257,6 +260,8 @@ export fn Farm.set_conditions(edit self, conditions: Conditions) fails Problem {
 export fn Farm.feed(edit self, wanted: [Int]) -> List<Ration> fails Problem {
   spec before = old self
 
+  claim terminates
+
   // No feed gets into a tank whose water is beyond its limits.
   claim every at, tank in before.circuit.tanks {
     is_fit_to_feed(tank, before.tolerances, before.circuit.climate)
@@ -300,6 +305,7 @@ export fn Farm.feed(edit self, wanted: [Int]) -> List<Ration> fails Problem {
 
 // Returns what `feed` would serve now, and serves nothing.
 export fn Farm.rations(self, wanted: [Int]) -> List<Ration> fails Problem {
+  claim terminates
   claim if succeeds { are_allowed(result, wanted, @circuit, @tolerances) }
   claim if is_sensible(wanted, @circuit) { succeeds }
 

@@ -172,6 +172,7 @@ pub fn decide(
   offers = offer_all(circuit, tolerances, wanted)
   var rations = copy offers
   loop {
+    decreases total(rations)
     invariant are_allowed(rations, wanted, circuit, tolerances)
     invariant every at, ration in rations { ration.micrograms <= offers[at].micrograms }
     invariant if are_harmless(offers, circuit, tolerances, look_ahead_minutes) {
@@ -182,6 +183,7 @@ pub fn decide(
     spec tried = rations
     var is_any_cut = false
     for at, edit ration in rations {
+      invariant total(rations) <= total(tried) - (if is_any_cut { 1 } else { 0 })
       invariant is_any_cut or (identical(rations, tried) and are_unopposed(tried[..at], objections))
       invariant if objections.all(objection => objection is none) { not is_any_cut }
 
