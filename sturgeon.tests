@@ -70,6 +70,16 @@ test "a new farm reads as it was planned" {
   expect farm.read_filter().capacity == plan.filter.capacity and farm.books().fish == 2400
 }
 
+test "starting waste is rounded to the nearest microgram, and water at a limit is fed" {
+  var plan = small_plan()
+  plan.tanks[0].water = WaterPlan { liters: 700.0, oxygen_mg_per_l: 14.0, nitrite_mg_per_l: 0.35 }
+  plan.tolerances[1].feeding.min_oxygen = 14.0
+  plan.tolerances[1].feeding.max_nitrite = 0.35
+  farm = Farm(plan)
+  expect farm.read_tank(0).water.oxygen == 14.0 and farm.read_tank(0).water.nitrite == 0.35
+  expect farm.rations([1000, 0, 0])[0] == full(1000)
+}
+
 test "a tank gets the flow of each of its pumps that's running" {
   var farm = Farm(small_plan())
   expect farm.readings().map(tank => tank.liters_per_minute) == [300.0, 250.0, 200.0]
@@ -156,9 +166,37 @@ test "each number in a plan is checked" {
   expect problem_with(plan) == :out_of_range(quantity)
 }
 
+test "a stopped pump's outlets are checked too, since it may be started" {
+  var plan = small_plan()
+  plan.pumps[0].is_stopped = true
+  quantity = spoil(edit plan.pumps[0].outlets[0].liters_per_minute, :liters_per_minute)
+  expect problem_with(plan) == :out_of_range(quantity)
+}
+
+test "each number in new conditions is checked" {
+  var farm = Farm(small_plan())
+  var conditions = Conditions { celsius: 15.0, ph: 8.0, fresh_liters_per_day: 9000.0 }
+  quantity = match each(0..3) {
+    0 => spoil(edit conditions.celsius, :celsius)
+    1 => spoil(edit conditions.ph, :ph)
+    else => spoil(edit conditions.fresh_liters_per_day, :liters_per_day)
+  }
+
+  expect farm.set_conditions(conditions) fails :out_of_range(quantity)
+}
+
+test "a farm can have a trillion fish, and not one more" {
+  var farm = Farm(Plan { ..small_plan(), tanks: [tank_of(1_000_000_000_000, 1.0)], pumps: [] })
+  one = Fish { count: 1, grams_each: 1.0 }
+  expect farm.add_fish(0, one) fails :too_much
+  farm.remove_fish(0, 1)
+  expect farm.add_fish(0, one) succeeds
+}
+
 test "a plan that can't be built or counted is refused" {
   plan = small_plan()
   expect Farm(Plan { ..plan, pumps: [pump_to([(3, 1.0)])] }) fails :no_such_tank(3)
+  expect Farm(Plan { ..plan, pumps: [pump_to([(-1, 1.0)])] }) fails :no_such_tank(-1)
   expect Farm(Plan { ..plan, look_ahead_minutes: -1 }) fails :negative
   expect Farm(Plan { ..plan, tanks: [tank_of(-1, 1.0)] }) fails :negative
   expect Farm(Plan { ..plan, tanks: [tank_of(max_fish, 1.0), tank_of(1, 1.0)] }) fails :too_much
@@ -166,6 +204,7 @@ test "a plan that can't be built or counted is refused" {
   brine = WaterPlan { ..clean, liters: 1e9, nitrate_mg_per_l: 1e4 }
   tanks = List.filled(101, TankPlan { ..tank_of(0, 0.0), water: brine })
   expect Farm(Plan { ..plan, tanks }) fails :too_much
+  expect Farm(Plan { ..plan, tanks: tanks[..100] }) succeeds
 }
 
 test "a call about something that isn't there is refused" {
@@ -227,6 +266,13 @@ test "fish that join or leave the farm are in the books" {
   farm.add_fish(0, Fish { count: 100, grams_each: 200.0 })
   expect farm.read_tank(0).grams_each == 800.0 and farm.read_tank(0).undigested == 750_000_000
   expect farm.books().fish == 2400 and farm.books().feed_taken_out == 250_000_000
+}
+
+test "new fish in an empty tank have the weight that was given" {
+  var farm = Farm(small_plan())
+  grams_each = each(0.001, 99.9, 1e7)
+  farm.add_fish(2, Fish { count: 3, grams_each })
+  expect farm.read_tank(2).grams_each == grams_each
 }
 
 test "fish that aren't there can't be moved" {

@@ -35,23 +35,34 @@ test "a row starts at its own weight, and the last has no end" {
 
 test "a table that would give some fish no row, or two, is refused" {
   expect Tolerances([]) fails :bad_tolerance(0)
-  expect Tolerances([row_from(1.0)]) fails :bad_tolerance(0)
+  expect Tolerances([row_from(each(1.0, -1.0))]) fails :bad_tolerance(0)
   last = row_from(each(50.0, 20.0, F64.nan()))
   expect Tolerances([row_from(0.0), row_from(50.0), last]) fails :bad_tolerance(2)
 }
 
 test "a row that makes no sense is refused" {
   var row = row_from(0.0)
-  match each(0..6) {
+  match each(0..9) {
     0 => row.full_gut_percent = each(-1.0, 101.0, F64.nan())
     1 => row.feeding.max_nitrite = each(-1.0, F64.nan())
     2 => row.feeding.min_oxygen = F64.nan()
     3 => row.danger.min_oxygen = each(-1.0, 6.1, F64.nan())
     4 => row.danger.max_free_ammonia = each(0.01, F64.nan())
+    5 => row.feeding.max_ammonia = each(-1.0, F64.nan())
+    6 => row.feeding.max_free_ammonia = each(-1.0, F64.nan())
+    7 => row.feeding.max_nitrate = each(-1.0, F64.nan())
     else => row.feeding.max_nitrate = F64.infinity()
   }
 
   expect Tolerances([row]) fails :bad_tolerance(0)
+  expect Tolerances([row_from(0.0), Tolerance { ..row, from_grams: 50.0 }]) fails :bad_tolerance(1)
+}
+
+test "a limit or a gut can be zero" {
+  strict = Limits { ..feeding, max_nitrite: 0.0 }
+  expect Tolerances([
+    Tolerance { ..row_from(0.0), full_gut_percent: 0.0, feeding: strict },
+  ]) succeeds
 }
 
 test "a maximum can be left open" {
