@@ -77,3 +77,23 @@ test "as much fresh water as the farm holds leaves 1/e of its nitrate" {
   _ = circuit.watch(0, 10 * 1440)
   expect (F64(circuit.books.discharged.nitrate) / F64(kilogram)).is_near(0.632, 0.001)
 }
+
+test "fresh water brings oxygen, and dilutes the filter before any water goes back to a tank" {
+  // In a minute, 5000 liters each of filter water, fresh water and overflow are mixed.
+  tank = Tank { ..salted(10_000.0), water: Water { ..salted(0.0).water, oxygen_mg_per_l: 0.0 } }
+  var circuit = circuit_of([tank], fresh_liters_per_day: 5000.0 * 1440.0)
+  circuit.step()
+  third = F64(kilogram) / 2.0 / 3.0
+  expect F64(circuit.books.discharged.nitrate).is_near(third, 1.0)
+  expect F64(circuit.filter.water.waste.nitrate).is_near(third, 1.0)
+  expect F64(circuit.tanks[0].water.waste.nitrate).is_near(4.0 * third, 1.0)
+
+  // The filter had 9 mg/L, its aerator is as good as 833 liters of fresh water, and the whole flow
+  // comes back from the tank, which has risen to 4.5 mg/L.
+  saturated_liters = 5000.0 + 5000.0 / 6.0
+  oxygen_mg = 5000.0 * 9.0 + saturated_liters * 9.092 + 10_000.0 * 4.5
+  expect circuit.filter.water.oxygen_mg_per_l.is_near(
+    oxygen_mg / (15_000.0 + saturated_liters),
+    0.001,
+  )
+}

@@ -75,3 +75,17 @@ test "cold or acid water leaves more ammonia" {
   climate = each(Climate(10.0, 7.5), Climate(20.0, 6.0))
   expect slowed.run(1, 144, climate)[0].ammonia > 2 * usual.run(1, 144)[0].ammonia
 }
+
+test "a starting capacity is kept between the seed and what the media can hold" {
+  (planned, kept) = each((0.0, 20.0), (50_000.0, 10_000.0))
+  expect filter_of(planned).capacity()
+    == Capacity { ammonia_g_per_day: kept, nitrite_g_per_day: kept }
+}
+
+test "the two stages can't both breathe the same oxygen" {
+  var filter = filter_of(1e9, max_g_per_day: 1e9, aeration_per_hour: 0.0)
+  plenty = Waste { ammonia: 1_000_000_000, nitrite: 1_000_000_000 }
+  removed = filter.treat(plenty, liters, Inflow {}, mild)
+  used_mg = 3.43 * milligrams(removed.ammonia) + 1.14 * milligrams(removed.nitrite)
+  expect used_mg.is_near(9.0 * liters, 0.01)
+}

@@ -11,11 +11,18 @@ import /src/water { Quality }
 
 // Amounts are in mg and liters, and times are in minutes.
 const step = 1.0 / 30.0
-const celsius = 18.0
-const ph = 7.2
-const saturation = 9.467
 const filter_liters = 8000.0
-const fresh_flow = 3.0
+
+// The saturation and the share of free ammonia are those for its temperature and pH.
+data Site {
+  celsius: F64,
+  ph: F64,
+  saturation: F64,
+  free_share: F64,
+  fresh_flow: F64,
+  protein: F64,
+  conversion_ratio: F64,
+}
 
 data Pool { oxygen: F64 = 9.0, ammonia: F64 = 0.2, nitrite: F64 = 0.1, nitrate: F64 = 30.0 }
 
@@ -25,12 +32,14 @@ data Basin {
   inlet_oxygen: F64,
   count: F64,
   grams_each: F64,
+  aeration_per_hour: F64 = 0.0,
   stomach: F64 = 0.0,
   intestine: F64 = 0.0,
   pool: Pool = Pool {},
 }
 
 data Model {
+  site: Site,
   basins: List<Basin>,
   filter: Pool = Pool {},
   first_g_per_day: F64 = 500.0,
@@ -45,6 +54,7 @@ fn Pool.move_toward(edit self, other: Pool, rate: F64) {
 }
 
 fn Model.tick(edit self) {
+  Site { celsius, ph, saturation, fresh_flow, protein, conversion_ratio, .. } = @site
   filter = @filter
   fish_pace = F64(2.0).pow((celsius - 20.0) / 10.0)
   for edit basin in @basins {
@@ -57,9 +67,10 @@ fn Model.tick(edit self) {
     resting = basin.count * 110.0 / 60.0 * (basin.grams_each / 1000.0).pow(0.8) * fish_pace * step
     basin.stomach -= swallowed
     basin.intestine += swallowed - digested
-    basin.grams_each += digested / 1000.0 / 1.25 / basin.count
+    basin.grams_each += digested / 1000.0 / conversion_ratio / basin.count
     basin.pool.oxygen -= (resting + 0.25 * digested) / basin.liters
-    basin.pool.ammonia += 0.092 * 0.45 * digested / basin.liters
+    basin.pool.oxygen += (saturation - basin.pool.oxygen) * basin.aeration_per_hour / 60.0 * step
+    basin.pool.ammonia += 0.092 * protein * digested / basin.liters
   }
 
   warmth = F64(1.07).pow(celsius - 20.0)
@@ -106,7 +117,11 @@ fn Model.farm(self) -> Farm {
     }
 
     tanks.push(TankPlan {
-      water: WaterPlan { ..water, liters: basin.liters },
+      water: WaterPlan {
+        ..water,
+        liters: basin.liters,
+        aeration_per_hour: basin.aeration_per_hour,
+      },
       fish,
       inlet_oxygen_mg_per_l: basin.inlet_oxygen,
     })
@@ -126,17 +141,22 @@ fn Model.farm(self) -> Farm {
       max_g_per_day: 10_000.0,
     },
     tolerances: [Tolerance { from_grams: 0.0, full_gut_percent: 100.0, feeding: lax, danger: lax }],
-    diet: Diet { protein_percent: 45.0, conversion_ratio: 1.25 },
-    conditions: Conditions { celsius, ph, fresh_liters_per_day: fresh_flow * 1440.0 },
+    diet: Diet { protein_percent: @site.protein * 100.0, conversion_ratio: @site.conversion_ratio },
+    conditions: Conditions {
+      celsius: @site.celsius,
+      ph: @site.ph,
+      fresh_liters_per_day: @site.fresh_flow * 1440.0,
+    },
     look_ahead_minutes: 0,
   })
 }
 
 // The two agree to 1%, give or take 0.01 mg/L.
-fn expect_close(water: Quality, pool: Pool) {
+fn expect_close(water: Quality, pool: Pool, site: Site) {
   for (found, wanted) in [
     (water.oxygen, pool.oxygen),
     (water.ammonia, pool.ammonia),
+    (water.free_ammonia / site.free_share, pool.ammonia),
     (water.nitrite, pool.nitrite),
     (water.nitrate, pool.nitrate),
   ] {
@@ -144,16 +164,10 @@ fn expect_close(water: Quality, pool: Pool) {
   }
 }
 
-test "ten days of ever larger meals agree with the plain model at every hour" {
-  var model = Model {
-    basins: [
-      Basin { liters: 10_000.0, flow: 350.0, inlet_oxygen: 13.0, count: 400.0, grams_each: 1000.0 },
-      Basin { liters: 3000.0, flow: 200.0, inlet_oxygen: 0.0, count: 1500.0, grams_each: 40.0 },
-    ],
-  }
-
+// Serves ever larger meals twice a day, and compares the two at every hour.
+fn run_both(take model: Model, days: Int) {
   var farm = model.farm()
-  for hour in 0..240 {
+  for hour in 0..days * 24 {
     if hour % 12 == 0 {
       meals_mg = [1_500_000 + 10_000 * hour, 500_000]
       _ = farm.feed(meals_mg.map(meal => meal * 1000))
@@ -163,9 +177,9 @@ test "ten days of ever larger meals agree with the plain model at every hour" {
     farm.advance(60)
     for _ in 0..1800 { model.tick() }
 
-    expect_close(farm.read_filter().water, model.filter)
+    expect_close(farm.read_filter().water, model.filter, model.site)
     for tank, basin in model.basins {
-      expect_close(farm.read_tank(tank).water, basin.pool)
+      expect_close(farm.read_tank(tank).water, basin.pool, model.site)
       expect (farm.read_tank(tank).grams_each / basin.grams_each).is_near(1.0, 0.001)
     }
   }
@@ -173,4 +187,49 @@ test "ten days of ever larger meals agree with the plain model at every hour" {
   capacity = farm.read_filter().capacity
   expect (capacity.ammonia_g_per_day / model.first_g_per_day).is_near(1.0, 0.01)
   expect (capacity.nitrite_g_per_day / model.second_g_per_day).is_near(1.0, 0.01)
+}
+
+test "ten days of ever larger meals agree with the plain model at every hour" {
+  site = Site {
+    celsius: 18.0,
+    ph: 7.2,
+    saturation: 9.467,
+    free_share: 0.00538,
+    fresh_flow: 3.0,
+    protein: 0.45,
+    conversion_ratio: 1.25,
+  }
+
+  basins: List<Basin> = [
+    Basin { liters: 10_000.0, flow: 350.0, inlet_oxygen: 13.0, count: 400.0, grams_each: 1000.0 },
+    Basin { liters: 3000.0, flow: 200.0, inlet_oxygen: 0.0, count: 1500.0, grams_each: 40.0 },
+  ]
+
+  run_both(Model { site, basins }, days: 10)
+}
+
+test "so does a cool farm with other feed, an aerator, a weak oxygenator and much fresh water" {
+  site = Site {
+    celsius: 12.0,
+    ph: 8.0,
+    saturation: 10.777,
+    free_share: 0.0212,
+    fresh_flow: 150.0,
+    protein: 0.3,
+    conversion_ratio: 0.9,
+  }
+
+  basins: List<Basin> = [
+    Basin {
+      liters: 20_000.0,
+      flow: 60.0,
+      inlet_oxygen: 0.0,
+      count: 200.0,
+      grams_each: 3000.0,
+      aeration_per_hour: 1.0,
+    },
+    Basin { liters: 2000.0, flow: 300.0, inlet_oxygen: 5.0, count: 4000.0, grams_each: 20.0 },
+  ]
+
+  run_both(Model { site, basins }, days: 4)
 }
