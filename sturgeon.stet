@@ -79,6 +79,8 @@ pub type Farm {
   claim every method except [remove_fish] {
     @circuit.books.feed_taken_out == old @circuit.books.feed_taken_out
   }
+  // The books can't be balanced by rewriting what the farm began with.
+  claim every method { @circuit.books.first_waste == old @circuit.books.first_waste }
 
 spec fn has_same_water(circuit: Circuit, before: Circuit) -> Bool {
   identical(circuit.filter, before.filter)
@@ -464,6 +466,20 @@ export fn Farm.books(self) -> Books {
   claim result.fish == @circuit.tanks.sum(tank => tank.stock.count)
   claim result.feed_served - result.feed_digested - result.feed_taken_out
     == @circuit.tanks.sum(tank => tank.stock.undigested())
+
+  // Each kind of waste that was made is still in the water, or was removed, or was discharged.
+  spec waters = @circuit.tanks.map(tank => tank.water) + [@circuit.filter.water]
+
+  claim waters.sum(water => water.waste.ammonia)
+      + result.ammonia_removed
+      + result.discharged.ammonia
+    == result.first_waste.ammonia + result.ammonia_excreted
+  claim waters.sum(water => water.waste.nitrite)
+      + result.nitrite_removed
+      + result.discharged.nitrite
+    == result.first_waste.nitrite + result.ammonia_removed
+  claim waters.sum(water => water.waste.nitrate) + result.discharged.nitrate
+    == result.first_waste.nitrate + result.nitrite_removed
 
   // The filter has never removed more than the farm has made.
   claim result.ammonia_removed <= result.first_waste.ammonia + result.ammonia_excreted

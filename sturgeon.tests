@@ -80,6 +80,29 @@ test "starting waste is rounded to the nearest microgram, and water at a limit i
   expect farm.rations([1000, 0, 0])[0] == full(1000)
 }
 
+test "the filter's water reads just as a tank's does" {
+  var plan = small_plan()
+  water = WaterPlan {
+    ..clean,
+    ammonia_mg_per_l: 0.3,
+    nitrite_mg_per_l: 0.2,
+    nitrate_mg_per_l: 40.0,
+  }
+
+  (plan.tanks[0].water, plan.filter.water) = (water, water)
+  farm = Farm(plan)
+  expect farm.read_filter().water == farm.read_tank(0).water
+}
+
+test "the filter removes none of the waste that no pump brings it" {
+  var farm = Farm(Plan { ..small_plan(), pumps: [] })
+  _ = farm.feed([kilogram, kilogram, 0])
+  farm.advance(1440)
+  books = farm.books()
+  expect books.ammonia_excreted > 0 and books.ammonia_removed == 0 and books.nitrite_removed == 0
+  expect books.discharged.total() == 0
+}
+
 test "a tank gets the flow of each of its pumps that's running" {
   var farm = Farm(small_plan())
   expect farm.readings().map(tank => tank.liters_per_minute) == [300.0, 250.0, 200.0]
@@ -519,4 +542,37 @@ test "a round isn't served if it would add to the danger that another tank is in
   expect worst_after(plan, [0, 0, 0], 1).nitrate > 10.0
   expect Farm(plan).rations([kilogram, 0, 0])[0]
     == Ration { micrograms: 0, verdict: :trimmed(:other_tank(1)) }
+}
+
+test "the tank that a round was trimmed for is named" {
+  var plan = careful_plan()
+  plan.tanks.swap(1, 2)
+  plan.tolerances[0].feeding.tighten(:nitrite)
+  plan.tolerances[0].danger.tighten(:nitrite)
+  expect Farm(plan).rations([2 * kilogram, 0, 0])[0].verdict == :trimmed(:other_tank(2))
+}
+
+test "the measure that runs out is named" {
+  measure = each(Measure.all)
+  var plan = small_plan()
+  plan.tolerances[1].feeding.tighten(measure)
+  plan.tolerances[1].danger.tighten(measure)
+  var farm = Farm(plan)
+  _ = farm.feed([2 * kilogram, 0, 0])
+  expect farm.minutes_available([], 720)[0].runs_out == measure
+}
+
+test "the minutes heed the limits of the size that the fish grow into" {
+  var plan = small_plan()
+  plan.tanks[1].fish.grams_each = 99.9
+  plan.tolerances[1].feeding.max_ammonia = 0.0
+  plan.tolerances[1].danger.max_ammonia = 0.0
+  var farm = Farm(plan)
+  _ = farm.feed([0, kilogram, 0])
+
+  reserve = farm.minutes_available([], 720)[1]
+  farm.advance(reserve.minutes)
+  expect reserve.runs_out == :ammonia and farm.read_tank(1).grams_each < 100.0
+  farm.advance(1)
+  expect farm.read_tank(1).grams_each >= 100.0
 }

@@ -9,7 +9,7 @@ test "quality is given in milligrams per liter" {
   quality = Water { ..cubic_meter(8.0), waste }.quality(mild)
   expect quality.oxygen == 8.0 and quality.ammonia == 0.5
   expect quality.nitrite == 0.25 and quality.nitrate == 40.0
-  expect quality.free_ammonia.is_near(0.002, 0.0001)
+  expect quality.free_ammonia.is_near(0.001_98, 0.000_01)
 }
 
 test "drawing off water takes the same share of each waste" {
