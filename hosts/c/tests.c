@@ -1,5 +1,6 @@
 // Tests the library as C sees it. The model's own tests are in Stet, beside its source.
 #include <math.h>
+#include <pthread.h>
 #include <stdio.h>
 #include <stdlib.h>
 #include <string.h>
@@ -152,6 +153,38 @@ static void test_no_number_of_minutes_hangs_a_call(void) {
   alarm(0);
 }
 
+// Asks a shared farm for forecasts, which step copies of it, and meanwhile runs a farm of its own.
+static void *forecast_and_run(void *shared) {
+  sturgeon_Farm own = new_farm();
+  EXPECT(is_done(sturgeon_Farm_set_pump(&own, 0, false)));
+  int64_t stopped[] = {0}, wanted[] = {500 * GRAM, 5000 * GRAM};
+  for (int minute = 0; minute < 60; minute++) {
+    sturgeon_ReserveListOrProblem outlook = sturgeon_Farm_minutes_available(shared, (sturgeon_IntSlice){stopped, 1}, 5000);
+    EXPECT(outlook.kind == sturgeon_ReserveListOrProblem_ok);
+    EXPECT(outlook.ok.data[0].minutes == 81 && outlook.ok.data[1].minutes == 5000);
+    sturgeon_drop_ReserveList(&outlook.ok);
+
+    sturgeon_RationListOrProblem rations = sturgeon_Farm_rations(shared, (sturgeon_IntSlice){wanted, 2});
+    EXPECT(rations.kind == sturgeon_RationListOrProblem_ok);
+    EXPECT(rations.ok.data[0].micrograms == 500 * GRAM && rations.ok.data[1].micrograms == 1000 * GRAM);
+    sturgeon_drop_RationList(&rations.ok);
+
+    EXPECT(is_done(sturgeon_Farm_advance(&own, 1)));
+  }
+  EXPECT(fabs(read_tank(&own, 0).water.oxygen - (9 - 4.4)) < 1e-9);
+  sturgeon_drop_Farm(&own);
+  return NULL;
+}
+
+static void test_several_threads_can_read_one_farm(void) {
+  sturgeon_Farm farm = new_farm();
+  pthread_t threads[4];
+  for (int i = 0; i < 4; i++) EXPECT(pthread_create(&threads[i], NULL, forecast_and_run, &farm) == 0);
+  for (int i = 0; i < 4; i++) EXPECT(pthread_join(threads[i], NULL) == 0);
+  EXPECT(read_tank(&farm, 0).water.oxygen == 9 && sturgeon_Farm_books(&farm).feed_served == 0);
+  sturgeon_drop_Farm(&farm);
+}
+
 int main(void) {
   test_a_stopped_pump_starves_only_its_own_tank();
   test_a_meal_is_withheld_from_a_tank_that_lacks_oxygen();
@@ -159,5 +192,6 @@ int main(void) {
   test_fish_are_counted_exactly();
   test_bad_numbers_come_back_as_problems();
   test_no_number_of_minutes_hangs_a_call();
+  test_several_threads_can_read_one_farm();
   puts("The C tests passed.");
 }
