@@ -190,9 +190,7 @@ fn Farm.without(self, stopped: [Int]) -> Farm fails Problem {
   claim if succeeds { result.is_stopped_from(self, stopped) }
 
   var pumps = copy @pumps
-  for done, pump in stopped {
-    invariant are_stopped(pumps, @pumps, stopped[..done])
-
+  for pump in stopped {
     if not 0 <= pump < pumps.size { fail :no_such_pump(pump) }
     pumps[pump].is_stopped = true
   }

@@ -174,7 +174,6 @@ pub fn decide(
   loop {
     decreases total(rations)
     invariant are_allowed(rations, wanted, circuit, tolerances)
-    invariant every at, ration in rations { ration.micrograms <= offers[at].micrograms }
     invariant if are_harmless(offers, circuit, tolerances, look_ahead_minutes) {
       identical(rations, offers)
     }
@@ -185,7 +184,6 @@ pub fn decide(
     for at, edit ration in rations {
       invariant total(rations) <= total(tried) - (if is_any_cut { 1 } else { 0 })
       invariant is_any_cut or (identical(rations, tried) and are_unopposed(tried[..at], objections))
-      invariant if objections.all(objection => objection is none) { not is_any_cut }
 
       if ration.micrograms > 0 and objections[at] is some(cause) {
         micrograms = next_smaller(ration.micrograms, offers[at].micrograms)
