@@ -25,19 +25,38 @@ The demo runs a small farm for a month, and prints [these charts](hosts/c/demo.t
 - Feed is in whole micrograms, as an `int64_t`. Water quality is in mg/L, with waste as its nitrogen.
 - A call that can be refused returns a struct whose `kind` is `ok` or `failed`, and `sturgeon_describe` puts the problem into words.
 - Free a farm, a list or a text with its `sturgeon_drop_…`. While a call changes a farm, no other thread may use that farm.
-- One tank takes about 0.1 µs a minute. Trimming tries a round of meals out many times, so for 1,000 tanks it can take about a second.
+- One tank takes about 0.1 µs a minute. Trimming tries a round of meals out many times, so for 1,000 tanks it can take about a second with a look-ahead of 12 hours, and longer in proportion.
+- `advance` refuses more than 366 days at once, and a plan can't look more than 30 days ahead. `minutes_available` cuts a longer horizon to 366 days, so you may pass `INT64_MAX`.
 
 ## What's proved
+These hold for every farm and every input. They're about the library's model of the water, and not the real water.
+
+**Meals**
 - No feed goes into a tank whose water, as `read_tank` reports it, is beyond the feeding limits for its fish's size. A meal is called withheld exactly when that's so and the tank has fish.
-- No tank gets more than was asked for, and its fish gain exactly the ration that's returned.
-- A move shifts exactly the fish that were asked for, with their share of the undigested feed rounded down to a microgram, and touches no other tank. It's refused only for a tank or a count that isn't there, or for a move to the same tank. The farm's head count is the sum of its tanks', and only `add_fish` and `remove_fish` change it.
-- In each minute, neither stage of the filter removes more than it held plus what reached it. Feed, ammonia, nitrite and nitrate each balance in the books, to the microgram.
+- No tank gets more than was asked for, or than its fish have room for, and they gain exactly the ration that's returned. `rations` returns just what `feed` would serve, and is refused just when it would be.
+- If you only `advance` after a round, each tank that was fed stays within its feeding limits for the whole look-ahead. Nor does the round take any tank's fish beyond a danger limit in that time, or beyond the worst that their water would have reached anyway. The limits are those for the fishes' size at the meal, and nothing is proved past the look-ahead.
+- If a round would keep every tank with fish within all its limits, it's cut only to the fishes' appetite. Working out that appetite is only tested.
+
+**Minutes and pumps**
+- If you're told that a tank has some minutes, and you stop those pumps and `advance` no more than that, its water is within the danger limits for its fish's size then. If you were given a cause, it's beyond them a minute later, and if not, you got the whole horizon, up to 366 days. Fish that are in danger already get 0 minutes.
+- Each pump starts as the plan says, and only `set_pump` changes it. The tanks' flows are never out of date with the pumps, and a tank with no running pump has none. Adding up the outlets' flows is only tested.
+
+**Fish**
+- A move shifts exactly the fish that were asked for, with their share of the undigested feed rounded down to a microgram. It carries no water, and touches no other tank. It's refused only for a tank or a count that isn't there, or for a move to the same tank.
+- `remove_fish` takes the same share of the feed, and enters it in the books. The farm's head count is the sum of its tanks', and only `add_fish` and `remove_fish` change it.
+
+**Waste**
+- In each minute, neither stage of the filter removes more than it held plus what reached it. Feed, ammonia, nitrite and nitrate each balance in the `books`, to the microgram. How much waste the flows carry, or the drain takes, is only tested.
+- Only `advance` changes the oxygen and the waste that any water holds, or the filter's capacity.
+
+**Bad input**
 - A call that's refused changes nothing, and no number that you pass can make the library panic. Running out of memory still ends the process.
+- `new`, `advance`, `feed`, `rations` and `minutes_available` always return, and minutes beyond the limits above are refused or cut. How long a call takes isn't proved.
 
 ## What's only tested
-- All the rates, and the conversion of amounts to mg/L. Over ten days, one farm's water agrees with a plain model that's stepped every two seconds, to 1% plus 0.01 mg/L. That checks the arithmetic and not the biology, which hasn't been compared with a real farm.
-- That a safe meal is served, how far an unsafe one is trimmed, and that what's served keeps the water within its limits during the look-ahead.
-- That the minutes available are just what stopping the pump and waiting would give.
-- The fishes' weights, the checks on a plan, and the calls from C.
+- All the rates, and the conversion of amounts to mg/L, which the proofs about limits take as given. Over ten days and four, two unlike farms agree with a plain model that's stepped every two seconds, to 1% plus 0.01 mg/L. That checks the arithmetic and not the biology, which hasn't been compared with a real farm.
+- How far the meals of an unsafe round are trimmed, and which measure or tank is named as a cause.
+- The fishes' weights, that a plan's water and conditions are copied rightly, and that a good plan is accepted and a bad one refused.
+- The calls from C, including several threads that read one farm.
 
 NOTES.md has the open questions, and the smaller rules.
