@@ -379,6 +379,17 @@ test "a stopped pump leaves the minutes that are worked out by hand" {
   expect farm.minutes_available([], 600) == [lasts(600), lasts(600), lasts(600)]
 }
 
+test "a tank that keeps its pump gets no more minutes than the farm has oxygen for" {
+  // The tank and the filter have 120 g to spare between them, and the fish use 733 mg a minute.
+  // That's 163 minutes, less 5 because the tank is always a little worse off than the filter.
+  var plan = small_plan()
+  plan.tanks = [TankPlan { ..tank_of(400, 1000.0), inlet_oxygen_mg_per_l: 0.0 }]
+  plan.pumps = [pump_to([(0, 1000.0)])]
+  plan.filter.water = clean
+  plan.conditions.fresh_liters_per_day = 0.0
+  expect Farm(plan).minutes_available([], 600) == [suffocates(158)]
+}
+
 test "the horizon is the last minute that's looked at" {
   farm = Farm(small_plan())
   expect farm.minutes_available([0], 81)[0] == lasts(81)
