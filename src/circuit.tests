@@ -7,9 +7,13 @@ fn water_of(liters: F64, waste: Waste = Waste {}, aeration_per_hour: F64 = 0.0) 
   Water { liters, aeration_per_hour, oxygen_mg_per_l: 9.0, waste }
 }
 
-fn circuit_of(tanks: [Tank], fresh_liters_per_day: F64 = 0.0) -> Circuit {
+fn circuit_of(
+  tanks: [Tank],
+  fresh_liters_per_day: F64 = 0.0,
+  filter_water: Water = water_of(5000.0, aeration_per_hour: 10.0),
+) -> Circuit {
   capacity = Capacity { ammonia_g_per_day: 800.0, nitrite_g_per_day: 800.0 }
-  filter = Filter(water_of(5000.0, aeration_per_hour: 10.0), capacity, 3000.0)
+  filter = Filter(filter_water, capacity, 3000.0)
   diet = Diet { protein_percent: 45.0, conversion_ratio: 1.25 }
   var circuit = Circuit(filter, diet, Climate(20.0, 7.2), fresh_liters_per_day)
   for tank in tanks { circuit.add_tank(tank) }
@@ -63,6 +67,38 @@ test "waste spreads evenly through tanks and filter, and never overshoots at any
   expect minutes.all(water => water.nitrate < 40.001)
   expect minutes[2999].nitrate.is_near(40.0, 0.001)
   expect circuit.filter.water.quality(circuit.climate).nitrate.is_near(40.0, 0.001)
+}
+
+// A tank of 100 to 25,600 liters, whose flow is from 0.1 to 100 million liters a minute.
+data TankSketch { size: u8, oxygen: u8, flow: u8, has_fish: Bool }
+
+fn TankSketch.tank(self) -> Tank {
+  count = Int(@size) + 1
+  oxygen_mg_per_l = 5.0 + F64(@oxygen) / 25.0
+  Tank {
+    water: Water { ..water_of(100.0 * F64(count)), oxygen_mg_per_l },
+    stock: if @has_fish { Stock(count, 1000.0) } else { Stock(0, 0.0) },
+    liters_per_minute: F64(10.0).powi(Int(@flow) % 10 - 1),
+  }
+}
+
+fn Circuit.oxygen_mg(self) -> F64 {
+  var total = @filter.water.liters * @filter.water.oxygen_mg_per_l
+  for tank in @tanks { total += tank.water.liters * tank.water.oxygen_mg_per_l }
+  total
+}
+
+test "with nothing to add oxygen, a farm loses just what its fish breathe, at any flows" (
+  tanks: [TankSketch; 3],
+  filter: TankSketch,
+) {
+  var circuit = circuit_of(tanks.map(sketch => sketch.tank()), filter_water: filter.tank().water)
+  at_first = circuit.oxygen_mg()
+  for minute in 1..=120 {
+    circuit.step()
+    breathed = F64(circuit.books.fish * minute) * 110.0 / 60.0
+    expect circuit.oxygen_mg().is_near(at_first - breathed, at_first * 1e-6)
+  }
 }
 
 test "a tank with no flow keeps its own waste, and gets none from the others" {
