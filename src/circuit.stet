@@ -148,7 +148,8 @@ pub fn Circuit.step(edit self) {
   claim @tanks.size == old @tanks.size
   claim every at, tank in @tanks { tank.stock.count == (old @tanks)[at].stock.count }
 
-  metabolism = live_in_all(edit @tanks, @filter.water.oxygen_mg_per_l, @diet, @climate)
+  first_oxygen = @filter.water.oxygen_mg_per_l
+  metabolism = live_in_all(edit @tanks, first_oxygen, @diet, @climate)
   @books.feed_digested += metabolism.digested
   @books.ammonia_excreted += metabolism.ammonia
 
@@ -156,7 +157,7 @@ pub fn Circuit.step(edit self) {
   var inflow = @filter.water.aeration(@climate).plus(fresh_liters, @climate.oxygen_saturation)
   var mixed_liters = @filter.water.liters + fresh_liters
   for tank in @tanks {
-    inflow = inflow.plus(tank.liters_per_minute, tank.water.oxygen_mg_per_l)
+    inflow.add(tank.oxygen_overflow(first_oxygen, @climate))
     mixed_liters += tank.exchanged_liters()
   }
 
@@ -166,6 +167,9 @@ pub fn Circuit.step(edit self) {
 
   @books.discharged.add(@filter.water.waste.draw_off(fresh_liters / mixed_liters))
   refill(edit @tanks, edit @filter.water.waste, mixed_liters - fresh_liters)
+  for edit tank in @tanks {
+    tank.follow_filter(first_oxygen, @filter.water.oxygen_mg_per_l, @climate)
+  }
 }
 
 // The circuit as it will be after some minutes, if nobody touches it.

@@ -124,12 +124,27 @@ test "fresh water brings oxygen, and dilutes the filter before any water goes ba
   expect F64(circuit.filter.water.waste.nitrate).is_near(third, 1.0)
   expect F64(circuit.tanks[0].water.waste.nitrate).is_near(4.0 * third, 1.0)
 
-  // The filter had 9 mg/L, its aerator is as good as 833 liters of fresh water, and the whole flow
-  // comes back from the tank, which has risen to 4.5 mg/L.
+  // The filter had 9 mg/L, and its aerator is as good as 833 liters of fresh water. The tank had no
+  // oxygen, and ends with half of the filter's level, so it dilutes the filter as 5000 liters
+  // would.
   saturated_liters = 5000.0 + 5000.0 / 6.0
-  oxygen_mg = 5000.0 * 9.0 + saturated_liters * 9.092 + 10_000.0 * 4.5
-  expect circuit.filter.water.oxygen_mg_per_l.is_near(
-    oxygen_mg / (15_000.0 + saturated_liters),
-    0.001,
-  )
+  level = (5000.0 * 9.0 + saturated_liters * 9.092) / (10_000.0 + saturated_liters)
+  expect circuit.filter.water.oxygen_mg_per_l.is_near(level, 0.001)
+  expect circuit.tanks[0].water.oxygen_mg_per_l.is_near(level / 2.0, 0.001)
+}
+
+test "fish that use up all their oxygen take no more from the filter than flows to them" {
+  crowded = Tank {
+    water: water_of(1000.0),
+    stock: Stock(100_000, 1000.0),
+    liters_per_minute: 100.0,
+  }
+
+  var circuit = circuit_of([crowded])
+  expect circuit.watch(0, 600).all(water => water.oxygen == 0.0)
+
+  // The aerator's 833 liters are mixed with 100 that have no oxygen.
+  aerated_liters = 5000.0 / 6.0
+  level = 9.092 * aerated_liters / (aerated_liters + 100.0)
+  expect circuit.filter.water.oxygen_mg_per_l.is_near(level, 0.001)
 }

@@ -42,6 +42,11 @@ pub fn Inflow.plus(self, liters: F64, oxygen_mg_per_l: F64) -> Inflow {
   Inflow { liters: @liters + liters, oxygen_mg: @oxygen_mg + liters * oxygen_mg_per_l }
 }
 
+pub fn Inflow.add(edit self, other: Inflow) {
+  @liters += other.liters
+  @oxygen_mg += other.oxygen_mg
+}
+
 // What's in some water, in mg/L. Waste is given as its nitrogen.
 pub data Quality {
   oxygen: F64,
