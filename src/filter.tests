@@ -70,6 +70,21 @@ test "a filter without air converts only what its oxygen allows" {
   expect used_mg.is_near(9.0 * liters, 10.0) and filter.water.oxygen_mg_per_l < 0.001
 }
 
+test "a filter that's short of oxygen settles, and its second stage gets a share" {
+  // Air brings about 1 g of oxygen a minute, and the two stages could use 7 and 2.
+  water = Water { liters: 1000.0, aeration_per_hour: 7.0, oxygen_mg_per_l: 0.0, waste: Waste {} }
+  capacity = Capacity { ammonia_g_per_day: 3000.0, nitrite_g_per_day: 3000.0 }
+  var filter = Filter(water, capacity, 3000.0)
+  plenty = Waste { ammonia: 10_000_000, nitrite: 10_000_000 }
+  for minute in 0..30 {
+    removed = filter.treat(plenty, 1000.0, filter.water.aeration(mild), mild)
+    if minute < 10 { continue }
+
+    expect filter.water.oxygen_mg_per_l.is_near(0.105, 0.005)
+    expect (F64(removed.nitrite) / F64(removed.ammonia)).is_near(1.0, 0.01)
+  }
+}
+
 test "cold or acid water leaves more ammonia" {
   var usual = filter_of(600.0), slowed = filter_of(600.0)
   climate = each(Climate(10.0, 7.5), Climate(20.0, 6.0))
