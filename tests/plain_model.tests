@@ -11,7 +11,6 @@ import /src/water { Quality }
 
 // Amounts are in mg and liters, and times are in minutes.
 const step = 1.0 / 30.0
-const filter_liters = 8000.0
 
 // The saturation and the share of free ammonia are those for its temperature and pH.
 data Site {
@@ -42,6 +41,8 @@ data Model {
   site: Site,
   basins: List<Basin>,
   filter: Pool = Pool {},
+  filter_liters: F64 = 8000.0,
+  filter_aeration_per_hour: F64 = 10.0,
   first_g_per_day: F64 = 500.0,
   second_g_per_day: F64 = 400.0,
 }
@@ -56,6 +57,7 @@ fn Pool.move_toward(edit self, other: Pool, rate: F64) {
 fn Model.tick(edit self) {
   Site { celsius, ph, saturation, fresh_flow, protein, conversion_ratio, .. } = @site
   filter = @filter
+  filter_liters = @filter_liters
   fish_pace = F64(2.0).pow((celsius - 20.0) / 10.0)
   for edit basin in @basins {
     @filter.move_toward(basin.pool, basin.flow / filter_liters)
@@ -85,7 +87,7 @@ fn Model.tick(edit self) {
   @filter.nitrite += (first_g - second_g) * 1000.0 / filter_liters
   @filter.nitrate += second_g * 1000.0 / filter_liters
   @filter.oxygen -= (3.43 * first_g + 1.14 * second_g) * 1000.0 / filter_liters
-  @filter.oxygen += (saturation - filter.oxygen) * 10.0 / 60.0 * step
+  @filter.oxygen += (saturation - filter.oxygen) * @filter_aeration_per_hour / 60.0 * step
 
   fresh = Pool { oxygen: saturation, ammonia: 0.0, nitrite: 0.0, nitrate: 0.0 }
   @filter.move_toward(fresh, fresh_flow / filter_liters)
@@ -94,7 +96,7 @@ fn Model.tick(edit self) {
 // Returns the same farm in the library, with limits that never hold back a meal.
 fn Model.farm(self) -> Farm {
   water = WaterPlan {
-    liters: filter_liters,
+    liters: @filter_liters,
     oxygen_mg_per_l: 9.0,
     ammonia_mg_per_l: 0.2,
     nitrite_mg_per_l: 0.1,
@@ -133,7 +135,7 @@ fn Model.farm(self) -> Farm {
     tanks,
     pumps: [Pump { outlets }],
     filter: FilterPlan {
-      water: WaterPlan { ..water, aeration_per_hour: 10.0 },
+      water: WaterPlan { ..water, aeration_per_hour: @filter_aeration_per_hour },
       capacity: Capacity {
         ammonia_g_per_day: @first_g_per_day,
         nitrite_g_per_day: @second_g_per_day,
@@ -189,23 +191,23 @@ fn run_both(take model: Model, days: Int) {
   expect (capacity.nitrite_g_per_day / model.second_g_per_day).is_near(1.0, 0.01)
 }
 
-test "ten days of ever larger meals agree with the plain model at every hour" {
-  site = Site {
-    celsius: 18.0,
-    ph: 7.2,
-    saturation: 9.467,
-    free_share: 0.00538,
-    fresh_flow: 3.0,
-    protein: 0.45,
-    conversion_ratio: 1.25,
-  }
+const mild_site = Site {
+  celsius: 18.0,
+  ph: 7.2,
+  saturation: 9.467,
+  free_share: 0.00538,
+  fresh_flow: 3.0,
+  protein: 0.45,
+  conversion_ratio: 1.25,
+}
 
+test "ten days of ever larger meals agree with the plain model at every hour" {
   basins: List<Basin> = [
     Basin { liters: 10_000.0, flow: 350.0, inlet_oxygen: 13.0, count: 400.0, grams_each: 1000.0 },
     Basin { liters: 3000.0, flow: 200.0, inlet_oxygen: 0.0, count: 1500.0, grams_each: 40.0 },
   ]
 
-  run_both(Model { site, basins }, days: 10)
+  run_both(Model { site: mild_site, basins }, days: 10)
 }
 
 test "so does a cool farm with other feed, an aerator, a weak oxygenator and much fresh water" {
@@ -232,4 +234,46 @@ test "so does a cool farm with other feed, an aerator, a weak oxygenator and muc
   ]
 
   run_both(Model { site, basins }, days: 4)
+}
+
+fn between(low: F64, high: F64, drawn: u8) -> F64 { low + (high - low) * F64(drawn) / 255.0 }
+
+// The flows are so low that the overflow doesn't bring the filter enough oxygen for a meal's peak.
+test "so does any farm with a compact filter, however little air that has" (
+  size: u8,
+  density: u8,
+  aeration: u8,
+  flows: [u8; 2],
+) {
+  filter_liters = between(500.0, 2500.0, size)
+  g_per_day = filter_liters * between(0.25, 4.0, density)
+  basins: List<Basin> = [
+    Basin {
+      liters: 10_000.0,
+      flow: between(20.0, 80.0, flows[0]),
+      inlet_oxygen: 9.0,
+      count: 400.0,
+      grams_each: 1000.0,
+      aeration_per_hour: 1.5,
+    },
+    Basin {
+      liters: 3000.0,
+      flow: between(5.0, 30.0, flows[1]),
+      inlet_oxygen: 0.0,
+      count: 1500.0,
+      grams_each: 40.0,
+      aeration_per_hour: 1.5,
+    },
+  ]
+
+  model = Model {
+    site: mild_site,
+    basins,
+    filter_liters,
+    filter_aeration_per_hour: between(0.0, 2.0, aeration),
+    first_g_per_day: g_per_day,
+    second_g_per_day: g_per_day,
+  }
+
+  run_both(model, days: 1)
 }
