@@ -19,6 +19,11 @@ const half_pace_oxygen = 0.8
 // A few bacteria always survive on the media, so that a new or starved filter can start.
 const seed_share = 0.002
 
+// The search for the filter's oxygen stops when it's out by this share, or after this many tries.
+// Either way, the colonies never get more than the supply.
+const close_enough = 1e-4
+const max_tries = 50
+
 // A colony's size is the grams of nitrogen that it could convert in a day at 20 °C, if it lacked
 // nothing.
 type Colony { bacteria: Bacteria, size: F64, max_size: F64 }
@@ -101,12 +106,7 @@ pub fn Filter.treat(
   claim @water.waste.nitrate == held.nitrate + arriving.nitrate + result.nitrite
 
   @water.waste.add(arriving)
-  var habitat = Habitat {
-    liters: mixed_liters,
-    oxygen_mg_per_l: @water.oxygen_mg_per_l,
-    oxygen_supply_mg: @water.oxygen_supply_mg(inflow),
-    climate,
-  }
+  var habitat = @habitat(mixed_liters, inflow, climate)
 
   ammonia = @first_stage.live(@water.waste.ammonia, habitat)
   @water.waste.ammonia -= ammonia
@@ -121,4 +121,36 @@ pub fn Filter.treat(
 
   @water.use_oxygen(first_oxygen_mg + second_oxygen_mg, inflow)
   Removed { ammonia, nitrite }
+}
+
+// Returns what the colonies have to live on. As with their food, their pace goes by the oxygen that
+// will be left at the end of the minute. If it went by the start, a filter that's short of air
+// would use it all in one minute, and do nothing in the next.
+fn Filter.habitat(self, mixed_liters: F64, inflow: Inflow, climate: Climate) -> Habitat {
+  oxygen_supply_mg = max(@water.oxygen_supply_mg(inflow), 0.0)
+  oxygen_liters = @water.liters + inflow.liters
+  var habitat = Habitat {
+    liters: mixed_liters,
+    oxygen_mg_per_l: oxygen_supply_mg / oxygen_liters,
+    oxygen_supply_mg,
+    climate,
+  }
+
+  // This starts from the level that there'd be with no bacteria, and lowers it until the supply
+  // covers both what they'd use and what's left. It usually takes two or three tries.
+  for _ in 0..max_tries {
+    needed_mg = @oxygen_demand_mg(habitat) + habitat.oxygen_mg_per_l * oxygen_liters
+    if needed_mg <= oxygen_supply_mg * (1.0 + close_enough) { break }
+    habitat.oxygen_mg_per_l *= oxygen_supply_mg / needed_mg
+  }
+
+  habitat
+}
+
+// Returns the oxygen that both stages would use in a minute, if the habitat's level held.
+fn Filter.oxygen_demand_mg(self, habitat: Habitat) -> F64 {
+  ammonia_mg = @first_stage.appetite_mg(milligrams(@water.waste.ammonia), habitat)
+  nitrite_mg = @second_stage.appetite_mg(milligrams(@water.waste.nitrite) + ammonia_mg, habitat)
+  ammonia_mg * @first_stage.bacteria.oxygen_per_nitrogen
+    + nitrite_mg * @second_stage.bacteria.oxygen_per_nitrogen
 }
