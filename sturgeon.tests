@@ -80,6 +80,16 @@ test "starting waste is rounded to the nearest microgram, and water at a limit i
   expect farm.rations([1000, 0, 0])[0] == full(1000)
 }
 
+test "water that's planned at a limit is within it in a tank of an odd size" {
+  var plan = small_plan()
+  plan.tanks[0].water = WaterPlan { ..clean, liters: 1001.0, nitrite_mg_per_l: 0.35 }
+  plan.tolerances[1].feeding.max_nitrite = 0.35
+  plan.tolerances[1].danger.max_nitrite = 0.35
+  farm = Farm(plan)
+  expect farm.rations([1000, 0, 0])[0] == full(1000)
+  expect farm.minutes_available([], 60)[0] == lasts(60)
+}
+
 test "the filter's water reads just as a tank's does" {
   var plan = small_plan()
   water = WaterPlan {
