@@ -90,6 +90,25 @@ test "water that's planned at a limit is within it in a tank of an odd size" {
   expect farm.minutes_available([], 60)[0] == lasts(60)
 }
 
+test "waste that's planned to three places, in whole liters, reads back exactly" (
+  size: u16,
+  thousandths: [u16; 3],
+) {
+  [ammonia, nitrite, nitrate] =
+    thousandths.map(level => F64(level) / 1000.0) else panic("there are three")
+  var plan = small_plan()
+  plan.tanks[0].water = WaterPlan {
+    ..clean,
+    liters: F64(size) + 1.0,
+    ammonia_mg_per_l: ammonia,
+    nitrite_mg_per_l: nitrite,
+    nitrate_mg_per_l: nitrate,
+  }
+
+  water = Farm(plan).read_tank(0).water
+  expect (water.ammonia, water.nitrite, water.nitrate) == (ammonia, nitrite, nitrate)
+}
+
 test "the filter's water reads just as a tank's does" {
   var plan = small_plan()
   water = WaterPlan {
