@@ -1,6 +1,6 @@
 // A well-mixed body of water, with the oxygen and the waste that are dissolved in it.
 
-import ./amounts { Micrograms, max_micrograms, milligrams, portion }
+import ./amounts { Micrograms, max_micrograms, portion }
 import ./climate { Climate }
 import ./tolerance { Limits, is_within }
 
@@ -77,15 +77,18 @@ pub fn Quality.worst_with(self, other: Quality) -> Quality {
 pub data Water { liters: F64, aeration_per_hour: F64, oxygen_mg_per_l: F64, waste: Waste }
 
 pub fn Water.quality(self, climate: Climate) -> Quality {
-  ammonia = milligrams(@waste.ammonia) / @liters
+  ammonia = @mg_per_l(@waste.ammonia)
   Quality {
     oxygen: @oxygen_mg_per_l,
     ammonia,
     free_ammonia: ammonia * climate.free_ammonia_share,
-    nitrite: milligrams(@waste.nitrite) / @liters,
-    nitrate: milligrams(@waste.nitrate) / @liters,
+    nitrite: @mg_per_l(@waste.nitrite),
+    nitrate: @mg_per_l(@waste.nitrate),
   }
 }
+
+// This divides only once. Rounding twice could put water that's exactly at a limit beyond it.
+fn Water.mg_per_l(self, amount: Micrograms) -> F64 { F64(amount) / (@liters * 1e3) }
 
 // Air pulls the oxygen toward saturation, just as an inflow of saturated water would.
 pub fn Water.aeration(self, climate: Climate) -> Inflow {
