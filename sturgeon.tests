@@ -584,6 +584,66 @@ test "a round isn't served if it would add to the danger that another tank is in
     == Ration { micrograms: 0, verdict: :trimmed(:other_tank(1)) }
 }
 
+// Returns how many of the next 720 minutes a tank's nitrite spends above a level.
+fn minutes_of_nitrite(take farm: Farm, tank: Int, mg_per_l: F64) -> Int {
+  var minutes = 0
+  for _ in 0..720 {
+    farm.advance(1)
+    if farm.read_tank(tank).water.nitrite > mg_per_l { minutes += 1 }
+  }
+
+  minutes
+}
+
+test "fry whose water is about to clear aren't put back in danger by the meal next door" {
+  var plan = careful_plan()
+  plan.tanks[1] = tank_of(100, 50.0)
+  plan.tanks[1].water = WaterPlan { ..clean, liters: 1000.0, nitrite_mg_per_l: 0.5 }
+  plan.tolerances[0].feeding.tighten(:nitrite)
+  plan.tolerances[0].danger.tighten(:nitrite)
+
+  var farm = Farm(plan)
+  ration = farm.feed([2 * kilogram, 0, 0])[0]
+  expect minutes_of_nitrite(farm, 1, 0.1) == minutes_of_nitrite(Farm(plan), 1, 0.1)
+  expect ration.micrograms > 0 and ration.verdict == :trimmed(:other_tank(1))
+}
+
+test "a tank that will run out of oxygen anyway loses no minutes to the meal next door" {
+  var plan = careful_plan()
+  plan.tanks = [
+    TankPlan {
+      water: WaterPlan { ..clean, aeration_per_hour: 20.0 },
+      fish: Fish { count: 400, grams_each: 1000.0 },
+    },
+    TankPlan {
+      water: WaterPlan { ..clean, liters: 80_000.0 },
+      fish: Fish { count: 1500, grams_each: 1000.0 },
+    },
+  ]
+
+  plan.pumps = [pump_to([(0, 300.0), (1, 300.0)])]
+  plan.filter.water = clean
+
+  var farm = Farm(plan)
+  unfed = farm.minutes_available([], 720)
+  _ = farm.feed([4 * kilogram, 0])
+  expect unfed[1].runs_out == :oxygen and farm.minutes_available([], 720) == unfed
+}
+
+test "a meal is trimmed if the fish would grow into limits that its ammonia is beyond" {
+  var plan = careful_plan()
+  plan.tanks[0] = tank_of(400, 50.0)
+  plan.tanks[1].fish.grams_each = 99.9
+  plan.tolerances[1].feeding.tighten(:ammonia)
+  plan.tolerances[1].danger.tighten(:ammonia)
+
+  var farm = Farm(plan)
+  rations = farm.feed([1000, 2 * kilogram, 0])
+  expect farm.minutes_available([], 720)[1] == lasts(720)
+  expect rations[1].micrograms > 0 and rations[1].verdict == :trimmed(:water(:ammonia))
+  expect rations[0] == full(1000)
+}
+
 test "the tank that a round was trimmed for is named" {
   var plan = careful_plan()
   plan.tanks.swap(1, 2)
