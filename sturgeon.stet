@@ -9,7 +9,7 @@ part promises
 import ./src/amounts { Micrograms }
 import ./src/circuit { Books, Circuit }
 import ./src/filter { Capacity }
-import ./src/outlook { Reserve, comes_true }
+import ./src/outlook { Reserve, comes_true, is_as_safe }
 import ./src/plan { Conditions, FilterPlan, Fish, TankPlan }
 import ./src/problem { Problem, Quantity, checked_minutes, max_look_ahead_minutes, max_minutes }
 import ./src/rations {
@@ -284,6 +284,13 @@ export fn Farm.feed(edit self, wanted: [Int]) -> List<Ration> fails Problem {
   // Nor does the round endanger any tank's fish in that time, whether they were fed or not.
   claim if succeeds {
     endanger_none(before.circuit, @circuit, @tolerances, @look_ahead_minutes)
+  }
+
+  // At no minute of that time are any fish in a danger that they wouldn't be in without the round.
+  claim if succeeds {
+    every at in 0..@circuit.tanks.size {
+      is_as_safe(@circuit, before.circuit, at, @tolerances, @look_ahead_minutes)
+    }
   }
 
   // It serves just what `rations` foretold, and is refused just when that is.

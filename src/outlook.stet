@@ -111,6 +111,33 @@ fn danger_in(tank: Tank, tolerances: Tolerances, climate: Climate) -> Measure? {
   tolerances.row_for(tank.stock.grams_each).danger.breach(tank.water.quality(climate))
 }
 
+// Says that a tank has no fish, or that one measure is within the danger limit for their size.
+spec fn is_safe_from(measure: Measure, circuit: Circuit, at: Int, tolerances: Tolerances) -> Bool {
+  0 <= at < circuit.tanks.size and {
+    tank = circuit.tanks[at]
+    danger = tolerances.row_for(tank.stock.grams_each).danger
+    tank.stock.count == 0 or danger.admits(tank.water.quality(circuit.climate), measure)
+  }
+}
+
+// Says that now, and in each of the next `minutes`, a tank's fish are safe in `fed` from all that
+// they're safe from in `unfed`.
+pub spec fn is_as_safe(
+  fed: Circuit,
+  unfed: Circuit,
+  at: Int,
+  tolerances: Tolerances,
+  minutes: Int,
+) -> Bool {
+  every minute in 0..=minutes {
+    every measure: Measure {
+      if is_safe_from(measure, unfed.after(minute), at, tolerances) {
+        is_safe_from(measure, fed.after(minute), at, tolerances)
+      }
+    }
+  }
+}
+
 // Says that a tank's water is within some limits now, and in each of the next `minutes`.
 pub spec fn stays_within(circuit: Circuit, at: Int, limits: Limits, minutes: Int) -> Bool {
   0 <= at < circuit.tanks.size and every minute in 0..=max(minutes, 0) {

@@ -41,16 +41,22 @@ pub spec fn Limits.is_no_stricter_than(self, other: Limits) -> Bool {
     or @max_nitrate < other.max_nitrate)
 }
 
-// Returns the first measure that's beyond its limit. A NaN would count as beyond it.
+// Says that one measure is within its limit. A NaN would count as beyond it.
+pub fn Limits.admits(self, water: Quality, measure: Measure) -> Bool {
+  match measure {
+    :oxygen => water.oxygen >= @min_oxygen
+    :ammonia => water.ammonia <= @max_ammonia
+    :free_ammonia => water.free_ammonia <= @max_free_ammonia
+    :nitrite => water.nitrite <= @max_nitrite
+    :nitrate => water.nitrate <= @max_nitrate
+  }
+}
+
+// Returns the first measure that's beyond its limit.
 pub fn Limits.breach(self, water: Quality) -> Measure? {
   claim (result is none) == is_within(water, self)
 
-  if not water.oxygen >= @min_oxygen { return :oxygen }
-  if not water.ammonia <= @max_ammonia { return :ammonia }
-  if not water.free_ammonia <= @max_free_ammonia { return :free_ammonia }
-  if not water.nitrite <= @max_nitrite { return :nitrite }
-  if not water.nitrate <= @max_nitrate { return :nitrate }
-  none
+  Measure.all.first_where(measure => not @admits(water, measure))
 }
 
 // Returns the limits, loosened just enough for this water to be within them.

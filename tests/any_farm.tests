@@ -167,6 +167,11 @@ fn feed_and_check(edit farm: Farm, wanted: [Int]) {
       expect first_unsafe_minute(farm, tank, look_ahead_minutes, _ => row.danger) is none
     }
   }
+
+  reserves = farm.minutes_available([], look_ahead_minutes)
+  for tank, without_meals in unfed.minutes_available([], look_ahead_minutes) {
+    expect reserves[tank].minutes >= without_meals.minutes
+  }
 }
 
 fn check_minutes(farm: Farm, pump: PumpId) {
