@@ -34,12 +34,15 @@
 - It's then cut until its tank stays within the feeding limits for the plan's `look_ahead_minutes`.
   Each cut is a tenth of the meal, or a third of what's left if that's less. Under a hundredth, the
   tank gets nothing. The reason that's given is the one for the last cut.
-- If the round would take any tank's fish beyond a danger limit, or further beyond it than they'd go
-  anyway, every meal in the round is cut.
+- If the round would put any tank's fish beyond a danger limit at a minute when they'd have been
+  within it, or take their water past the worst that it would have reached anyway, every meal in the
+  round is cut. But if a fed tank's danger comes from growing into stricter limits, its own meal is
+  cut first.
 - Tanks with the same limits share a weak filter evenly. Fish with stricter limits lose their meals
   first.
-- The look-ahead uses the limits for the fishes' present size, and assumes no later meals and no
-  change to the pumps. Feed that's withheld or trimmed isn't owed later.
+- The look-ahead uses the limits for the fishes' present size, and also the danger limits of any
+  size that they grow to. It assumes no later meals and no change to the pumps. Feed that's withheld
+  or trimmed isn't owed later.
 
 **Minutes available**
 - They run until any measure passes a danger limit, with no more meals served. Aerators keep running,

@@ -34,8 +34,9 @@ These hold for every farm and every input. They're about the library's model of 
 **Meals**
 - No feed goes into a tank whose water, as `read_tank` reports it, is beyond the feeding limits for its fish's size. A meal is called withheld exactly when that's so and the tank has fish.
 - No tank gets more than was asked for, or than its fish have room for, and they gain exactly the ration that's returned. `rations` returns just what `feed` would serve, and is refused just when it would be.
-- If you only `advance` after a round, each tank that was fed stays within its feeding limits for the whole look-ahead. Nor does the round take any tank's fish beyond a danger limit in that time, or beyond the worst that their water would have reached anyway. The limits are those for the fishes' size at the meal, and nothing is proved past the look-ahead.
-- If a round would keep every tank with fish within all its limits, it's cut only to the fishes' appetite. Working out that appetite is only tested.
+- If you only `advance` after a round, each tank that was fed stays within its feeding limits for the whole look-ahead. Where any tank's fish are beyond a danger limit in that time, it's by no more than the worst that their water would have reached anyway. Both go by the fishes' size at the meal.
+- At no minute of the look-ahead are any fish beyond a danger limit that they'd have been within, at that minute, without the round. That goes by the size that they've grown to. Nothing is proved past the look-ahead.
+- If a round would keep every tank with fish within all its limits, and within the danger limits of any size that they grow to, it's cut only to the fishes' appetite. Working out that appetite is only tested.
 
 **Minutes and pumps**
 - If you're told that a tank has some minutes, and you stop those pumps and `advance` no more than that, its water is within the danger limits for its fish's size then. If you were given a cause, it's beyond them a minute later, and if not, you got the whole horizon, up to 366 days. Fish that are in danger already get 0 minutes.

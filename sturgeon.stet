@@ -9,12 +9,12 @@ part promises
 import ./src/amounts { Micrograms }
 import ./src/circuit { Books, Circuit }
 import ./src/filter { Capacity }
-import ./src/outlook { Reserve, comes_true, is_as_safe }
+import ./src/outlook { Reserve, comes_true }
 import ./src/plan { Conditions, FilterPlan, Fish, TankPlan }
 import ./src/problem { Problem, Quantity, checked_minutes, max_look_ahead_minutes, max_minutes }
 import ./src/rations {
-  Ration, are_allowed, are_borne, are_harmless, are_untrimmed, endanger_none, is_fit_to_feed,
-  is_sensible, offer_all,
+  Ration, add_no_danger, are_allowed, are_borne, are_harmless, are_untrimmed, endanger_none,
+  is_fit_to_feed, is_sensible, offer_all,
 }
 import ./src/stock { Count, Diet, max_fish, share_of }
 import ./src/tolerance { Tolerance, Tolerances }
@@ -288,9 +288,7 @@ export fn Farm.feed(edit self, wanted: [Int]) -> List<Ration> fails Problem {
 
   // At no minute of that time are any fish in a danger that they wouldn't be in without the round.
   claim if succeeds {
-    every at in 0..@circuit.tanks.size {
-      is_as_safe(@circuit, before.circuit, at, @tolerances, @look_ahead_minutes)
-    }
+    add_no_danger(before.circuit, @circuit, @tolerances, @look_ahead_minutes)
   }
 
   // It serves just what `rations` foretold, and is refused just when that is.

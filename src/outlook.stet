@@ -138,6 +138,63 @@ pub spec fn is_as_safe(
   }
 }
 
+// Steps the two circuits side by side. For each tank, it returns the first measure that endangers
+// its fish in `fed`, at a minute when it doesn't in `unfed`.
+pub fn added_dangers(
+  take fed: Circuit,
+  take unfed: Circuit,
+  tolerances: Tolerances,
+  minutes: Int,
+) -> List<Measure?> {
+  proved require fed.tanks.size == unfed.tanks.size
+
+  claim result.size == old fed.tanks.size
+  claim every at, danger in result {
+    (danger is none) == is_as_safe(old fed, old unfed, at, tolerances, minutes)
+  }
+
+  var found = List<Measure?>.filled(fed.tanks.size, none)
+  for minute in 0..=minutes {
+    invariant identical(fed, (old fed).after(minute - 1))
+    invariant identical(unfed, (old unfed).after(minute - 1))
+    invariant every at, danger in found {
+      (danger is none) == is_as_safe(old fed, old unfed, at, tolerances, minute - 1)
+    }
+
+    if minute > 0 {
+      fed.step()
+      unfed.step()
+    }
+
+    prove identical(fed, (old fed).after(minute)) and identical(unfed, (old unfed).after(minute))
+    found =
+      List.filled_by(found.size, at => found[at] else added_danger(fed, unfed, at, tolerances))
+  }
+
+  found
+}
+
+fn added_danger(fed: Circuit, unfed: Circuit, at: Size, tolerances: Tolerances) -> Measure? {
+  proved require at < fed.tanks.size and at < unfed.tanks.size
+
+  claim (result is none) == every measure: Measure {
+    if is_safe_from(measure, unfed, at, tolerances) { is_safe_from(measure, fed, at, tolerances) }
+  }
+
+  tank = fed.tanks[at]
+  if danger_in(tank, tolerances, fed.climate) is none { return none }
+
+  Measure.all.first_where(measure => {
+    suffers(tank, measure, tolerances, fed.climate)
+      and not suffers(unfed.tanks[at], measure, tolerances, unfed.climate)
+  })
+}
+
+fn suffers(tank: Tank, measure: Measure, tolerances: Tolerances, climate: Climate) -> Bool {
+  danger = tolerances.row_for(tank.stock.grams_each).danger
+  tank.stock.count > 0 and not danger.admits(tank.water.quality(climate), measure)
+}
+
 // Says that a tank's water is within some limits now, and in each of the next `minutes`.
 pub spec fn stays_within(circuit: Circuit, at: Int, limits: Limits, minutes: Int) -> Bool {
   0 <= at < circuit.tanks.size and every minute in 0..=max(minutes, 0) {

@@ -3,7 +3,7 @@
 import ./amounts { Micrograms }
 import ./circuit { Circuit }
 import ./climate { Climate }
-import ./outlook { is_worst_water, stays_within, worst_water }
+import ./outlook { added_dangers, is_as_safe, is_safe, is_worst_water, stays_within, worst_water }
 import ./problem { Problem }
 import ./tank { Tank }
 import ./tolerance { Limits, Measure, Tolerances, is_excused, is_within }
@@ -98,8 +98,18 @@ pub spec fn endanger_none(
   }
 }
 
+// Says that at none of these minutes are any fish in a danger that they wouldn't be in anyway.
+pub spec fn add_no_danger(
+  before: Circuit,
+  fed: Circuit,
+  tolerances: Tolerances,
+  minutes: Int,
+) -> Bool {
+  every at in 0..before.tanks.size { is_as_safe(fed, before, at, tolerances, minutes) }
+}
+
 // Says that with these rations served, every tank with fish would stay within both its sets of
-// limits for some minutes.
+// limits for some minutes, and within the danger limits of any size that they grow to.
 pub spec fn are_harmless(
   rations: [Ration],
   circuit: Circuit,
@@ -113,7 +123,8 @@ pub spec fn are_harmless(
       fed = served(circuit, rations)
       tank.stock.count == 0
         or (stays_within(fed, at, row.feeding, minutes)
-          and stays_within(fed, at, row.danger, minutes))
+          and stays_within(fed, at, row.danger, minutes)
+          and every minute in 0..=minutes { is_safe(fed.after(minute), at, tolerances) })
     }
 }
 
@@ -153,6 +164,7 @@ pub fn decide(
   claim if succeeds {
     are_borne(result, circuit, served(circuit, result), tolerances, look_ahead_minutes)
       and endanger_none(circuit, served(circuit, result), tolerances, look_ahead_minutes)
+      and add_no_danger(circuit, served(circuit, result), tolerances, look_ahead_minutes)
   }
 
   claim if is_sensible(wanted, circuit) { succeeds and total(result) <= wanted.sum() }
@@ -230,13 +242,15 @@ fn find_objections(
   claim if succeeds and are_unopposed(rations, result) {
     are_borne(rations, circuit, served(circuit, rations), tolerances, look_ahead_minutes)
       and endanger_none(circuit, served(circuit, rations), tolerances, look_ahead_minutes)
+      and add_no_danger(circuit, served(circuit, rations), tolerances, look_ahead_minutes)
   }
 
   claim if succeeds and are_harmless(rations, circuit, tolerances, look_ahead_minutes) {
     result.all(objection => objection is none)
   }
 
-  worst = worst_water(served(circuit, rations), look_ahead_minutes)
+  fed = served(circuit, rations)
+  worst = worst_water(fed, look_ahead_minutes)
 
   // A tank that can't take its own meal is cut first, since that may be all that's wrong.
   own = List.filled_by(rations.size, at => {
@@ -247,7 +261,18 @@ fn find_objections(
 
   if own.any(objection => objection is not none) { return own }
 
-  endangered = find_endangered(circuit, tolerances, worst, look_ahead_minutes)
+  // A tank that's fed and keeps to its feeding limits can still be in danger, if its fish grow into
+  // stricter ones. That too is its own meal's doing.
+  dangers = added_dangers(fed, circuit, tolerances, look_ahead_minutes)
+  outgrown = List.filled_by(rations.size, at => {
+    if rations[at].micrograms == 0 { return none }
+    some(Cause.water(try dangers[at]))
+  })
+
+  if outgrown.any(objection => objection is not none) { return outgrown }
+
+  endangered = dangers.find_where(danger => danger is not none)
+    else find_endangered(circuit, tolerances, worst, look_ahead_minutes)
   List.filled(rations.size, endangered.map(at => Cause.other_tank(at)))
 }
 
