@@ -140,7 +140,12 @@ test "fish that use up all their oxygen take no more from the filter than flows 
     liters_per_minute: 100.0,
   }
 
-  var circuit = circuit_of([crowded])
+  filter_water = Water {
+    ..water_of(5000.0, aeration_per_hour: 10.0),
+    oxygen_mg_per_l: each(0.0, 9.0),
+  }
+
+  var circuit = circuit_of([crowded], filter_water: filter_water)
   expect circuit.watch(0, 600).all(water => water.oxygen == 0.0)
 
   // The aerator's 833 liters are mixed with 100 that have no oxygen.
