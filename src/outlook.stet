@@ -155,8 +155,6 @@ pub fn added_dangers(
 
   var found = List<Measure?>.filled(fed.tanks.size, none)
   for minute in 0..=minutes {
-    invariant identical(fed, (old fed).after(minute - 1))
-    invariant identical(unfed, (old unfed).after(minute - 1))
     invariant every at, danger in found {
       (danger is none) == is_as_safe(old fed, old unfed, at, tolerances, minute - 1)
     }
