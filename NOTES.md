@@ -10,7 +10,16 @@
   haven't been fitted to this one. They should be checked against its probes before anyone relies
   on the minutes.
 - **Mixed sizes?** A tank has one mean weight, as if its fish were graded. If fry are put in with
-  adults, the table's row for their mean applies to them all.
+  adults, the table's row for their mean applies to them all, so the tank can be fed in water that's
+  beyond the fry's limits. It could go by the strictest row of all that were put in, but then the
+  farm would have to say when a tank has been graded.
+- **How far should a meal be followed?** Only as far as `look_ahead_minutes`. At 8 °C with a weak
+  filter, a meal that passes a look-ahead of 12 hours can endanger its fish after 23. The library
+  could lengthen the look-ahead in cold water, or follow each meal until it's digested.
+- **Whose meal is cut for another tank's sake?** Everyone's, even in a tank with no flow, whose meal
+  can't be to blame. And a tank that's heading for danger anyway can cost the others most of their
+  meals, since they may not bring that even a minute closer. Both err toward less feed. Cutting only
+  the meals that do the harm, or allowing some minutes' slack, would feed more.
 - **How long may one call run?** The spec sets no limit on minutes, but each is stepped, so a wild
   number would hang the caller. `advance` refuses more than 366 days at once, and a plan can't look
   more than 30 days ahead. A `horizon` beyond 366 days is cut to that and not refused, since it's a

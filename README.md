@@ -51,11 +51,12 @@ These hold for every farm and every input. They're about the library's model of 
 - Only `advance` changes the oxygen and the waste that any water holds, or the filter's capacity.
 
 **Bad input**
-- A call that's refused changes nothing, and no number that you pass can make the library panic. Running out of memory still ends the process.
+- A call that's refused changes nothing, and no number that you pass to a farm's calls can make the library panic. Running out of memory still ends the process, and so does giving `sturgeon_describe` a problem whose `kind` isn't one of the header's. So read `failed` only from a call that failed.
 - `new`, `advance`, `feed`, `rations` and `minutes_available` always return, and minutes beyond the limits above are refused or cut. How long a call takes isn't proved.
 
 ## What's only tested
-- All the rates, and the conversion of amounts to mg/L, which the proofs about limits take as given. Over ten days and four, two unlike farms agree with a plain model that's stepped every two seconds, to 1% plus 0.01 mg/L. That checks the arithmetic and not the biology, which hasn't been compared with a real farm.
+- All the rates, and the conversion of amounts to mg/L, which the proofs about limits take as given. Over ten days and four, two unlike farms agree with a plain model that's stepped every two seconds, to 1% plus 0.01 mg/L. So do drawn farms whose filters are short of air, over a day. That checks the arithmetic and not the biology, which hasn't been compared with a real farm. Stepping by whole minutes can also make a tank's minutes one or two more than its equations would give.
+- That circulating the water neither makes nor loses oxygen, at any flow.
 - How far the meals of an unsafe round are trimmed, and which measure or tank is named as a cause.
 - The fishes' weights, that a plan's water and conditions are copied rightly, and that a good plan is accepted and a bad one refused.
 - The calls from C, including several threads that read one farm.
