@@ -9,6 +9,7 @@ part promises
 import ./src/amounts { Micrograms }
 import ./src/circuit { Books, Circuit }
 import ./src/filter { Capacity }
+import ./src/measurement { Measurement, Survey, corrected }
 import ./src/outlook { Reserve, comes_true }
 import ./src/plan { Conditions, FilterPlan, Fish, TankPlan }
 import ./src/problem { Problem, Quantity, checked_minutes, max_look_ahead_minutes, max_minutes }
@@ -64,8 +65,9 @@ pub type Farm {
     identical(@circuit.climate, old @circuit.climate)
       and identical(@circuit.fresh_liters_per_day, old @circuit.fresh_liters_per_day)
   }
-  // Only time changes the water or the filter. So fish that are moved carry no water.
-  claim every method except [advance] { has_same_water(@circuit, old @circuit) }
+  // Only time and measurements change the water or the filter. So fish that are moved carry no
+  // water.
+  claim every method except [advance, measure] { has_same_water(@circuit, old @circuit) }
   // The head count changes only when the farm says that fish came or went.
   claim every method except [add_fish, remove_fish] {
     @circuit.books.fish == old @circuit.books.fish
@@ -81,6 +83,18 @@ pub type Farm {
   }
   // The books can't be balanced by rewriting what the farm began with.
   claim every method { @circuit.books.first_waste == old @circuit.books.first_waste }
+  // Nor is a correction ever put down to the fish, the filter or the drain.
+  claim every method except [advance] {
+    @circuit.books.ammonia_excreted == old @circuit.books.ammonia_excreted
+      and @circuit.books.ammonia_removed == old @circuit.books.ammonia_removed
+      and @circuit.books.nitrite_removed == old @circuit.books.nitrite_removed
+      and @circuit.books.discharged == old @circuit.books.discharged
+  }
+  // Only a measurement finds waste, or writes it off.
+  claim every method except [measure] {
+    @circuit.books.found == old @circuit.books.found
+      and @circuit.books.written_off == old @circuit.books.written_off
+  }
 
 spec fn has_same_water(circuit: Circuit, before: Circuit) -> Bool {
   identical(circuit.filter, before.filter)
@@ -253,6 +267,20 @@ export fn Farm.set_conditions(edit self, conditions: Conditions) fails Problem {
   climate = conditions.climate()
   @circuit.fresh_liters_per_day = Quantity.liters_per_day.checked(conditions.fresh_liters_per_day)
   @circuit.climate = climate
+}
+
+// Corrects the farm from some measurements that were all made now, and returns the value that it
+// had for each before the call. If one measure of the same water is given several times, the worst
+// counts.
+export fn Farm.measure(edit self, measurements: [Measurement]) -> List<F64> fails Problem {
+  claim terminates
+  claim every tank: Int {
+    @fish(tank) == (old self).fish(tank) and @undigested(tank) == (old self).undigested(tank)
+  }
+
+  survey = Survey(measurements, @circuit)
+  @circuit = corrected(@circuit, survey.values)
+  survey.modelled
 }
 
 // Serves a round of meals, given the micrograms that are wanted for each tank, and returns what
@@ -470,23 +498,30 @@ export fn Farm.books(self) -> Books {
   claim result.feed_served - result.feed_digested - result.feed_taken_out
     == @circuit.tanks.sum(tank => tank.stock.undigested())
 
-  // Each kind of waste that was made is still in the water, or was removed, or was discharged.
+  // Each kind of waste that was made or found is still in the water, or was removed, discharged or
+  // written off.
   spec waters = @circuit.tanks.map(tank => tank.water) + [@circuit.filter.water]
 
   claim waters.sum(water => water.waste.ammonia)
       + result.ammonia_removed
       + result.discharged.ammonia
-    == result.first_waste.ammonia + result.ammonia_excreted
+      + result.written_off.ammonia
+    == result.first_waste.ammonia + result.found.ammonia + result.ammonia_excreted
   claim waters.sum(water => water.waste.nitrite)
       + result.nitrite_removed
       + result.discharged.nitrite
-    == result.first_waste.nitrite + result.ammonia_removed
-  claim waters.sum(water => water.waste.nitrate) + result.discharged.nitrate
-    == result.first_waste.nitrate + result.nitrite_removed
+      + result.written_off.nitrite
+    == result.first_waste.nitrite + result.found.nitrite + result.ammonia_removed
+  claim waters.sum(water => water.waste.nitrate)
+      + result.discharged.nitrate
+      + result.written_off.nitrate
+    == result.first_waste.nitrate + result.found.nitrate + result.nitrite_removed
 
-  // The filter has never removed more than the farm has made.
-  claim result.ammonia_removed <= result.first_waste.ammonia + result.ammonia_excreted
-  claim result.nitrite_removed <= result.first_waste.nitrite + result.ammonia_removed
+  // The filter has never removed more than the farm has made or found.
+  claim result.ammonia_removed
+    <= result.first_waste.ammonia + result.found.ammonia + result.ammonia_excreted
+  claim result.nitrite_removed
+    <= result.first_waste.nitrite + result.found.nitrite + result.ammonia_removed
 
   @circuit.books
 }

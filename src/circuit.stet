@@ -5,7 +5,7 @@ import ./climate { Climate }
 import ./filter { Filter }
 import ./stock { Count, Diet, Metabolism, Stock, max_fish }
 import ./tank { Tank }
-import ./water { Waste }
+import ./water { Waste, Water }
 
 // The farm's totals since it began. Feed and waste are in micrograms, and they balance exactly.
 pub data Books {
@@ -24,6 +24,19 @@ pub data Books {
   nitrite_removed: Micrograms = 0,
   // What fresh water has pushed down the drain.
   discharged: Waste = Waste {},
+  // What measurements have added to the water.
+  found: Waste = Waste {},
+  // What measurements have taken out of it.
+  written_off: Waste = Waste {},
+}
+
+// Enters the difference between the waste that some water was thought to hold, and what it does.
+fn Books.enter_correction(edit self, modelled: Waste, measured: Waste) {
+  proved require @found.total() + measured.excess_over(modelled).total() <= max_micrograms
+  proved require @written_off.total() + modelled.total() <= max_micrograms
+
+  @found.add(measured.excess_over(modelled))
+  @written_off.add(modelled.excess_over(measured))
 }
 
 spec fn fish_in(tanks: [Tank]) -> Int { tanks.sum(tank => tank.stock.count) }
@@ -46,23 +59,29 @@ pub type Circuit {
   // All the feed that was served is in a fish, or was digested, or left in a fish.
   claim feed_in(@tanks) + @books.feed_digested + @books.feed_taken_out == @books.feed_served
 
-  // All the waste that was made is in the water, or went on to the next stage, or was discharged.
+  // All the waste that was made or found is in the water, or went on to the next stage, or was
+  // discharged or written off.
   claim ammonia_in(@tanks)
       + @filter.water.waste.ammonia
       + @books.ammonia_removed
       + @books.discharged.ammonia
-    == @books.first_waste.ammonia + @books.ammonia_excreted
+      + @books.written_off.ammonia
+    == @books.first_waste.ammonia + @books.found.ammonia + @books.ammonia_excreted
   claim nitrite_in(@tanks)
       + @filter.water.waste.nitrite
       + @books.nitrite_removed
       + @books.discharged.nitrite
-    == @books.first_waste.nitrite + @books.ammonia_removed
-  claim nitrate_in(@tanks) + @filter.water.waste.nitrate + @books.discharged.nitrate
-    == @books.first_waste.nitrate + @books.nitrite_removed
+      + @books.written_off.nitrite
+    == @books.first_waste.nitrite + @books.found.nitrite + @books.ammonia_removed
+  claim nitrate_in(@tanks)
+      + @filter.water.waste.nitrate
+      + @books.discharged.nitrate
+      + @books.written_off.nitrate
+    == @books.first_waste.nitrate + @books.found.nitrate + @books.nitrite_removed
 
   // Together, these keep every amount in range.
   claim @books.ammonia_excreted <= @books.feed_digested
-  claim @books.first_waste.total() + @books.feed_served <= max_micrograms
+  claim @books.first_waste.total() + @books.found.total() + @books.feed_served <= max_micrograms
 
 // Returns a circuit that has no tanks yet.
 pub fn Circuit.new(
@@ -79,7 +98,7 @@ pub fn Circuit.new(
 
 // Returns how much more feed or waste the books could count.
 pub fn Circuit.room_in_books(self) -> Micrograms {
-  max_micrograms - @books.first_waste.total() - @books.feed_served
+  max_micrograms - @books.first_waste.total() - @books.found.total() - @books.feed_served
 }
 
 pub fn Circuit.add_tank(edit self, tank: Tank) {
@@ -139,6 +158,21 @@ pub fn Circuit.move_fish(edit self, from: Size, to: Size, count: Count) {
 
   netted = @tanks[from].stock.net(count)
   @tanks[to].stock.join(netted)
+}
+
+pub fn Circuit.correct_tank_water(edit self, at: Size, measured: Water) {
+  proved require at < @tanks.size
+  proved require measured.waste.excess_over(@tanks[at].water.waste).total() <= @room_in_books()
+
+  @books.enter_correction(@tanks[at].water.waste, measured.waste)
+  @tanks[at].water = measured
+}
+
+pub fn Circuit.correct_filter_water(edit self, measured: Water) {
+  proved require measured.waste.excess_over(@filter.water.waste).total() <= @room_in_books()
+
+  @books.enter_correction(@filter.water.waste, measured.waste)
+  @filter.water = measured
 }
 
 // Steps everything by a minute. Each tank overflows into the filter, the filter works on the

@@ -63,7 +63,8 @@ pub fn WaterPlan.build(self) -> Water fails Problem {
   }
 }
 
-fn dissolved(mg_per_l: F64, liters: F64) -> Micrograms fails Problem {
+// Returns the waste that's in some water, to the nearest microgram.
+pub fn dissolved(mg_per_l: F64, liters: F64) -> Micrograms fails Problem {
   micrograms = Quantity.mg_per_l.checked(mg_per_l) * liters * 1e3
   micrograms.round().to_int(0, max_micrograms / 3) else fail :too_much
 }

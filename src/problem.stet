@@ -42,6 +42,8 @@ pub type Problem =
   | too_much
   // The most that's allowed is this many.
   | too_many_minutes(Int)
+  // This isn't one of the kinds of measurement.
+  | no_such_kind(Int)
 
 // Returns a line for a person to read.
 export fn describe(problem: Problem) -> Text {
@@ -56,6 +58,7 @@ export fn describe(problem: Problem) -> Text {
     :bad_tolerance(row) => "tolerance row {row} is missing, out of order, or has a bad limit"
     :too_much => "that's more fish, feed or waste than the farm's books can count"
     :too_many_minutes(most) => "that's more than the limit of {most} minutes"
+    :no_such_kind(kind) => "there's no kind of measurement {kind}"
   }
 }
 

@@ -29,4 +29,5 @@ test describe {
   :too_few_fish(40)         => "that tank has only 40 fish"
   :bad_tolerance(3)         => "tolerance row 3 is missing, out of order, or has a bad limit"
   :too_many_minutes(43_200) => "that's more than the limit of 43200 minutes"
+  :no_such_kind(0)          => "there's no kind of measurement 0"
 }

@@ -17,6 +17,15 @@ pub fn Waste.add(edit self, other: Waste) {
   @nitrate += other.nitrate
 }
 
+// Returns how much more there is of each kind than in the other, or 0 where there's less.
+pub fn Waste.excess_over(self, other: Waste) -> Waste {
+  Waste {
+    ammonia: max(@ammonia - other.ammonia, 0),
+    nitrite: max(@nitrite - other.nitrite, 0),
+    nitrate: max(@nitrate - other.nitrate, 0),
+  }
+}
+
 // Removes the waste that's in a fraction of the water, and returns it.
 pub fn Waste.draw_off(edit self, fraction: F64) -> Waste {
   claim @ammonia + result.ammonia == old @ammonia
@@ -74,6 +83,16 @@ pub fn Quality.worst_with(self, other: Quality) -> Quality {
   }
 }
 
+// What can be measured in water. Free ammonia can't, since it follows from the total.
+pub type Substance = oxygen | ammonia | nitrite | nitrate
+
+pub fn Substance.worse_of(self, first_mg_per_l: F64, second_mg_per_l: F64) -> F64 {
+  match self {
+    :oxygen => min(first_mg_per_l, second_mg_per_l)
+    :ammonia | :nitrite | :nitrate => max(first_mg_per_l, second_mg_per_l)
+  }
+}
+
 pub data Water { liters: F64, aeration_per_hour: F64, oxygen_mg_per_l: F64, waste: Waste }
 
 pub fn Water.quality(self, climate: Climate) -> Quality {
@@ -84,6 +103,16 @@ pub fn Water.quality(self, climate: Climate) -> Quality {
     free_ammonia: ammonia * climate.free_ammonia_share,
     nitrite: @mg_per_l(@waste.nitrite),
     nitrate: @mg_per_l(@waste.nitrate),
+  }
+}
+
+// Returns how much of one substance it holds, in mg/L.
+pub fn Water.level(self, substance: Substance) -> F64 {
+  match substance {
+    :oxygen => @oxygen_mg_per_l
+    :ammonia => @mg_per_l(@waste.ammonia)
+    :nitrite => @mg_per_l(@waste.nitrite)
+    :nitrate => @mg_per_l(@waste.nitrate)
   }
 }
 

@@ -1,0 +1,132 @@
+// What the farm has measured, and how that's checked and corrects the model.
+
+import ./amounts { Micrograms }
+import ./circuit { Circuit }
+import ./plan { dissolved }
+import ./problem { Problem, Quantity }
+import ./water { Substance, Water }
+
+// The kinds of measurement are plain numbers, because a made-up case of a variant would end the
+// caller's process. None is 0, so a kind that was left unset is refused.
+
+// These are in mg/L, with waste as its nitrogen. Ammonia is the total.
+export const tank_oxygen = 1
+export const tank_ammonia = 2
+export const tank_nitrite = 3
+export const tank_nitrate = 4
+export const filter_oxygen = 5
+export const filter_ammonia = 6
+export const filter_nitrite = 7
+export const filter_nitrate = 8
+
+pub data Measurement {
+  // One of the constants, such as `tank_oxygen`.
+  kind: Int,
+  // It's ignored in a measurement of the filter.
+  tank: Int = 0,
+  value: F64,
+}
+
+// One value of the model that can be measured.
+pub type Subject = tank_water(Int, Substance) | filter_water(Substance)
+
+pub table subject_of(kind: Int, tank: Int) -> Subject? {
+  measurement.tank_oxygen    | _ => :tank_water(tank, :oxygen)
+  measurement.tank_ammonia   | _ => :tank_water(tank, :ammonia)
+  measurement.tank_nitrite   | _ => :tank_water(tank, :nitrite)
+  measurement.tank_nitrate   | _ => :tank_water(tank, :nitrate)
+  measurement.filter_oxygen  | _ => :filter_water(:oxygen)
+  measurement.filter_ammonia | _ => :filter_water(:ammonia)
+  measurement.filter_nitrite | _ => :filter_water(:nitrite)
+  measurement.filter_nitrate | _ => :filter_water(:nitrate)
+  _                          | _ => none
+}
+
+// Returns what was measured, if it's part of this circuit and its value is in range.
+fn Measurement.checked_subject(self, circuit: Circuit) -> Subject fails Problem {
+  subject = subject_of(@kind, @tank) else fail :no_such_kind(@kind)
+  if not subject.is_in(circuit) { fail :no_such_tank(@tank) }
+  _ = Quantity.mg_per_l.checked(@value)
+  subject
+}
+
+fn Subject.is_in(self, circuit: Circuit) -> Bool {
+  match self {
+    :tank_water(at, _) => 0 <= at < circuit.tanks.size
+    :filter_water(_) => true
+  }
+}
+
+// Returns the value that the model has.
+fn Subject.value_in(self, circuit: Circuit) -> F64 {
+  proved require @is_in(circuit)
+
+  match self {
+    :tank_water(at, substance) => circuit.tanks[at].water.level(substance)
+    :filter_water(substance) => circuit.filter.water.level(substance)
+  }
+}
+
+// A list of measurements that has been checked.
+pub data Survey {
+  // The value that counts for each thing that was measured.
+  values: Map<Subject, F64> = Map(),
+  // What the model had for each measurement, in the list's order.
+  modelled: List<F64> = [],
+}
+
+pub fn Survey.new(measurements: [Measurement], circuit: Circuit) -> Survey fails Problem {
+  var survey = Survey {}
+  for measurement in measurements {
+    subject = measurement.checked_subject(circuit)
+    var value = measurement.value
+    if survey.values.get(subject) is some(earlier) {
+      value = match subject {
+        :tank_water(_, substance) | :filter_water(substance) => substance.worse_of(earlier, value)
+      }
+    }
+
+    survey.values[subject] = value
+    survey.modelled.push(subject.value_in(circuit))
+  }
+
+  survey
+}
+
+// Returns the circuit with these values in place of its own.
+pub fn corrected(circuit: Circuit, values: Map<Subject, F64>) -> Circuit fails Problem {
+  proved require every subject, _ in values { subject.is_in(circuit) }
+
+  var next = copy circuit
+  for subject, value in values { correct(edit next, subject, value) }
+  next
+}
+
+fn correct(edit circuit: Circuit, subject: Subject, value: F64) fails Problem {
+  proved require subject.is_in(circuit)
+
+  room = circuit.room_in_books()
+  match subject {
+    :tank_water(at, substance) => {
+      circuit.correct_tank_water(at, with_level(circuit.tanks[at].water, substance, value, room))
+    }
+    :filter_water(substance) => {
+      circuit.correct_filter_water(with_level(circuit.filter.water, substance, value, room))
+    }
+  }
+}
+
+// Returns the water with one level replaced, unless that adds more waste than there's `room` for.
+fn with_level(water: Water, substance: Substance, mg_per_l: F64, room: Micrograms) -> Water
+    fails Problem {
+  var next = copy water
+  match substance {
+    :oxygen => next.oxygen_mg_per_l = mg_per_l
+    :ammonia => next.waste.ammonia = dissolved(mg_per_l, water.liters)
+    :nitrite => next.waste.nitrite = dissolved(mg_per_l, water.liters)
+    :nitrate => next.waste.nitrate = dissolved(mg_per_l, water.liters)
+  }
+
+  if next.waste.excess_over(water.waste).total() > room { fail :too_much }
+  next
+}
