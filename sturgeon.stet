@@ -73,7 +73,7 @@ pub type Farm {
     @circuit.books.fish == old @circuit.books.fish
   }
   // Changing a pump or the conditions does nothing to the fish until time passes.
-  claim every method except [advance, feed, move_fish, add_fish, remove_fish] {
+  claim every method except [advance, measure, feed, move_fish, add_fish, remove_fish] {
     every at, tank in @circuit.tanks { identical(tank.stock, (old @circuit.tanks)[at].stock) }
   }
   // Feed gets in only through `feed`, and is taken out only in fish that leave.

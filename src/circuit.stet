@@ -2,7 +2,7 @@
 
 import ./amounts { Micrograms, max_micrograms, minutes_per_day }
 import ./climate { Climate }
-import ./filter { Filter }
+import ./filter { Filter, Stage }
 import ./stock { Count, Diet, Metabolism, Stock, max_fish }
 import ./tank { Tank }
 import ./water { Waste, Water }
@@ -173,6 +173,16 @@ pub fn Circuit.correct_filter_water(edit self, measured: Water) {
 
   @books.enter_correction(@filter.water.waste, measured.waste)
   @filter.water = measured
+}
+
+pub fn Circuit.correct_weight(edit self, at: Size, grams_each: F64) {
+  proved require at < @tanks.size
+
+  @tanks[at].stock.weigh(grams_each)
+}
+
+pub fn Circuit.correct_capacity(edit self, stage: Stage, g_per_day: F64) {
+  @filter.resize(stage, g_per_day)
 }
 
 // Steps everything by a minute. Each tank overflows into the filter, the filter works on the

@@ -80,6 +80,22 @@ pub fn Filter.capacity(self) -> Capacity {
   Capacity { ammonia_g_per_day: @first_stage.size, nitrite_g_per_day: @second_stage.size }
 }
 
+pub type Stage = first | second
+
+pub fn Filter.capacity_of(self, stage: Stage) -> F64 {
+  match stage {
+    :first => @first_stage.size
+    :second => @second_stage.size
+  }
+}
+
+pub fn Filter.resize(edit self, stage: Stage, g_per_day: F64) {
+  match stage {
+    :first => @first_stage.resize(g_per_day)
+    :second => @second_stage.resize(g_per_day)
+  }
+}
+
 // What the filter took out of the water. The ammonia became nitrite, and the nitrite nitrate.
 pub data Removed { ammonia: Micrograms, nitrite: Micrograms }
 

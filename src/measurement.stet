@@ -2,6 +2,7 @@
 
 import ./amounts { Micrograms }
 import ./circuit { Circuit }
+import ./filter { Stage }
 import ./plan { dissolved }
 import ./problem { Problem, Quantity }
 import ./water { Substance, Water }
@@ -19,6 +20,13 @@ export const filter_ammonia = 6
 export const filter_nitrite = 7
 export const filter_nitrate = 8
 
+// The mean weight of a tank's fish, in grams.
+export const mean_weight = 9
+
+// The capacity of the filter's first stage, or its second, in grams a day.
+export const ammonia_capacity = 10
+export const nitrite_capacity = 11
+
 pub data Measurement {
   // One of the constants, such as `tank_oxygen`.
   kind: Int,
@@ -28,32 +36,48 @@ pub data Measurement {
 }
 
 // One value of the model that can be measured.
-pub type Subject = tank_water(Int, Substance) | filter_water(Substance)
+pub type Subject =
+  | tank_water(Int, Substance)
+  | filter_water(Substance)
+  | weight(Int)
+  | capacity(Stage)
 
 pub table subject_of(kind: Int, tank: Int) -> Subject? {
-  measurement.tank_oxygen    | _ => :tank_water(tank, :oxygen)
-  measurement.tank_ammonia   | _ => :tank_water(tank, :ammonia)
-  measurement.tank_nitrite   | _ => :tank_water(tank, :nitrite)
-  measurement.tank_nitrate   | _ => :tank_water(tank, :nitrate)
-  measurement.filter_oxygen  | _ => :filter_water(:oxygen)
-  measurement.filter_ammonia | _ => :filter_water(:ammonia)
-  measurement.filter_nitrite | _ => :filter_water(:nitrite)
-  measurement.filter_nitrate | _ => :filter_water(:nitrate)
-  _                          | _ => none
+  measurement.tank_oxygen      | _ => :tank_water(tank, :oxygen)
+  measurement.tank_ammonia     | _ => :tank_water(tank, :ammonia)
+  measurement.tank_nitrite     | _ => :tank_water(tank, :nitrite)
+  measurement.tank_nitrate     | _ => :tank_water(tank, :nitrate)
+  measurement.filter_oxygen    | _ => :filter_water(:oxygen)
+  measurement.filter_ammonia   | _ => :filter_water(:ammonia)
+  measurement.filter_nitrite   | _ => :filter_water(:nitrite)
+  measurement.filter_nitrate   | _ => :filter_water(:nitrate)
+  measurement.mean_weight      | _ => :weight(tank)
+  measurement.ammonia_capacity | _ => :capacity(:first)
+  measurement.nitrite_capacity | _ => :capacity(:second)
+  _                            | _ => none
 }
 
 // Returns what was measured, if it's part of this circuit and its value is in range.
 fn Measurement.checked_subject(self, circuit: Circuit) -> Subject fails Problem {
   subject = subject_of(@kind, @tank) else fail :no_such_kind(@kind)
   if not subject.is_in(circuit) { fail :no_such_tank(@tank) }
-  _ = Quantity.mg_per_l.checked(@value)
+  if subject is :weight(at) and circuit.tanks[at].stock.count == 0 { fail :empty_tank(at) }
+  _ = subject.quantity().checked(@value)
   subject
+}
+
+fn Subject.quantity(self) -> Quantity {
+  match self {
+    :tank_water(_, _) | :filter_water(_) => :mg_per_l
+    :weight(_) => :grams_each
+    :capacity(_) => :g_per_day
+  }
 }
 
 fn Subject.is_in(self, circuit: Circuit) -> Bool {
   match self {
-    :tank_water(at, _) => 0 <= at < circuit.tanks.size
-    :filter_water(_) => true
+    :tank_water(at, _) | :weight(at) => 0 <= at < circuit.tanks.size
+    :filter_water(_) | :capacity(_) => true
   }
 }
 
@@ -64,6 +88,8 @@ fn Subject.value_in(self, circuit: Circuit) -> F64 {
   match self {
     :tank_water(at, substance) => circuit.tanks[at].water.level(substance)
     :filter_water(substance) => circuit.filter.water.level(substance)
+    :weight(at) => circuit.tanks[at].stock.grams_each
+    :capacity(stage) => circuit.filter.capacity_of(stage)
   }
 }
 
@@ -77,12 +103,13 @@ pub data Survey {
 
 pub fn Survey.new(measurements: [Measurement], circuit: Circuit) -> Survey fails Problem {
   var survey = Survey {}
-  for measurement in measurements {
+  for at, measurement in measurements {
     subject = measurement.checked_subject(circuit)
     var value = measurement.value
     if survey.values.get(subject) is some(earlier) {
       value = match subject {
         :tank_water(_, substance) | :filter_water(substance) => substance.worse_of(earlier, value)
+        :weight(_) | :capacity(_) => fail :measured_twice(at)
       }
     }
 
@@ -113,6 +140,8 @@ fn correct(edit circuit: Circuit, subject: Subject, value: F64) fails Problem {
     :filter_water(substance) => {
       circuit.correct_filter_water(with_level(circuit.filter.water, substance, value, room))
     }
+    :weight(at) => circuit.correct_weight(at, value)
+    :capacity(stage) => circuit.correct_capacity(stage, value)
   }
 }
 

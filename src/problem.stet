@@ -44,6 +44,10 @@ pub type Problem =
   | too_many_minutes(Int)
   // This isn't one of the kinds of measurement.
   | no_such_kind(Int)
+  // This tank has no fish to weigh.
+  | empty_tank(Int)
+  // The measurement at this place in the list repeats a weight or a capacity.
+  | measured_twice(Int)
 
 // Returns a line for a person to read.
 export fn describe(problem: Problem) -> Text {
@@ -59,6 +63,8 @@ export fn describe(problem: Problem) -> Text {
     :too_much => "that's more fish, feed or waste than the farm's books can count"
     :too_many_minutes(most) => "that's more than the limit of {most} minutes"
     :no_such_kind(kind) => "there's no kind of measurement {kind}"
+    :empty_tank(tank) => "tank {tank} has no fish to weigh"
+    :measured_twice(at) => "measurement {at} repeats a weight or a capacity"
   }
 }
 

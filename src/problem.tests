@@ -30,4 +30,6 @@ test describe {
   :bad_tolerance(3)         => "tolerance row 3 is missing, out of order, or has a bad limit"
   :too_many_minutes(43_200) => "that's more than the limit of 43200 minutes"
   :no_such_kind(0)          => "there's no kind of measurement 0"
+  :empty_tank(2)            => "tank 2 has no fish to weigh"
+  :measured_twice(4)        => "measurement 4 repeats a weight or a capacity"
 }

@@ -56,6 +56,9 @@ pub fn Stock.eat(edit self, meal: Micrograms) {
   @stomach += meal
 }
 
+// Replaces their mean weight. Their feed stays, even if it's now more than a full gut.
+pub fn Stock.weigh(edit self, grams_each: F64) { @grams_each = grams_each }
+
 // Nets some of the fish, which take their share of the undigested feed.
 pub fn Stock.net(edit self, count: Count) -> Stock {
   proved require count <= @count

@@ -1,9 +1,10 @@
 // What measurements do to the model and the books, and which lists are refused.
 
 import /sturgeon { Farm, Plan }
+import /src/filter { Capacity }
 import /src/measurement {
-  filter_ammonia, filter_nitrate, filter_nitrite, filter_oxygen, tank_ammonia, tank_nitrate,
-  tank_nitrite, tank_oxygen,
+  ammonia_capacity, filter_ammonia, filter_nitrate, filter_nitrite, filter_oxygen, mean_weight,
+  nitrite_capacity, tank_ammonia, tank_nitrate, tank_nitrite, tank_oxygen,
 }
 import /src/plan { TankPlan, WaterPlan }
 import /src/water { Waste }
@@ -18,11 +19,12 @@ fn read_alike(farm: Farm, other: Farm) -> Bool {
 test "a measurement replaces its own value alone, and the farm goes on as if it had been planned" {
   var plan = demo_plan()
   plan.tanks[1].water.liters = 20_001.0
+  plan.filter.capacity.nitrite_g_per_day = 1300.0
   var farm = Farm(plan)
 
   // This isn't a whole number of micrograms in either water.
-  value = 0.123_456_789_1
-  (kind, was) = match each(0..8) {
+  value = 20.123_456_789_1
+  (kind, was) = match each(0..11) {
     0 => (tank_oxygen, replace(edit plan.tanks[1].water.oxygen_mg_per_l, value))
     1 => (tank_ammonia, replace(edit plan.tanks[1].water.ammonia_mg_per_l, value))
     2 => (tank_nitrite, replace(edit plan.tanks[1].water.nitrite_mg_per_l, value))
@@ -30,7 +32,10 @@ test "a measurement replaces its own value alone, and the farm goes on as if it 
     4 => (filter_oxygen, replace(edit plan.filter.water.oxygen_mg_per_l, value))
     5 => (filter_ammonia, replace(edit plan.filter.water.ammonia_mg_per_l, value))
     6 => (filter_nitrite, replace(edit plan.filter.water.nitrite_mg_per_l, value))
-    else => (filter_nitrate, replace(edit plan.filter.water.nitrate_mg_per_l, value))
+    7 => (filter_nitrate, replace(edit plan.filter.water.nitrate_mg_per_l, value))
+    8 => (mean_weight, replace(edit plan.tanks[1].fish.grams_each, value))
+    9 => (ammonia_capacity, replace(edit plan.filter.capacity.ammonia_g_per_day, value))
+    else => (nitrite_capacity, replace(edit plan.filter.capacity.nitrite_g_per_day, value))
   }
 
   var planned = Farm(plan)
@@ -75,6 +80,35 @@ test "less oxygen leaves fewer minutes" {
   expect farm.minutes_available([0, 1], 1440)[0].minutes == 67
 }
 
+test "a stage's capacity is kept within its bounds, and the other stage's is left alone" {
+  var farm = demo_farm()
+  expect farm.measure([in_filter(ammonia_capacity, 0.0)]) == [1400.0]
+  expect farm.read_filter().capacity
+    == Capacity { ammonia_g_per_day: 12.0, nitrite_g_per_day: 1400.0 }
+  expect farm.measure([in_filter(nitrite_capacity, 1e12)]) == [1400.0]
+  expect farm.read_filter().capacity
+    == Capacity { ammonia_g_per_day: 12.0, nitrite_g_per_day: 6000.0 }
+}
+
+test "meals are trimmed once a treatment is known to have killed most of the filter" {
+  var farm = demo_farm()
+  wanted = [2 * kilogram, 2 * kilogram, 0]
+  expect farm.rations(wanted)[0].verdict == :in_full
+  _ = farm.measure([in_filter(ammonia_capacity, 70.0), in_filter(nitrite_capacity, 70.0)])
+  expect farm.rations(wanted)[0].verdict == :trimmed(:water(:ammonia))
+}
+
+test "fish that turn out lighter keep their count, and more feed than they now have room for" {
+  var farm = demo_farm()
+  _ = farm.feed([0, kilogram, 0])
+  books = farm.books()
+  expect farm.measure([in_tank(1, mean_weight, 1.0), in_tank(0, mean_weight, 2900.0)])
+    == [60.0, 3000.0]
+  tank = farm.read_tank(1)
+  expect tank.fish == 3000 and tank.grams_each == 1.0 and tank.undigested == kilogram
+  expect farm.books() == books and farm.rations([0, 1, 0])[1].verdict == :trimmed(:appetite)
+}
+
 test "an empty list changes nothing" {
   var farm = demo_farm()
   expect farm.measure([]).is_empty() and farm == demo_farm()
@@ -84,10 +118,11 @@ test "a list that names a tank or a kind that doesn't exist is refused whole" {
   var farm = demo_farm()
   first = in_tank(0, tank_oxygen, 5.0)
   for tank in [3, -1, Int.max_value()] {
-    expect farm.measure([first, in_tank(tank, tank_oxygen, 5.0)]) fails :no_such_tank(tank)
+    kind = each(tank_oxygen, tank_nitrate, mean_weight)
+    expect farm.measure([first, in_tank(tank, kind, 5.0)]) fails :no_such_tank(tank)
   }
 
-  for kind in [0, 9, -1, 257, Int.min_value()] {
+  for kind in [0, 12, -1, 257, Int.min_value()] {
     expect farm.measure([first, in_tank(0, kind, 5.0)]) fails :no_such_kind(kind)
   }
 
@@ -100,6 +135,38 @@ test "a level that a plan would refuse is refused, even beside a worse one" {
   bad = in_tank(0, kind, each(-0.001, 10_000.001, F64.nan(), F64.infinity()))
   list = [in_tank(0, tank_oxygen, 5.0), in_tank(0, kind, 0.0), bad, in_tank(0, kind, 10_000.0)]
   expect farm.measure(list) fails :out_of_range(:mg_per_l)
+  expect farm == demo_farm()
+}
+
+test "a weight or a capacity that can't be right is refused, with the rest of its list" {
+  var farm = demo_farm()
+  first = in_tank(0, tank_oxygen, 5.0)
+  expect farm.measure([first, in_tank(2, mean_weight, 50.0)]) fails :empty_tank(2)
+  for grams in [0.0, 1.1e7, F64.nan()] {
+    expect farm.measure([first, in_tank(0, mean_weight, grams)]) fails :out_of_range(:grams_each)
+  }
+
+  stage = each(ammonia_capacity, nitrite_capacity)
+  for g_per_day in [-1.0, 1.1e12, F64.nan()] {
+    expect farm.measure([first, in_filter(stage, g_per_day)]) fails :out_of_range(:g_per_day)
+  }
+
+  expect farm == demo_farm()
+}
+
+test "a weight or a capacity can't be given twice, even if the two agree" {
+  var farm = demo_farm()
+  first = in_tank(0, tank_oxygen, 5.0)
+  weight = in_tank(0, mean_weight, 2900.0)
+  again = in_tank(0, mean_weight, each(2900.0, 3100.0))
+  expect farm.measure([first, weight, again]) fails :measured_twice(2)
+
+  stage = each(ammonia_capacity, nitrite_capacity)
+  expect farm.measure([
+    in_tank(0, stage, 9.0),
+    first,
+    in_tank(1, stage, 9.0),
+  ]) fails :measured_twice(2)
   expect farm == demo_farm()
 }
 
