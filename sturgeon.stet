@@ -12,11 +12,14 @@ import ./src/filter { Capacity }
 import ./src/measurement { Measurement, Survey, corrected }
 import ./src/outlook { Reserve, comes_true }
 import ./src/plan { Conditions, FilterPlan, Fish, TankPlan }
-import ./src/problem { Problem, Quantity, checked_minutes, max_look_ahead_minutes, max_minutes }
+import ./src/problem {
+  Problem, Quantity, checked_minutes, max_look_ahead_minutes, max_minutes, max_standing_minutes,
+}
 import ./src/rations {
   Ration, add_no_danger, are_allowed, are_borne, are_harmless, are_untrimmed, endanger_none,
   is_fit_to_feed, is_sensible, offer_all,
 }
+import ./src/standing { Standing }
 import ./src/stock { Count, Diet, max_fish, share_of }
 import ./src/tolerance { Tolerance, Tolerances }
 import ./src/water { Quality }
@@ -42,11 +45,14 @@ pub data Plan {
 
 pub type Farm {
   circuit: Circuit,
+  // There's one for each tank. They're outside the circuit, so that no forecast sees them.
+  standing: List<Standing>,
   pumps: List<Pump>,
   tolerances: Tolerances,
   look_ahead_minutes: Int,
 }
   claim 0 <= @look_ahead_minutes <= max_look_ahead_minutes
+  claim @standing.size == @circuit.tanks.size
   // The water that a tank gets is never out of date with the pumps.
   claim has_flows_of(@circuit, @pumps)
   // No pump starts or stops by itself.
@@ -68,6 +74,8 @@ pub type Farm {
   // Only time and measurements change the water or the filter. So fish that are moved carry no
   // water.
   claim every method except [advance, measure] { has_same_water(@circuit, old @circuit) }
+  // Only time or another measurement ends a reading. So it stays with its tank when fish move.
+  claim every method except [advance, measure] { identical(@standing, old @standing) }
   // The head count changes only when the farm says that fish came or went.
   claim every method except [add_fish, remove_fish] {
     @circuit.books.fish == old @circuit.books.fish
@@ -142,7 +150,14 @@ export fn Farm.new(plan: Plan) -> Farm fails Problem {
 
   look_ahead_minutes = checked_minutes(plan.look_ahead_minutes, max_look_ahead_minutes)
   set_flows(edit circuit, plan.pumps)
-  Farm { circuit, pumps: plan.pumps, tolerances: Tolerances(plan.tolerances), look_ahead_minutes }
+  standing = List.filled(plan.tanks.size, Standing {})
+  Farm {
+    circuit,
+    standing,
+    pumps: plan.pumps,
+    tolerances: Tolerances(plan.tolerances),
+    look_ahead_minutes,
+  }
 }
 
 // Lets some time pass, up to 527040 minutes (366 days). It makes no difference how the minutes are
@@ -159,6 +174,8 @@ export fn Farm.advance(edit self, minutes: Int) fails Problem {
 
     @circuit.step()
   }
+
+  for edit readings in @standing { readings = readings.after(minutes) }
 }
 
 // Starts or stops a pump.
@@ -271,15 +288,22 @@ export fn Farm.set_conditions(edit self, conditions: Conditions) fails Problem {
 
 // Corrects the farm from some measurements that were all made now, and returns the value that it
 // had for each before the call. If one measure of the same water is given several times, the worst
-// counts.
-export fn Farm.measure(edit self, measurements: [Measurement]) -> List<F64> fails Problem {
+// counts. Readings of a tank's water stand for `minutes`, up to 43200 (30 days), or until a later
+// call gives that measure for that tank.
+export fn Farm.measure(edit self, measurements: [Measurement], minutes: Int) -> List<F64>
+    fails Problem {
   claim terminates
   claim every tank: Int {
     @fish(tank) == (old self).fish(tank) and @undigested(tank) == (old self).undigested(tank)
   }
 
+  _ = checked_minutes(minutes, max_standing_minutes)
   survey = Survey(measurements, @circuit)
   @circuit = corrected(@circuit, survey.values)
+  for subject, value in survey.values {
+    if subject is :tank_water(at, substance) { @standing[at].record(substance, value, minutes) }
+  }
+
   survey.modelled
 }
 
@@ -484,6 +508,14 @@ export fn Farm.read_tank(self, tank: Int) -> TankReading fails Problem {
     undigested: found.stock.undigested(),
     liters_per_minute: found.liters_per_minute,
   }
+}
+
+// Returns the readings of a tank's water that still stand. `read_tank` gives the modelled water.
+export fn Farm.read_standing(self, tank: Int) -> Standing fails Problem {
+  claim succeeds == @has_tank(tank)
+  claim if succeeds { identical(result, @standing[tank]) }
+
+  @standing[@checked_tank(tank)]
 }
 
 pub data FilterReading { water: Quality, capacity: Capacity }

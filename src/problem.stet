@@ -24,6 +24,9 @@ pub const max_minutes = 366 * 24 * 60
 // digested in a week.
 pub const max_look_ahead_minutes = 30 * 24 * 60
 
+// The longest that a reading can stand.
+pub const max_standing_minutes = 30 * 24 * 60
+
 pub type Problem =
   // A number is outside its range, or isn't a number.
   | out_of_range(Quantity)

@@ -39,7 +39,7 @@ test "a measurement replaces its own value alone, and the farm goes on as if it 
   }
 
   var planned = Farm(plan)
-  expect farm.measure([in_tank(1, kind, value)]) == [was]
+  expect farm.measure([in_tank(1, kind, value)], 60) == [was]
   expect read_alike(farm, planned)
   farm.advance(90)
   planned.advance(90)
@@ -48,16 +48,19 @@ test "a measurement replaces its own value alone, and the farm goes on as if it 
 
 test "waste that's added is found, and waste that's taken away is written off" {
   var farm = demo_farm()
-  expect farm.measure([
-    in_tank(0, tank_nitrate, 45.0),
-    in_filter(filter_nitrate, 20.0),
-    in_tank(1, tank_ammonia, 0.5),
-  ]) == [30.0, 30.0, 0.0]
+  expect farm.measure(
+    [
+      in_tank(0, tank_nitrate, 45.0),
+      in_filter(filter_nitrate, 20.0),
+      in_tank(1, tank_ammonia, 0.5),
+    ],
+    60,
+  ) == [30.0, 30.0, 0.0]
 
   found = Waste { ammonia: 10 * gram, nitrate: 300 * gram }
   expect farm.books().found == found and farm.books().written_off == Waste { nitrate: 150 * gram }
 
-  expect farm.measure([in_tank(0, tank_nitrate, 30.0)]) == [45.0]
+  expect farm.measure([in_tank(0, tank_nitrate, 30.0)], 60) == [45.0]
   books = farm.books()
   expect books.found == found and books.written_off == Waste { nitrate: 450 * gram }
   expect books.first_waste == Waste { nitrate: 2250 * gram } and books.discharged == Waste {}
@@ -68,7 +71,7 @@ test "the highest of several readings of a waste counts, and only it is in the b
   var farm = demo_farm(), levels = [10.0, 35.0, 20.0]
   levels.swap(1, each(0..3))
   kind = each(tank_nitrate, filter_nitrate)
-  expect farm.measure(levels.map(level => in_tank(0, kind, level))) == [30.0, 30.0, 30.0]
+  expect farm.measure(levels.map(level => in_tank(0, kind, level)), 60) == [30.0, 30.0, 30.0]
   expect farm.books().found == Waste { nitrate: gram * if kind == tank_nitrate { 100 } else { 75 } }
   expect farm.books().written_off == Waste {}
 }
@@ -76,16 +79,16 @@ test "the highest of several readings of a waste counts, and only it is in the b
 test "less oxygen leaves fewer minutes" {
   var farm = demo_farm()
   expect farm.minutes_available([0, 1], 1440)[0].minutes == 135
-  _ = farm.measure([in_tank(0, tank_oxygen, 6.0)])
+  _ = farm.measure([in_tank(0, tank_oxygen, 6.0)], 60)
   expect farm.minutes_available([0, 1], 1440)[0].minutes == 67
 }
 
 test "a stage's capacity is kept within its bounds, and the other stage's is left alone" {
   var farm = demo_farm()
-  expect farm.measure([in_filter(ammonia_capacity, 0.0)]) == [1400.0]
+  expect farm.measure([in_filter(ammonia_capacity, 0.0)], 60) == [1400.0]
   expect farm.read_filter().capacity
     == Capacity { ammonia_g_per_day: 12.0, nitrite_g_per_day: 1400.0 }
-  expect farm.measure([in_filter(nitrite_capacity, 1e12)]) == [1400.0]
+  expect farm.measure([in_filter(nitrite_capacity, 1e12)], 60) == [1400.0]
   expect farm.read_filter().capacity
     == Capacity { ammonia_g_per_day: 12.0, nitrite_g_per_day: 6000.0 }
 }
@@ -94,7 +97,7 @@ test "meals are trimmed once a treatment is known to have killed most of the fil
   var farm = demo_farm()
   wanted = [2 * kilogram, 2 * kilogram, 0]
   expect farm.rations(wanted)[0].verdict == :in_full
-  _ = farm.measure([in_filter(ammonia_capacity, 70.0), in_filter(nitrite_capacity, 70.0)])
+  _ = farm.measure([in_filter(ammonia_capacity, 70.0), in_filter(nitrite_capacity, 70.0)], 60)
   expect farm.rations(wanted)[0].verdict == :trimmed(:water(:ammonia))
 }
 
@@ -102,7 +105,7 @@ test "fish that turn out lighter keep their count, and more feed than they now h
   var farm = demo_farm()
   _ = farm.feed([0, kilogram, 0])
   books = farm.books()
-  expect farm.measure([in_tank(1, mean_weight, 1.0), in_tank(0, mean_weight, 2900.0)])
+  expect farm.measure([in_tank(1, mean_weight, 1.0), in_tank(0, mean_weight, 2900.0)], 60)
     == [60.0, 3000.0]
   tank = farm.read_tank(1)
   expect tank.fish == 3000 and tank.grams_each == 1.0 and tank.undigested == kilogram
@@ -111,7 +114,18 @@ test "fish that turn out lighter keep their count, and more feed than they now h
 
 test "an empty list changes nothing" {
   var farm = demo_farm()
-  expect farm.measure([]).is_empty() and farm == demo_farm()
+  _ = farm.measure([in_tank(0, tank_oxygen, 5.0)], 60)
+  before = copy farm
+  expect farm.measure([], each(0, 600)).is_empty() and farm == before
+}
+
+test "minutes outside 0 to 30 days are refused, even with an empty list" {
+  var farm = demo_farm()
+  list = List.filled(each(0, 1), in_tank(0, tank_oxygen, 5.0))
+  expect farm.measure(list, each(43_201, Int.max_value())) fails :too_many_minutes(43_200)
+  expect farm.measure(list, -1) fails :negative
+  expect farm == demo_farm()
+  expect farm.measure(list, 43_200) succeeds
 }
 
 test "a list that names a tank or a kind that doesn't exist is refused whole" {
@@ -119,11 +133,11 @@ test "a list that names a tank or a kind that doesn't exist is refused whole" {
   first = in_tank(0, tank_oxygen, 5.0)
   for tank in [3, -1, Int.max_value()] {
     kind = each(tank_oxygen, tank_nitrate, mean_weight)
-    expect farm.measure([first, in_tank(tank, kind, 5.0)]) fails :no_such_tank(tank)
+    expect farm.measure([first, in_tank(tank, kind, 5.0)], 60) fails :no_such_tank(tank)
   }
 
   for kind in [0, 12, -1, 257, Int.min_value()] {
-    expect farm.measure([first, in_tank(0, kind, 5.0)]) fails :no_such_kind(kind)
+    expect farm.measure([first, in_tank(0, kind, 5.0)], 60) fails :no_such_kind(kind)
   }
 
   expect farm == demo_farm()
@@ -134,21 +148,23 @@ test "a level that a plan would refuse is refused, even beside a worse one" {
   kind = each(tank_oxygen..=filter_nitrate)
   bad = in_tank(0, kind, each(-0.001, 10_000.001, F64.nan(), F64.infinity()))
   list = [in_tank(0, tank_oxygen, 5.0), in_tank(0, kind, 0.0), bad, in_tank(0, kind, 10_000.0)]
-  expect farm.measure(list) fails :out_of_range(:mg_per_l)
+  expect farm.measure(list, 60) fails :out_of_range(:mg_per_l)
   expect farm == demo_farm()
 }
 
 test "a weight or a capacity that can't be right is refused, with the rest of its list" {
   var farm = demo_farm()
   first = in_tank(0, tank_oxygen, 5.0)
-  expect farm.measure([first, in_tank(2, mean_weight, 50.0)]) fails :empty_tank(2)
+  expect farm.measure([first, in_tank(2, mean_weight, 50.0)], 60) fails :empty_tank(2)
   for grams in [0.0, 1.1e7, F64.nan()] {
-    expect farm.measure([first, in_tank(0, mean_weight, grams)]) fails :out_of_range(:grams_each)
+    expect farm.measure([first, in_tank(0, mean_weight, grams)], 60) fails :out_of_range(
+      :grams_each
+    )
   }
 
   stage = each(ammonia_capacity, nitrite_capacity)
   for g_per_day in [-1.0, 1.1e12, F64.nan()] {
-    expect farm.measure([first, in_filter(stage, g_per_day)]) fails :out_of_range(:g_per_day)
+    expect farm.measure([first, in_filter(stage, g_per_day)], 60) fails :out_of_range(:g_per_day)
   }
 
   expect farm == demo_farm()
@@ -159,20 +175,22 @@ test "a weight or a capacity can't be given twice, even if the two agree" {
   first = in_tank(0, tank_oxygen, 5.0)
   weight = in_tank(0, mean_weight, 2900.0)
   again = in_tank(0, mean_weight, each(2900.0, 3100.0))
-  expect farm.measure([first, weight, again]) fails :measured_twice(2)
+  expect farm.measure([first, weight, again], 60) fails :measured_twice(2)
 
   stage = each(ammonia_capacity, nitrite_capacity)
-  expect farm.measure([
-    in_tank(0, stage, 9.0),
-    first,
-    in_tank(1, stage, 9.0),
-  ]) fails :measured_twice(2)
+  expect farm.measure(
+    [in_tank(0, stage, 9.0), first, in_tank(1, stage, 9.0)],
+    60,
+  ) fails :measured_twice(2)
   expect farm == demo_farm()
 }
 
 test "a measurement of the filter names no tank" {
   var farm = Farm(Plan { ..demo_plan(), tanks: [], pumps: [] })
-  expect farm.measure([in_tank(-1, filter_oxygen, 4.0), in_tank(7, filter_oxygen, 5.0)]) succeeds
+  expect farm.measure(
+    [in_tank(-1, filter_oxygen, 4.0), in_tank(7, filter_oxygen, 5.0)],
+    60,
+  ) succeeds
   expect farm.read_filter().water.oxygen == 4.0
 }
 
@@ -184,16 +202,16 @@ test "found waste counts toward the million tonnes, even once it's written off" 
   plan.filter.water.nitrate_mg_per_l = 0.0
   var farm = Farm(plan)
   for _ in 0..99 {
-    _ = farm.measure([in_tank(0, tank_nitrate, 1e4)])
-    _ = farm.measure([in_tank(0, tank_nitrate, 0.0)])
+    _ = farm.measure([in_tank(0, tank_nitrate, 1e4)], 60)
+    _ = farm.measure([in_tank(0, tank_nitrate, 0.0)], 60)
   }
 
   before = copy farm
   last = in_tank(1, tank_ammonia, 1e4)
-  expect farm.measure([last, in_filter(filter_nitrite, 0.001)]) fails :too_much
+  expect farm.measure([last, in_filter(filter_nitrite, 0.001)], 60) fails :too_much
   expect farm == before and farm.rations([kilogram, 0, 0]) succeeds
 
-  expect farm.measure([last]) succeeds
+  expect farm.measure([last], 60) succeeds
   expect farm.feed([1, 0, 0]) fails :too_much
-  expect farm.measure([in_tank(1, tank_ammonia, 0.0), in_tank(0, tank_oxygen, 5.0)]) succeeds
+  expect farm.measure([in_tank(1, tank_ammonia, 0.0), in_tank(0, tank_oxygen, 5.0)], 60) succeeds
 }
