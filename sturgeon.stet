@@ -314,18 +314,19 @@ export fn Farm.feed(edit self, wanted: [Int]) -> List<Ration> fails Problem {
 
   claim terminates
 
-  // No feed gets into a tank whose water is beyond its limits.
+  // No feed gets into a tank whose water or standing readings are beyond its limits.
   claim every at, tank in before.circuit.tanks {
-    is_fit_to_feed(tank, before.tolerances, before.circuit.climate)
+    is_fit_to_feed(tank, before.standing[at], before.tolerances, before.circuit.climate)
       or @undigested(at) == before.undigested(at)
   }
 
   claim if fails {
     identical(self, before)
   } else {
-    are_allowed(result, wanted, before.circuit, before.tolerances) and every at, ration in result {
-      @undigested(at) == before.undigested(at) + ration.micrograms
-    }
+    are_allowed(result, wanted, before.circuit, before.standing, before.tolerances)
+      and every at, ration in result {
+        @undigested(at) == before.undigested(at) + ration.micrograms
+      }
   }
 
   // No meal takes its own tank beyond the feeding limits during the look-ahead.
@@ -363,21 +364,24 @@ export fn Farm.feed(edit self, wanted: [Int]) -> List<Ration> fails Problem {
 // Returns what `feed` would serve now, and serves nothing.
 export fn Farm.rations(self, wanted: [Int]) -> List<Ration> fails Problem {
   claim terminates
-  claim if succeeds { are_allowed(result, wanted, @circuit, @tolerances) }
+  claim if succeeds {
+    are_allowed(result, wanted, @circuit, @standing, @tolerances)
+  }
+
   claim if is_sensible(wanted, @circuit) { succeeds }
 
   // A round that would do no harm is cut only to the fishes' appetite.
   claim if is_sensible(wanted, @circuit)
       and are_harmless(
-        offer_all(@circuit, @tolerances, wanted),
+        offer_all(@circuit, @standing, @tolerances, wanted),
         @circuit,
         @tolerances,
         @look_ahead_minutes,
       ) {
-    succeeds and are_untrimmed(result, wanted, @circuit, @tolerances)
+    succeeds and are_untrimmed(result, wanted, @circuit, @standing, @tolerances)
   }
 
-  rations.decide(@circuit, @tolerances, wanted, @look_ahead_minutes)
+  rations.decide(@circuit, @standing, @tolerances, wanted, @look_ahead_minutes)
 }
 
 // Moves fish of a tank's mean weight to another tank, with their share of the undigested feed.

@@ -5,6 +5,7 @@ import ./circuit { Circuit }
 import ./climate { Climate }
 import ./outlook { added_dangers, is_as_safe, is_safe, is_worst_water, stays_within, worst_water }
 import ./problem { Problem }
+import ./standing { Standing }
 import ./tank { Tank }
 import ./tolerance { Limits, Measure, Tolerances, is_excused, is_within }
 import ./water { Quality }
@@ -13,7 +14,8 @@ import ./water { Quality }
 pub type Verdict =
   | in_full
   | no_fish
-  // This measure is beyond its feeding limit now, so the tank gets nothing.
+  // This measure is beyond its feeding limit now, in the modelled water or a standing reading, so
+  // the tank gets nothing.
   | withheld(Measure)
   // The tank gets less than was wanted, and perhaps nothing.
   | trimmed(Cause)
@@ -29,9 +31,15 @@ pub type Cause =
 
 pub data Ration { micrograms: Micrograms, verdict: Verdict }
 
-// Says that a tank's water is within the feeding limits for its fish.
-pub spec fn is_fit_to_feed(tank: Tank, tolerances: Tolerances, climate: Climate) -> Bool {
-  is_within(tank.water.quality(climate), tolerances.row_for(tank.stock.grams_each).feeding)
+// Says that a tank's water and its standing readings are within the feeding limits for its fish.
+pub spec fn is_fit_to_feed(
+  tank: Tank,
+  readings: Standing,
+  tolerances: Tolerances,
+  climate: Climate,
+) -> Bool {
+  feeding = tolerances.row_for(tank.stock.grams_each).feeding
+  is_within(tank.water.quality(climate), feeding) and readings.keeps_to(feeding, climate)
 }
 
 // Says what holds of every ration, however it was trimmed.
@@ -39,10 +47,11 @@ spec fn is_allowed(
   ration: Ration,
   wanted: Int,
   tank: Tank,
+  readings: Standing,
   tolerances: Tolerances,
   climate: Climate,
 ) -> Bool {
-  is_fit = is_fit_to_feed(tank, tolerances, climate)
+  is_fit = is_fit_to_feed(tank, readings, tolerances, climate)
   full_gut_percent = tolerances.row_for(tank.stock.grams_each).full_gut_percent
   ration.micrograms <= wanted
     and ration.micrograms <= tank.stock.appetite(full_gut_percent)
@@ -57,11 +66,13 @@ pub spec fn are_allowed(
   rations: [Ration],
   wanted: [Int],
   circuit: Circuit,
+  standing: [Standing],
   tolerances: Tolerances,
 ) -> Bool {
-  rations.size == wanted.size == circuit.tanks.size and every at, ration in rations {
-    is_allowed(ration, wanted[at], circuit.tanks[at], tolerances, circuit.climate)
-  }
+  rations.size == wanted.size == circuit.tanks.size == standing.size
+    and every at, ration in rations {
+      is_allowed(ration, wanted[at], circuit.tanks[at], standing[at], tolerances, circuit.climate)
+    }
 }
 
 // Says that each tank that's fed stays within its feeding limits for some minutes. `fed` is the
@@ -134,12 +145,13 @@ pub spec fn are_untrimmed(
   rations: [Ration],
   wanted: [Int],
   circuit: Circuit,
+  standing: [Standing],
   tolerances: Tolerances,
 ) -> Bool {
-  are_allowed(rations, wanted, circuit, tolerances) and every at, tank in circuit.tanks {
+  are_allowed(rations, wanted, circuit, standing, tolerances) and every at, tank in circuit.tanks {
     appetite = tank.stock.appetite(tolerances.row_for(tank.stock.grams_each).full_gut_percent)
     tank.stock.count == 0
-      or not is_fit_to_feed(tank, tolerances, circuit.climate)
+      or not is_fit_to_feed(tank, standing[at], tolerances, circuit.climate)
       or rations[at].micrograms == min(wanted[at], appetite)
   }
 }
@@ -155,11 +167,14 @@ pub spec fn is_sensible(wanted: [Int], circuit: Circuit) -> Bool {
 // tried out together, so a tank's place in the list doesn't give it first call on the filter.
 pub fn decide(
   circuit: Circuit,
+  standing: [Standing],
   tolerances: Tolerances,
   wanted: [Int],
   look_ahead_minutes: Int,
 ) -> List<Ration> fails Problem {
-  claim if succeeds { are_allowed(result, wanted, circuit, tolerances) }
+  proved require standing.size == circuit.tanks.size
+
+  claim if succeeds { are_allowed(result, wanted, circuit, standing, tolerances) }
   claim if succeeds { total(result) <= circuit.room_in_books() }
   claim if succeeds {
     are_borne(result, circuit, served(circuit, result), tolerances, look_ahead_minutes)
@@ -170,22 +185,22 @@ pub fn decide(
   claim if is_sensible(wanted, circuit) { succeeds and total(result) <= wanted.sum() }
   claim if succeeds
       and are_harmless(
-        offer_all(circuit, tolerances, wanted),
+        offer_all(circuit, standing, tolerances, wanted),
         circuit,
         tolerances,
         look_ahead_minutes,
       ) {
-    are_untrimmed(result, wanted, circuit, tolerances)
+    are_untrimmed(result, wanted, circuit, standing, tolerances)
   }
 
   if wanted.size != circuit.tanks.size { fail :wrong_meal_count }
   if wanted.any(meal => meal < 0) { fail :negative }
 
-  offers = offer_all(circuit, tolerances, wanted)
+  offers = offer_all(circuit, standing, tolerances, wanted)
   var rations = copy offers
   loop {
     decreases total(rations)
-    invariant are_allowed(rations, wanted, circuit, tolerances)
+    invariant are_allowed(rations, wanted, circuit, standing, tolerances)
     invariant if are_harmless(offers, circuit, tolerances, look_ahead_minutes) {
       identical(rations, offers)
     }
@@ -330,27 +345,40 @@ fn find_endangered(
 }
 
 // Returns the rations as they are before any look ahead.
-pub fn offer_all(circuit: Circuit, tolerances: Tolerances, wanted: [Int]) -> List<Ration> {
-  proved require wanted.size == circuit.tanks.size and wanted.all(meal => meal >= 0)
+pub fn offer_all(
+  circuit: Circuit,
+  standing: [Standing],
+  tolerances: Tolerances,
+  wanted: [Int],
+) -> List<Ration> {
+  proved require wanted.size == circuit.tanks.size == standing.size
+    and wanted.all(meal => meal >= 0)
 
-  claim are_untrimmed(result, wanted, circuit, tolerances)
+  claim are_untrimmed(result, wanted, circuit, standing, tolerances)
 
   List.filled_by(
     wanted.size,
-    at => offer(wanted[at], circuit.tanks[at], tolerances, circuit.climate),
+    at => offer(wanted[at], circuit.tanks[at], standing[at], tolerances, circuit.climate),
   )
 }
 
 // Returns the most that a tank could be given, going by how things are in it now.
-fn offer(wanted: Int, tank: Tank, tolerances: Tolerances, climate: Climate) -> Ration {
+fn offer(
+  wanted: Int,
+  tank: Tank,
+  readings: Standing,
+  tolerances: Tolerances,
+  climate: Climate,
+) -> Ration {
   proved require wanted >= 0
 
-  claim is_allowed(result, wanted, tank, tolerances, climate)
+  claim is_allowed(result, wanted, tank, readings, tolerances, climate)
 
   if tank.stock.count == 0 { return Ration { micrograms: 0, verdict: :no_fish } }
 
   row = tolerances.row_for(tank.stock.grams_each)
-  if row.feeding.breach(tank.water.quality(climate)) is some(measure) {
+  if row.feeding.breach(readings.worst_with(tank.water.quality(climate), climate))
+      is some(measure) {
     return Ration { micrograms: 0, verdict: :withheld(measure) }
   }
 

@@ -1,7 +1,9 @@
 // The readings of a tank's water that still stand. The model can clear bad water in minutes, when
 // nobody has seen it clear, so these are kept apart from it.
 
-import ./water { Substance }
+import ./climate { Climate }
+import ./tolerance { Limits, is_within }
+import ./water { Quality, Substance }
 
 pub data StandingReading {
   // This is just as it was measured.
@@ -48,4 +50,35 @@ fn aged(reading: StandingReading?, minutes: Size) -> StandingReading? {
   was = try reading
   if was.minutes_left <= minutes { return none }
   StandingReading { ..was, minutes_left: was.minutes_left - minutes }
+}
+
+// Says that no reading is beyond the limits, at this temperature and pH.
+pub spec fn Standing.keeps_to(self, limits: Limits, climate: Climate) -> Bool {
+  (if @oxygen is some(reading) { reading.mg_per_l >= limits.min_oxygen })
+    and (if @ammonia is some(reading) {
+      reading.mg_per_l <= limits.max_ammonia
+        and reading.mg_per_l * climate.free_ammonia_share <= limits.max_free_ammonia
+    })
+    and (if @nitrite is some(reading) { reading.mg_per_l <= limits.max_nitrite })
+    and (if @nitrate is some(reading) { reading.mg_per_l <= limits.max_nitrate })
+}
+
+// Returns the water that a tank is judged by now. For each measure, that's the worse of the
+// modelled water and the reading.
+pub fn Standing.worst_with(self, modelled: Quality, climate: Climate) -> Quality {
+  // So neither excuses the other.
+  claim every limits: Limits {
+    is_within(result, limits) == (is_within(modelled, limits) and @keeps_to(limits, climate))
+  }
+
+  var measured = copy modelled
+  if @oxygen is some(reading) { measured.oxygen = reading.mg_per_l }
+  if @nitrite is some(reading) { measured.nitrite = reading.mg_per_l }
+  if @nitrate is some(reading) { measured.nitrate = reading.mg_per_l }
+  if @ammonia is some(reading) {
+    measured.ammonia = reading.mg_per_l
+    measured.free_ammonia = reading.mg_per_l * climate.free_ammonia_share
+  }
+
+  modelled.worst_with(measured)
 }

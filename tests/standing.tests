@@ -1,10 +1,13 @@
 // How long readings stand, and what they do to meals and minutes.
 
+import /sturgeon { Farm }
 import /src/measurement {
   filter_nitrate, filter_oxygen, mean_weight, tank_ammonia, tank_nitrate, tank_nitrite, tank_oxygen,
 }
+import /src/plan { Conditions }
+import /src/rations { Ration, Verdict }
 import /src/standing { Standing, StandingReading }
-import ./demo_farm { demo_farm, in_filter, in_tank }
+import ./demo_farm { demo_farm, demo_plan, in_filter, in_tank, kilogram }
 
 fn stands(mg_per_l: F64, minutes_left: Int) -> StandingReading? {
   StandingReading { mg_per_l, minutes_left }
@@ -42,4 +45,110 @@ test "only readings of a tank's water stand" {
   list = [in_filter(each(filter_oxygen..=filter_nitrate), 2.0), in_tank(0, mean_weight, 2.0)]
   _ = farm.measure(list, 60)
   expect farm.read_standing(0) == Standing {}
+}
+
+// Returns what would be said of a meal of 1 kg for one tank.
+fn verdict_for(farm: Farm, tank: Int) -> Verdict {
+  farm.rations(List.filled_by(3, at => if at == tank { kilogram } else { 0 }))[tank].verdict
+}
+
+const whole_meal = Ration { micrograms: kilogram, verdict: :in_full }
+
+test "a bad reading withholds meals until its last minute, though the model has cleared" {
+  var farm = demo_farm()
+  expect farm.measure([in_tank(0, tank_oxygen, 5.0)], 60) == [9.0]
+  expect farm.read_tank(0).water.oxygen == 5.0
+
+  farm.advance(59)
+  expect farm.read_tank(0).water.oxygen.is_near(9.8, 0.05)
+  expect farm.read_standing(0) == Standing { oxygen: stands(5.0, 1) }
+  expect farm.feed([kilogram, 0, 0])[0] == Ration { micrograms: 0, verdict: :withheld(:oxygen) }
+
+  farm.advance(1)
+  expect farm.read_standing(0) == Standing {} and farm.feed([kilogram, 0, 0])[0] == whole_meal
+}
+
+test "the lowest oxygen in a list stands, until a later call finds it at the limit" {
+  var farm = demo_farm(), levels = [8.0, 5.5, 7.0]
+  levels.swap(0, each(0..3))
+  levels.swap(1, each(1..3))
+  expect farm.measure(levels.map(level => in_tank(0, tank_oxygen, level)), 60) == [9.0, 9.0, 9.0]
+  expect farm.read_tank(0).water.oxygen == 5.5 and farm.read_standing(0).oxygen == stands(5.5, 60)
+  expect verdict_for(farm, 0) == :withheld(:oxygen)
+
+  expect farm.measure([in_tank(0, tank_oxygen, 6.0)], 60) == [5.5]
+  expect farm.feed([kilogram, 0, 0])[0] == whole_meal
+}
+
+test "a reading stays with its tank, and is judged for the fish that are moved in" {
+  var farm = demo_farm()
+  _ = farm.measure([in_tank(2, tank_oxygen, 6.5)], 240)
+  farm.advance(60)
+  expect farm.read_tank(2).water.oxygen.is_near(14.4, 0.05) and verdict_for(farm, 2) == :no_fish
+
+  var other = copy farm
+  farm.move_fish(1, 2, 1000)
+  expect verdict_for(farm, 2) == :withheld(:oxygen) and verdict_for(farm, 1) == :in_full
+  other.move_fish(0, 2, 100)
+  expect [0, 1, 2].all(tank => verdict_for(other, tank) is not :withheld(_))
+}
+
+test "a reading is judged for the weight that the fish turn out to have" {
+  var farm = demo_farm()
+  expect farm.feed([0, kilogram, 0])[1] == whole_meal
+  _ = farm.measure([in_tank(1, tank_oxygen, 6.5)], 60)
+  expect verdict_for(farm, 1) == :withheld(:oxygen)
+
+  expect farm.measure([in_tank(1, mean_weight, 250.0)], 0) == [60.0]
+  tank = farm.read_tank(1)
+  expect tank.fish == 3000 and tank.grams_each == 250.0 and tank.undigested == kilogram
+  expect farm.read_standing(1).oxygen == stands(6.5, 60)
+    and verdict_for(farm, 1) is not :withheld(_)
+}
+
+test "a reading of ammonia is judged as free ammonia at the pH of the moment" {
+  var farm = demo_farm()
+  _ = farm.measure([in_tank(0, tank_ammonia, 1.4)], 600)
+  farm.advance(300)
+  expect farm.read_tank(0).water.ammonia < 0.1 and verdict_for(farm, 0) is not :withheld(_)
+  farm.set_conditions(Conditions { ..demo_plan().conditions, ph: 7.7 })
+  expect verdict_for(farm, 0) == :withheld(:free_ammonia)
+}
+
+test "a reading of any waste withholds only its own tank's meal, once the model has cleared" {
+  (kind, mg_per_l, verdict) = each(
+    (tank_ammonia, 1.6, Verdict.withheld(:ammonia)),
+    (tank_nitrite, 0.9, Verdict.withheld(:nitrite)),
+    (tank_nitrate, 201.0, Verdict.withheld(:nitrate)),
+    (tank_nitrate, 200.0, Verdict.in_full),
+  )
+
+  var farm = demo_farm()
+  _ = farm.measure([in_tank(0, kind, mg_per_l)], 600)
+  farm.advance(300)
+  rations = farm.rations([kilogram, kilogram, 0])
+  expect rations[0].verdict == verdict and rations[1] == whole_meal
+}
+
+test "a reading that's just beyond a limit withholds the meal, even if the model rounds it away" {
+  var farm = demo_farm()
+  _ = farm.measure([in_tank(0, tank_nitrite, 0.800_000_001)], 60)
+  expect farm.read_tank(0).water.nitrite == 0.8 and verdict_for(farm, 0) == :withheld(:nitrite)
+}
+
+test "a good reading doesn't excuse water that has since gone bad, and the first measure is named" {
+  var farm = demo_farm()
+  farm.set_pump(0, false)
+  _ = farm.measure([in_tank(0, tank_oxygen, 9.0)], 600)
+  farm.advance(90)
+  expect verdict_for(farm, 0) == :withheld(:oxygen)
+  _ = farm.measure([in_tank(0, tank_nitrite, 2.0)], 600)
+  expect verdict_for(farm, 0) == :withheld(:oxygen)
+
+  // Now it's the reading that has the earlier measure.
+  _ = farm.measure([in_tank(0, tank_oxygen, 5.0)], 600)
+  farm.set_pump(0, true)
+  farm.advance(60)
+  _ = farm.measure([in_tank(0, tank_nitrite, 2.0)], 0)
+  expect farm.read_tank(0).water.oxygen > 6.0 and verdict_for(farm, 0) == :withheld(:oxygen)
 }
