@@ -5,7 +5,8 @@ part of sturgeon
 
 // If I'm told that a tank has so many minutes without some pumps, and I stop them and wait no
 // longer than that, its fish are safe. If I was given a cause too, they aren't a minute later. A
-// tank with no minutes may be in danger already, which `comes_true` covers.
+// tank with no minutes may be in danger already, or have a reading that says so, which
+// `comes_true` covers.
 pub fn the_minutes_come_true(farm: Farm, stopped: [Int], horizon: Int, tank: Int, wait: Int) -> Bool
     fails Problem {
   claim if horizon >= 0

@@ -199,7 +199,8 @@ export fn Farm.set_pump(edit self, pump: Int, is_running: Bool) fails Problem {
 
 // Returns how long each tank would last if these pumps stopped now, and no more meals were served.
 // Name one pump for a breakdown, all of them for a power cut, or none for things as they are. It
-// looks no further ahead than `horizon` minutes, and never more than 527040 (366 days).
+// looks no further ahead than `horizon` minutes, and never more than 527040 (366 days). A tank has
+// none while a standing reading is beyond a danger limit.
 export fn Farm.minutes_available(self, stopped: [Int], horizon: Int) -> List<Reserve>
     fails Problem {
   claim terminates
@@ -207,12 +208,19 @@ export fn Farm.minutes_available(self, stopped: [Int], horizon: Int) -> List<Res
   claim if succeeds { result.size == @circuit.tanks.size }
   claim if succeeds {
     every at, reserve in result {
-      comes_true(reserve, @without(stopped).circuit, at, @tolerances, min(horizon, max_minutes))
+      comes_true(
+        reserve,
+        @without(stopped).circuit,
+        @standing,
+        at,
+        @tolerances,
+        min(horizon, max_minutes),
+      )
     }
   }
 
   if horizon < 0 { fail :negative }
-  outlook.reserves(@without(stopped).circuit, @tolerances, min(horizon, max_minutes))
+  outlook.reserves(@without(stopped).circuit, @standing, @tolerances, min(horizon, max_minutes))
 }
 
 // Returns the farm as it would be if these pumps stopped.

@@ -3,13 +3,15 @@
 
 import ./circuit { Circuit }
 import ./climate { Climate }
+import ./standing { Standing }
 import ./tank { Tank }
 import ./tolerance { Limits, Measure, Tolerances, is_within }
 import ./water { Quality }
 
 // How long a tank's water stays within its danger limits.
 pub data Reserve {
-  // This is rounded down, and is 0 if the fish are in danger already.
+  // This is rounded down, and is 0 if the modelled water or a standing reading is beyond them
+  // already.
   minutes: Int,
   // What goes beyond its limit then. It's none if the tank has no fish, or outlasts the forecast.
   runs_out: Measure?,
@@ -24,15 +26,31 @@ pub spec fn is_safe(circuit: Circuit, at: Int, tolerances: Tolerances) -> Bool {
   }
 }
 
-// Says that a reserve is just what waiting would show.
+// Says that a tank has no fish, or that its standing readings are within their danger limits.
+spec fn reads_safe(
+  circuit: Circuit,
+  standing: [Standing],
+  at: Int,
+  tolerances: Tolerances,
+) -> Bool {
+  0 <= at < circuit.tanks.size == standing.size and {
+    stock = circuit.tanks[at].stock
+    danger = tolerances.row_for(stock.grams_each).danger
+    stock.count == 0 or standing[at].keeps_to(danger, circuit.climate)
+  }
+}
+
+// Says that a reserve is just what waiting would show, unless a reading shows danger now.
 pub spec fn comes_true(
   reserve: Reserve,
   circuit: Circuit,
+  standing: [Standing],
   at: Int,
   tolerances: Tolerances,
   horizon: Int,
 ) -> Bool {
-  if not is_safe(circuit.after(0), at, tolerances) {
+  if not is_safe(circuit.after(0), at, tolerances)
+      or not reads_safe(circuit, standing, at, tolerances) {
     return reserve.minutes == 0 and reserve.runs_out is not none
   }
 
@@ -44,18 +62,30 @@ pub spec fn comes_true(
 }
 
 // Returns each tank's reserve, looking no further ahead than `horizon` minutes.
-pub fn reserves(take circuit: Circuit, tolerances: Tolerances, horizon: Int) -> List<Reserve> {
-  proved require horizon >= 0
+pub fn reserves(
+  take circuit: Circuit,
+  standing: [Standing],
+  tolerances: Tolerances,
+  horizon: Int,
+) -> List<Reserve> {
+  proved require horizon >= 0 and standing.size == circuit.tanks.size
 
   claim result.size == old circuit.tanks.size
   claim every reserve in result { 0 <= reserve.minutes <= horizon }
-  claim every at, reserve in result { comes_true(reserve, old circuit, at, tolerances, horizon) }
+  claim every at, reserve in result {
+    comes_true(reserve, old circuit, standing, at, tolerances, horizon)
+  }
 
-  var found = List.filled(circuit.tanks.size, Reserve { minutes: horizon, runs_out: none })
+  // The readings are judged only here, and don't enter the forecast.
+  var found = List.filled_by(circuit.tanks.size, at => {
+    runs_out = danger_now(circuit.tanks[at], standing[at], tolerances, circuit.climate)
+    Reserve { minutes: if runs_out is none { horizon } else { 0 }, runs_out }
+  })
+
   for minute in 0..=horizon {
     invariant identical(circuit, (old circuit).after(minute - 1))
     invariant every at, reserve in found {
-      is_true_so_far(reserve, old circuit, at, tolerances, horizon, minute)
+      is_true_so_far(reserve, old circuit, standing, at, tolerances, horizon, minute)
     }
 
     if minute > 0 { circuit.step() }
@@ -67,6 +97,7 @@ pub fn reserves(take circuit: Circuit, tolerances: Tolerances, horizon: Int) -> 
         is_true_so_far(
           reserve,
           old circuit,
+          standing,
           other,
           tolerances,
           horizon,
@@ -97,14 +128,32 @@ pub fn reserves(take circuit: Circuit, tolerances: Tolerances, horizon: Int) -> 
 spec fn is_true_so_far(
   reserve: Reserve,
   circuit: Circuit,
+  standing: [Standing],
   at: Int,
   tolerances: Tolerances,
   horizon: Int,
   now: Int,
 ) -> Bool {
-  if reserve.runs_out is not none { return comes_true(reserve, circuit, at, tolerances, horizon) }
+  if reserve.runs_out is not none {
+    return comes_true(reserve, circuit, standing, at, tolerances, horizon)
+  }
+
   reserve.minutes == horizon
+    and reads_safe(circuit, standing, at, tolerances)
     and every minute in 0..now { is_safe(circuit.after(minute), at, tolerances) }
+}
+
+// Returns the first measure that endangers a tank's fish, in its water or its standing readings.
+fn danger_now(
+  tank: Tank,
+  readings: Standing,
+  tolerances: Tolerances,
+  climate: Climate,
+) -> Measure? {
+  if tank.stock.count == 0 { return none }
+
+  water = readings.worst_with(tank.water.quality(climate), climate)
+  tolerances.row_for(tank.stock.grams_each).danger.breach(water)
 }
 
 fn danger_in(tank: Tank, tolerances: Tolerances, climate: Climate) -> Measure? {

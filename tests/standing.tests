@@ -4,6 +4,7 @@ import /sturgeon { Farm }
 import /src/measurement {
   filter_nitrate, filter_oxygen, mean_weight, tank_ammonia, tank_nitrate, tank_nitrite, tank_oxygen,
 }
+import /src/outlook { Reserve }
 import /src/plan { Conditions }
 import /src/rations { Ration, Verdict }
 import /src/standing { Standing, StandingReading }
@@ -151,4 +152,55 @@ test "a good reading doesn't excuse water that has since gone bad, and the first
   farm.advance(60)
   _ = farm.measure([in_tank(0, tank_nitrite, 2.0)], 0)
   expect farm.read_tank(0).water.oxygen > 6.0 and verdict_for(farm, 0) == :withheld(:oxygen)
+}
+
+fn reserve_of(farm: Farm, tank: Int) -> Reserve { farm.minutes_available([0, 1], 1440)[tank] }
+
+test "a tank has no minutes while a reading is beyond a danger limit" {
+  var farm = demo_farm()
+  _ = farm.measure([in_tank(0, tank_oxygen, 2.5)], 60)
+  farm.advance(30)
+  expect farm.read_tank(0).water.oxygen.is_near(7.1, 0.05)
+  expect reserve_of(farm, 0) == Reserve { minutes: 0, runs_out: :oxygen }
+  expect farm.minutes_available([], 0)[0] == Reserve { minutes: 0, runs_out: :oxygen }
+  farm.advance(30)
+  expect reserve_of(farm, 0) == Reserve { minutes: 141, runs_out: :oxygen }
+}
+
+test "the first measure in danger is named, whether it's in the model or a reading" {
+  var farm = demo_farm()
+  _ = farm.measure([in_tank(0, tank_nitrite, 6.0), in_tank(0, tank_ammonia, 9.0)], 600)
+  farm.advance(120)
+  _ = farm.measure([in_tank(0, tank_nitrate, 500.0)], 0)
+  expect reserve_of(farm, 0) == Reserve { minutes: 0, runs_out: :nitrite }
+  farm.set_conditions(Conditions { ..demo_plan().conditions, ph: 7.9 })
+  expect reserve_of(farm, 0) == Reserve { minutes: 0, runs_out: :free_ammonia }
+  _ = farm.measure([in_tank(0, tank_oxygen, 2.0)], 0)
+  expect reserve_of(farm, 0) == Reserve { minutes: 0, runs_out: :oxygen }
+}
+
+test "a dangerous reading costs an empty tank no minutes, until fish are put in it" {
+  var farm = demo_farm()
+  _ = farm.measure([in_tank(2, tank_oxygen, 3.5)], 600)
+  farm.advance(60)
+  expect reserve_of(farm, 2) == Reserve { minutes: 1440, runs_out: none }
+
+  // That's enough oxygen for large fish, and not for small ones.
+  farm.move_fish(0, 2, 1)
+  expect reserve_of(farm, 2) == Reserve { minutes: 1440, runs_out: none }
+  farm.move_fish(1, 2, 1000)
+  expect reserve_of(farm, 2) == Reserve { minutes: 0, runs_out: :oxygen }
+}
+
+test "a reading in danger cuts no other tank's meal, and one short of danger cuts no minutes" {
+  var farm = demo_farm(), unread = demo_farm()
+  list = [in_tank(0, tank_oxygen, 3.0), in_tank(1, tank_nitrite, 3.1)]
+  _ = farm.measure(list, 600)
+  _ = unread.measure(list, 0)
+  farm.advance(300)
+  unread.advance(300)
+  expect reserve_of(farm, 0) == reserve_of(unread, 0) and reserve_of(farm, 0).minutes > 0
+
+  farm.move_fish(0, 2, 200)
+  expect reserve_of(farm, 1).minutes == 0 and verdict_for(farm, 2) == :in_full
 }
