@@ -1,5 +1,6 @@
 // Runs a large farm that's always offered more feed than its water can take, which is the slowest
-// case, and then forecasts a power cut and checks the books.
+// case, and then forecasts a power cut and checks the books. Last, it measures every tank each
+// minute for a day.
 // Usage: large_farm TANKS DAYS
 #include <assert.h>
 #include <stdio.h>
@@ -42,6 +43,39 @@ static sturgeon_Farm open_farm(size_t count) {
   free(outlets);
   free(pumps);
   return made.ok;
+}
+
+// The last tank's probe always reads too little oxygen, and every tank's nitrate goes up and down.
+static void measure_for_a_day(sturgeon_Farm *farm, size_t count) {
+  enum { PER_TANK = 5 };
+  sturgeon_Measurement *probes = calloc(PER_TANK * count, sizeof *probes);
+  assert(probes);
+  for (int minute = 0; minute < 24 * 60; minute++) {
+    for (size_t i = 0; i < count; i++) {
+      sturgeon_Measurement *next = &probes[PER_TANK * i];
+      next[0] = (sturgeon_Measurement){.kind = sturgeon_tank_oxygen, .tank = i, .value = i == count - 1 ? 2.9 : 9};
+      next[1] = (sturgeon_Measurement){.kind = sturgeon_tank_ammonia, .tank = i, .value = 0.1};
+      next[2] = (sturgeon_Measurement){.kind = sturgeon_tank_nitrite, .tank = i, .value = 0.1};
+      next[3] = (sturgeon_Measurement){.kind = sturgeon_tank_nitrate, .tank = i, .value = 30 + minute % 2};
+      next[4] = (sturgeon_Measurement){.kind = sturgeon_mean_weight, .tank = i, .value = 500};
+    }
+
+    sturgeon_F64ListOrProblem was = sturgeon_Farm_measure(farm, (sturgeon_MeasurementSlice){probes, PER_TANK * count}, 5);
+    assert(was.kind == sturgeon_F64ListOrProblem_ok && was.ok.size == PER_TANK * count);
+    sturgeon_drop_F64List(&was.ok);
+
+    sturgeon_NothingOrProblem advanced = sturgeon_Farm_advance(farm, 1);
+    assert(advanced.kind == sturgeon_NothingOrProblem_ok);
+  }
+  free(probes);
+
+  sturgeon_ReserveListOrProblem reserves = sturgeon_Farm_minutes_available(farm, (sturgeon_IntSlice){NULL, 0}, 60);
+  assert(reserves.kind == sturgeon_ReserveListOrProblem_ok);
+  for (size_t i = 0; i < count; i++) assert(reserves.ok.data[i].minutes == (i == count - 1 ? 0 : 60));
+  sturgeon_drop_ReserveList(&reserves.ok);
+
+  sturgeon_Books books = sturgeon_Farm_books(farm);
+  assert(books.fish == 1000 * (int64_t)count && books.found.nitrate > 0 && books.written_off.nitrate > 0);
 }
 
 int main(int argc, char **argv) {
@@ -88,5 +122,7 @@ int main(int argc, char **argv) {
   assert(books.nitrite_removed <= books.ammonia_removed && books.ammonia_removed <= books.ammonia_excreted);
   printf("%zu tanks ate %.0f kg in %d days.\n", count, served / 1e9, days);
   free(wanted);
+
+  measure_for_a_day(&farm, count);
   sturgeon_drop_Farm(&farm);
 }

@@ -136,6 +136,49 @@ static void test_bad_numbers_come_back_as_problems(void) {
   sturgeon_drop_Farm(&farm);
 }
 
+static void test_a_measurement_corrects_the_farm_and_stands(void) {
+  sturgeon_Farm farm = new_farm();
+  sturgeon_Measurement probes[] = {
+    {.kind = sturgeon_tank_oxygen, .tank = 0, .value = 5},
+    {.kind = sturgeon_filter_nitrate, .value = 20},
+    {.kind = sturgeon_mean_weight, .tank = 1, .value = 55},
+    {.kind = sturgeon_ammonia_capacity, .value = 300},
+  };
+  sturgeon_F64ListOrProblem was = sturgeon_Farm_measure(&farm, (sturgeon_MeasurementSlice){probes, 4}, 60);
+  EXPECT(was.kind == sturgeon_F64ListOrProblem_ok && was.ok.size == 4);
+  EXPECT(was.ok.data[0] == 9 && was.ok.data[1] == 0 && was.ok.data[2] == 50 && was.ok.data[3] == 1500);
+  sturgeon_drop_F64List(&was.ok);
+  EXPECT(read_tank(&farm, 0).water.oxygen == 5 && sturgeon_Farm_books(&farm).found.nitrate == 200 * GRAM);
+
+  EXPECT(is_done(sturgeon_Farm_advance(&farm, 59)) && read_tank(&farm, 0).water.oxygen > 6);
+  sturgeon_StandingOrProblem standing = sturgeon_Farm_read_standing(&farm, 0);
+  EXPECT(standing.kind == sturgeon_StandingOrProblem_ok && standing.ok.oxygen.is_some && !standing.ok.nitrate.is_some);
+  EXPECT(standing.ok.oxygen.value.mg_per_l == 5 && standing.ok.oxygen.value.minutes_left == 1);
+
+  int64_t wanted[] = {GRAM, GRAM};
+  sturgeon_RationListOrProblem served = sturgeon_Farm_feed(&farm, (sturgeon_IntSlice){wanted, 2});
+  EXPECT(served.kind == sturgeon_RationListOrProblem_ok);
+  EXPECT(served.ok.data[0].verdict.kind == sturgeon_Verdict_withheld && served.ok.data[1].micrograms == GRAM);
+  sturgeon_drop_RationList(&served.ok);
+  sturgeon_drop_Farm(&farm);
+}
+
+static void test_a_made_up_kind_of_measurement_is_refused(void) {
+  sturgeon_Farm farm = new_farm();
+  int64_t kinds[] = {0, -1, 12, 256 + sturgeon_tank_oxygen, INT64_MAX};
+  for (int i = 0; i < 5; i++) {
+    sturgeon_Measurement probes[] = {{.kind = sturgeon_tank_oxygen, .value = 5}, {.kind = kinds[i], .value = 5}};
+    sturgeon_F64ListOrProblem was = sturgeon_Farm_measure(&farm, (sturgeon_MeasurementSlice){probes, 2}, 60);
+    EXPECT(was.kind == sturgeon_F64ListOrProblem_failed && was.failed.kind == sturgeon_Problem_no_such_kind);
+    EXPECT(was.failed.no_such_kind == kinds[i] && read_tank(&farm, 0).water.oxygen == 9);
+  }
+
+  sturgeon_F64ListOrProblem was = sturgeon_Farm_measure(&farm, (sturgeon_MeasurementSlice){NULL, 0}, 60);
+  EXPECT(was.kind == sturgeon_F64ListOrProblem_ok && was.ok.size == 0);
+  sturgeon_drop_F64List(&was.ok);
+  sturgeon_drop_Farm(&farm);
+}
+
 static void test_no_number_of_minutes_hangs_a_call(void) {
   alarm(60);  // If a call does hang, this ends the tests. They take well under a second.
   sturgeon_Farm farm = new_farm();
@@ -191,6 +234,8 @@ int main(void) {
   test_the_minutes_available_come_true();
   test_fish_are_counted_exactly();
   test_bad_numbers_come_back_as_problems();
+  test_a_measurement_corrects_the_farm_and_stands();
+  test_a_made_up_kind_of_measurement_is_refused();
   test_no_number_of_minutes_hangs_a_call();
   test_several_threads_can_read_one_farm();
   puts("The C tests passed.");
