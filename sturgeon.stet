@@ -47,12 +47,15 @@ pub type Farm {
   circuit: Circuit,
   // There's one for each tank. They're outside the circuit, so that no forecast sees them.
   standing: List<Standing>,
+  // Until a tank's water is first measured, `advance` has no readings to count down.
+  has_had_readings: Bool = false,
   pumps: List<Pump>,
   tolerances: Tolerances,
   look_ahead_minutes: Int,
 }
   claim 0 <= @look_ahead_minutes <= max_look_ahead_minutes
   claim @standing.size == @circuit.tanks.size
+  claim @has_had_readings or every readings in @standing { identical(readings, Standing {}) }
   // The water that a tank gets is never out of date with the pumps.
   claim has_flows_of(@circuit, @pumps)
   // No pump starts or stops by itself.
@@ -175,7 +178,9 @@ export fn Farm.advance(edit self, minutes: Int) fails Problem {
     @circuit.step()
   }
 
-  for edit readings in @standing { readings = readings.after(minutes) }
+  if @has_had_readings {
+    for edit readings in @standing { readings = readings.after(minutes) }
+  }
 }
 
 // Starts or stops a pump.
@@ -309,7 +314,10 @@ export fn Farm.measure(edit self, measurements: [Measurement], minutes: Int) -> 
   survey = Survey(measurements, @circuit)
   @circuit = corrected(@circuit, survey.values)
   for subject, value in survey.values {
-    if subject is :tank_water(at, substance) { @standing[at].record(substance, value, minutes) }
+    if subject is :tank_water(at, substance) {
+      @standing[at].record(substance, value, minutes)
+      @has_had_readings = true
+    }
   }
 
   survey.modelled
