@@ -2,6 +2,7 @@
 
 import /sturgeon { Farm, Outlet, Plan, Pump, TankReading }
 import /src/filter { Capacity }
+import /src/measurement { Measurement, ammonia_capacity, mean_weight, nitrite_capacity }
 import /src/plan { Conditions, FilterPlan, Fish, TankPlan, WaterPlan }
 import /src/stock { Diet }
 import /src/tolerance { Limits, Tolerance }
@@ -188,11 +189,11 @@ fn check_minutes(farm: Farm, pump: PumpId) {
   }
 }
 
-fn check_readings(farm: Farm) {
+// No part of the farm supplies more oxygen than saturated ice water holds, though a probe can.
+fn check_readings(farm: Farm, most_oxygen: F64 = 14.63) {
   readings = List.filled_by(3, tank => farm.read_tank(tank))
   for water in readings.map(tank => tank.water) + [farm.read_filter().water] {
-    // Nothing supplies more oxygen than saturated ice water holds.
-    expect 0.0 <= water.oxygen < 14.63
+    expect 0.0 <= water.oxygen < most_oxygen
     expect 0.0 <= water.free_ammonia <= water.ammonia and water.ammonia.is_finite()
     expect water.nitrite.is_finite() and water.nitrate.is_finite()
   }
@@ -223,6 +224,45 @@ test "any farm keeps its promises about meals and minutes" (
     }
 
     check_readings(farm)
+  }
+
+  check_minutes(farm, pump)
+}
+
+type Kind = Int where 1 <= it <= nitrite_capacity
+
+data Sample { kind: Kind, tank: TankId, level: Level }
+
+fn Sample.measurement(self) -> Measurement {
+  value = if @kind == mean_weight {
+    @level.pick([0.001, 99.9, 1000.0, 1e7])
+  } else if @kind >= ammonia_capacity {
+    @level.pick([0.0, 100.0, 3000.0, 1e12])
+  } else {
+    @level.pick([0.0, 0.1, 8.0, 1e4])
+  }
+
+  Measurement { kind: @kind, tank: @tank, value }
+}
+
+test "any farm keeps those promises whatever it's corrected to" (
+  sketch: Sketch,
+  rounds: [([Sample; 3], u8); 2],
+  pump: PumpId,
+) {
+  var farm = sketch.farm()
+  for (samples, minutes) in rounds {
+    for sample in samples {
+      if sample.kind == mean_weight and farm.read_tank(sample.tank).fish == 0 {
+        expect farm.measure([sample.measurement()], 0) fails :empty_tank(sample.tank)
+      } else {
+        expect farm.measure([sample.measurement()], 0) succeeds
+      }
+    }
+
+    feed_and_check(edit farm, [50_000_000, 2_000_000_000, 50_000_000])
+    farm.advance(minutes)
+    check_readings(farm, most_oxygen: 10_000.01)
   }
 
   check_minutes(farm, pump)

@@ -4,6 +4,9 @@
 
 import /sturgeon { Farm, Outlet, Plan, Pump }
 import /src/filter { Capacity }
+import /src/measurement {
+  Measurement, ammonia_capacity, filter_nitrate, mean_weight, tank_nitrite, tank_oxygen,
+}
 import /src/plan { Conditions, FilterPlan, Fish, TankPlan, WaterPlan }
 import /src/stock { Diet }
 import /src/tolerance { Limits, Tolerance }
@@ -166,10 +169,29 @@ fn expect_close(water: Quality, pool: Pool, site: Site) {
   }
 }
 
+// Tells both that a treatment has killed most of the first stage, among other news.
+fn correct_both(edit model: Model, edit farm: Farm) {
+  model.first_g_per_day = 60.0
+  model.filter.nitrate = 25.0
+  model.basins[0].pool.nitrite = 0.6
+  model.basins[0].pool.oxygen = 8.0
+  model.basins[1].grams_each = 48.0
+  measurements = [
+    Measurement { kind: ammonia_capacity, value: 60.0 },
+    Measurement { kind: filter_nitrate, value: 25.0 },
+    Measurement { kind: tank_nitrite, tank: 0, value: 0.6 },
+    Measurement { kind: tank_oxygen, tank: 0, value: 8.0 },
+    Measurement { kind: mean_weight, tank: 1, value: 48.0 },
+  ]
+
+  _ = farm.measure(measurements, 600)
+}
+
 // Serves ever larger meals twice a day, and compares the two at every hour.
-fn run_both(take model: Model, days: Int) {
+fn run_both(take model: Model, days: Int, corrected_at_hour: Int? = none) {
   var farm = model.farm()
   for hour in 0..days * 24 {
+    if corrected_at_hour == hour { correct_both(edit model, edit farm) }
     if hour % 12 == 0 {
       meals_mg = [1_500_000 + 10_000 * hour, 500_000]
       _ = farm.feed(meals_mg.map(meal => meal * 1000))
@@ -201,13 +223,14 @@ const mild_site = Site {
   conversion_ratio: 1.25,
 }
 
-test "ten days of ever larger meals agree with the plain model at every hour" {
+test "ten days of ever larger meals agree with the plain model at every hour, corrected or not" {
   basins: List<Basin> = [
     Basin { liters: 10_000.0, flow: 350.0, inlet_oxygen: 13.0, count: 400.0, grams_each: 1000.0 },
     Basin { liters: 3000.0, flow: 200.0, inlet_oxygen: 0.0, count: 1500.0, grams_each: 40.0 },
   ]
 
   run_both(Model { site: mild_site, basins }, days: 10)
+  run_both(Model { site: mild_site, basins }, days: 10, corrected_at_hour: 30)
 }
 
 test "so does a cool farm with other feed, an aerator, a weak oxygenator and much fresh water" {
