@@ -38,3 +38,36 @@ pub fn the_minutes_come_true(farm: Farm, stopped: [Int], horizon: Int, tank: Int
   if wait - 1 == reserve.minutes and reserve.runs_out is not none { return not is_safe }
   true
 }
+
+// If any of my measurements of a tank's water is beyond the feeding limits for the fish that it has
+// at mealtime, no feed goes in before the minutes have passed, whatever the model says by then.
+pub fn a_bad_reading_stops_the_meal(
+  farm: Farm,
+  measurements: [Measurement],
+  minutes: Int,
+  wait: Int,
+  wanted: [Int],
+  which: Size,
+) -> Bool fails Problem {
+  proved require which < measurements.size and wait < minutes
+
+  claim if succeeds { result }
+
+  var later = copy farm
+  _ = later.measure(measurements, minutes)
+  later.advance(wait)
+
+  given = measurements[which]
+  some(:tank_water(at, substance)) = subject_of(given.kind, given.tank) else return true
+  before = later.read_tank(at)
+  limits = farm.tolerances.row_for(before.grams_each).feeding
+  is_bad = match substance {
+    :oxygen => given.value < limits.min_oxygen
+    :ammonia => given.value > limits.max_ammonia
+    :nitrite => given.value > limits.max_nitrite
+    :nitrate => given.value > limits.max_nitrate
+  }
+
+  _ = later.feed(wanted)
+  not is_bad or later.read_tank(at).undigested == before.undigested
+}

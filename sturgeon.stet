@@ -9,7 +9,7 @@ part promises
 import ./src/amounts { Micrograms }
 import ./src/circuit { Books, Circuit }
 import ./src/filter { Capacity }
-import ./src/measurement { Measurement, Survey, corrected }
+import ./src/measurement { Measurement, Subject, Survey, are_modelled, corrected, subject_of }
 import ./src/outlook { Reserve, comes_true }
 import ./src/plan { Conditions, FilterPlan, Fish, TankPlan }
 import ./src/problem {
@@ -22,7 +22,7 @@ import ./src/rations {
 import ./src/standing { Standing }
 import ./src/stock { Count, Diet, max_fish, share_of }
 import ./src/tolerance { Tolerance, Tolerances }
-import ./src/water { Quality }
+import ./src/water { Quality, Substance }
 
 // A pipe from a pump to a tank.
 pub data Outlet { tank: Int, liters_per_minute: F64 }
@@ -171,6 +171,9 @@ export fn Farm.advance(edit self, minutes: Int) fails Problem {
   claim if fails { identical(self, old self) }
   claim every tank: Int { @fish(tank) == (old self).fish(tank) }
   claim if succeeds { identical(@circuit, (old @circuit).after(minutes)) }
+  claim if succeeds {
+    every at, was in old @standing { identical(@standing[at], was.after(minutes)) }
+  }
 
   for minute in 0..checked_minutes(minutes, max_minutes) {
     invariant identical(@circuit, (old @circuit).after(minute))
@@ -310,10 +313,49 @@ export fn Farm.measure(edit self, measurements: [Measurement], minutes: Int) -> 
     @fish(tank) == (old self).fish(tank) and @undigested(tank) == (old self).undigested(tank)
   }
 
+  claim if succeeds { are_modelled(result, measurements, old @circuit) }
+
+  // Each reading of a tank's water now stands for these minutes, unless a worse one does.
+  claim if succeeds and minutes > 0 {
+    every given in measurements {
+      if subject_of(given.kind, given.tank) is some(:tank_water(at, substance)) {
+        @has_tank(at)
+          and @standing[at].reading(substance) is some(reading)
+          and reading.minutes_left == minutes
+          and substance.is_as_bad(reading.mg_per_l, given.value)
+      }
+    }
+  }
+
+  // What wasn't measured keeps its value, and its standing reading.
+  claim every subject: Subject {
+    if subject.is_in(old @circuit) and not measurements.any(given => given.is_of(subject)) {
+      identical(subject.value_in(@circuit), subject.value_in(old @circuit))
+    }
+  }
+
+  claim every at, was in old @standing {
+    every substance: Substance {
+      measurements.any(given => given.is_of(:tank_water(at, substance)))
+        or identical(@standing[at].reading(substance), was.reading(substance))
+    }
+  }
+
   _ = checked_minutes(minutes, max_standing_minutes)
   survey = Survey(measurements, @circuit)
   @circuit = corrected(@circuit, survey.values)
   for subject, value in survey.values {
+    invariant every at, readings in @standing {
+      every substance: Substance {
+        key = Subject.tank_water(at, substance)
+        if survey.values.get(key) is some(worst) and not _rest.has(key) and minutes > 0 {
+          readings.reading(substance) is some(reading)
+            and reading.minutes_left == minutes
+            and identical(reading.mg_per_l, worst)
+        }
+      }
+    }
+
     if subject is :tank_water(at, substance) {
       @standing[at].record(substance, value, minutes)
       @has_had_readings = true

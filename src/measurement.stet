@@ -57,6 +57,10 @@ pub table subject_of(kind: Int, tank: Int) -> Subject? {
   _                            | _ => none
 }
 
+pub spec fn Measurement.is_of(self, subject: Subject) -> Bool {
+  subject_of(@kind, @tank) == subject
+}
+
 // Returns what was measured, if it's part of this circuit and its value is in range.
 fn Measurement.checked_subject(self, circuit: Circuit) -> Subject fails Problem {
   subject = subject_of(@kind, @tank) else fail :no_such_kind(@kind)
@@ -74,7 +78,7 @@ fn Subject.quantity(self) -> Quantity {
   }
 }
 
-fn Subject.is_in(self, circuit: Circuit) -> Bool {
+pub fn Subject.is_in(self, circuit: Circuit) -> Bool {
   match self {
     :tank_water(at, _) | :weight(at) => 0 <= at < circuit.tanks.size
     :filter_water(_) | :capacity(_) => true
@@ -82,7 +86,7 @@ fn Subject.is_in(self, circuit: Circuit) -> Bool {
 }
 
 // Returns the value that the model has.
-fn Subject.value_in(self, circuit: Circuit) -> F64 {
+pub fn Subject.value_in(self, circuit: Circuit) -> F64 {
   proved require @is_in(circuit)
 
   match self {
@@ -101,9 +105,40 @@ pub data Survey {
   modelled: List<F64> = [],
 }
 
+// Says that these are the circuit's values for the measurements, in order.
+pub spec fn are_modelled(values: [F64], measurements: [Measurement], circuit: Circuit) -> Bool {
+  values.size == measurements.size and every at, given in measurements {
+    subject_of(given.kind, given.tank) is some(subject)
+      and subject.is_in(circuit)
+      and identical(values[at], subject.value_in(circuit))
+  }
+}
+
+// Says that each value is for something that was measured, and is no better than any measurement of
+// that tank's water.
+spec fn are_the_worst(values: Map<Subject, F64>, measurements: [Measurement]) -> Bool {
+  (every subject, _ in values { measurements.any(given => given.is_of(subject)) })
+    and every given in measurements {
+      if subject_of(given.kind, given.tank) is some(:tank_water(at, substance)) {
+        values.get(:tank_water(at, substance)) is some(worst)
+          and substance.is_as_bad(worst, given.value)
+      }
+    }
+}
+
 pub fn Survey.new(measurements: [Measurement], circuit: Circuit) -> Survey fails Problem {
+  claim if succeeds {
+    are_modelled(result.modelled, measurements, circuit)
+      and are_the_worst(result.values, measurements)
+      and every subject, _ in result.values { subject.is_in(circuit) }
+  }
+
   var survey = Survey {}
   for at, measurement in measurements {
+    invariant are_modelled(survey.modelled, measurements[..at], circuit)
+    invariant are_the_worst(survey.values, measurements[..at])
+    invariant every _, value in survey.values { value >= 0.0 }
+
     subject = measurement.checked_subject(circuit)
     var value = measurement.value
     if survey.values.get(subject) is some(earlier) {
@@ -124,9 +159,25 @@ pub fn Survey.new(measurements: [Measurement], circuit: Circuit) -> Survey fails
 pub fn corrected(circuit: Circuit, values: Map<Subject, F64>) -> Circuit fails Problem {
   proved require every subject, _ in values { subject.is_in(circuit) }
 
+  claim if succeeds { are_others_kept(result, circuit, values) }
+
   var next = copy circuit
-  for subject, value in values { correct(edit next, subject, value) }
+  for subject, value in values {
+    invariant are_others_kept(next, circuit, values)
+
+    correct(edit next, subject, value)
+  }
+
   next
+}
+
+// Says that whatever has no value here is just as it was before.
+spec fn are_others_kept(circuit: Circuit, before: Circuit, values: Map<Subject, F64>) -> Bool {
+  circuit.tanks.size == before.tanks.size and every subject: Subject {
+    if subject.is_in(before) and not values.has(subject) {
+      identical(subject.value_in(circuit), subject.value_in(before))
+    }
+  }
 }
 
 fn correct(edit circuit: Circuit, subject: Subject, value: F64) fails Problem {

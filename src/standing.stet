@@ -20,6 +20,15 @@ pub data Standing {
   nitrate: StandingReading? = none,
 }
 
+pub spec fn Standing.reading(self, substance: Substance) -> StandingReading? {
+  match substance {
+    :oxygen => @oxygen
+    :ammonia => @ammonia
+    :nitrite => @nitrite
+    :nitrate => @nitrate
+  }
+}
+
 // Replaces one reading. With no minutes, the old one ends and nothing stands in its place.
 pub fn Standing.record(edit self, substance: Substance, mg_per_l: F64, minutes: Int) {
   reading: StandingReading? = if minutes > 0 {

@@ -86,6 +86,10 @@ pub fn Quality.worst_with(self, other: Quality) -> Quality {
 // What can be measured in water. Free ammonia can't, since it follows from the total.
 pub type Substance = oxygen | ammonia | nitrite | nitrate
 
+pub spec fn Substance.is_as_bad(self, mg_per_l: F64, other_mg_per_l: F64) -> Bool {
+  if self is :oxygen { mg_per_l <= other_mg_per_l } else { mg_per_l >= other_mg_per_l }
+}
+
 pub fn Substance.worse_of(self, first_mg_per_l: F64, second_mg_per_l: F64) -> F64 {
   match self {
     :oxygen => min(first_mg_per_l, second_mg_per_l)
