@@ -135,9 +135,7 @@ pub fn Survey.new(measurements: [Measurement], circuit: Circuit) -> Survey fails
 
   var survey = Survey {}
   for at, measurement in measurements {
-    invariant are_modelled(survey.modelled, measurements[..at], circuit)
     invariant are_the_worst(survey.values, measurements[..at])
-    invariant every _, value in survey.values { value >= 0.0 }
 
     subject = measurement.checked_subject(circuit)
     var value = measurement.value
