@@ -204,3 +204,16 @@ test "a reading in danger cuts no other tank's meal, and one short of danger cut
   farm.move_fish(0, 2, 200)
   expect reserve_of(farm, 1).minutes == 0 and verdict_for(farm, 2) == :in_full
 }
+
+test "the forecast doesn't judge a reading by the size that the fish will grow to" {
+  var plan = demo_plan()
+  plan.tanks[1].fish.grams_each = 199.99
+  plan.tolerances[1].danger.max_nitrate = 250.0
+  var farm = Farm(plan)
+  _ = farm.feed([0, kilogram, 0])
+  _ = farm.measure([in_tank(1, tank_nitrate, 260.0)], 600)
+  expect farm.minutes_available([], 600)[1] == Reserve { minutes: 600, runs_out: none }
+  farm.advance(300)
+  expect farm.read_tank(1).water.nitrate < 250.0
+  expect farm.minutes_available([], 600)[1] == Reserve { minutes: 0, runs_out: :nitrate }
+}
