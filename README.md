@@ -1,7 +1,7 @@
 # sturgeon
 A library for C that follows the water of an indoor sturgeon farm, a minute at a time. Fish digest their meals over hours, use oxygen, excrete ammonia and grow. Pumps carry the water through a filter whose bacteria turn ammonia into nitrite and then nitrate, and take days to grow into a heavier load.
 
-Your program keeps the schedule, and supplies the tanks, fish, pumps and tolerance table. The library returns water quality, trimmed rations, and the minutes that each tank has if a pump stops.
+Your program keeps the schedule, and supplies the tanks, fish, pumps and tolerance table. The library returns water quality, trimmed rations, and the minutes that each tank has if a pump stops. You can correct it at any time from what you measure.
 
 ## Running it
 ```sh
@@ -15,12 +15,14 @@ The demo runs a small farm for a month, and prints [these charts](hosts/c/demo.t
 |-|-|
 | `new` | Starts a farm from a plan. |
 | `advance` | Lets some minutes pass. |
+| `measure` | Corrects the farm from your probes and samples, and returns what it had for each. |
 | `feed` | Takes the meal that you want for each tank, and returns what each got, and why. |
 | `rations` | Returns the same, but serves nothing. |
 | `minutes_available` | Says how long each tank would last if some pumps stopped now. |
 | `move_fish`, `add_fish`, `remove_fish` | Move fish between tanks, or onto or off the farm. |
 | `set_pump`, `set_conditions` | Start or stop a pump, or change the temperature, pH and fresh water. |
 | `read_tank`, `read_filter`, `books` | Give the water, the fish, the filter's capacity and the farm's totals. |
+| `read_standing` | Gives a tank's standing readings, and the minutes that each has left. |
 
 - Feed is in whole micrograms, as an `int64_t`. Water quality is in mg/L, with waste as its nitrogen.
 - A call that can be refused returns a struct whose `kind` is `ok` or `failed`, and `sturgeon_describe` puts the problem into words.
@@ -28,37 +30,75 @@ The demo runs a small farm for a month, and prints [these charts](hosts/c/demo.t
 - One tank takes about 0.1 µs a minute. Trimming tries a round of meals out many times, so for 1,000 tanks it can take about a second with a look-ahead of 12 hours, and longer in proportion.
 - `advance` refuses more than 366 days at once, and a plan can't look more than 30 days ahead. `minutes_available` cuts a longer horizon to 366 days, so you may pass `INT64_MAX`.
 
+## Correcting it from what you measure
+Pass a list of measurements that were all made now, and the minutes for which they stand, from 0 to 30 days.
+```c
+sturgeon_Measurement probes[] = {
+  {.kind = sturgeon_tank_oxygen, .tank = 0, .value = 5},
+  {.kind = sturgeon_mean_weight, .tank = 1, .value = 65},
+  {.kind = sturgeon_ammonia_capacity, .value = 300},
+};
+sturgeon_F64ListOrProblem was = sturgeon_Farm_measure(&farm, (sturgeon_MeasurementSlice){probes, 3}, 60);
+if (was.kind != sturgeon_F64ListOrProblem_ok) give_up(&was.failed);
+for (size_t i = 0; i < was.ok.size; i++) printf("drift: %g\n", probes[i].value - was.ok.data[i]);
+sturgeon_drop_F64List(&was.ok);
+```
+
+| `kind`, as `sturgeon_…` | `value` |
+|-|-|
+| `tank_oxygen`, `tank_ammonia`, `tank_nitrite`, `tank_nitrate` | The level in that tank, in mg/L. Ammonia is the total. |
+| `filter_oxygen`, `filter_ammonia`, `filter_nitrite`, `filter_nitrate` | The same, in the filter. |
+| `mean_weight` | The mean weight of that tank's fish, in grams. |
+| `ammonia_capacity`, `nitrite_capacity` | The capacity of the filter's first stage, or its second, in grams a day. |
+
+- Each replaces that one value. If you give one measure of the same water several times, the worst counts. Waste that this adds is `found` in the books, and waste that it takes away is `written_off`.
+- A reading of a tank's water stands until its minutes have passed, or a later call gives that measure for that tank. Meanwhile a bad one withholds the tank's meals, and a dangerous one gives it 0 minutes, even if the modelled water has cleared. `read_tank` still reports the model.
+- One bad measurement refuses the whole list.
+- Five measurements for each of 1,000 tanks take about 0.2 ms.
+
+## Warnings
+- **A farm can't be saved.** If your program restarts, it has to build a new one from its readings. That one begins with empty guts, new books and no standing readings, so it overstates the minutes and the appetite of fish that have just eaten.
+- **Don't mix sizes in a tank.** A tank has one mean weight, and the limits go by that. Fry that are put in with adults can be fed in water that's beyond their own limits.
+- **Cold water needs a longer look-ahead.** A meal is followed only for `look_ahead_minutes`. Twelve hours covers its peak at 20 °C, but at 8 °C with a weak filter, a meal that passed 12 hours endangered its fish after 23.
+
 ## What's proved
 These hold for every farm and every input. They're about the library's model of the water, and not the real water.
 
 **Meals**
-- No feed goes into a tank whose water, as `read_tank` reports it, is beyond the feeding limits for its fish's size. A meal is called withheld exactly when that's so and the tank has fish.
+- No feed goes into a tank whose water, as `read_tank` reports it, is beyond the feeding limits for its fish's size, or that has a standing reading beyond them. A meal is called withheld exactly when one of those is so and the tank has fish.
 - No tank gets more than was asked for, or than its fish have room for, and they gain exactly the ration that's returned. `rations` returns just what `feed` would serve, and is refused just when it would be.
 - If you only `advance` after a round, each tank that was fed stays within its feeding limits for the whole look-ahead. Where any tank's fish are beyond a danger limit in that time, it's by no more than the worst that their water would have reached anyway. Both go by the fishes' size at the meal.
 - At no minute of the look-ahead are any fish beyond a danger limit that they'd have been within, at that minute, without the round. That goes by the size that they've grown to. Nothing is proved past the look-ahead.
-- If a round would keep every tank with fish within all its limits, and within the danger limits of any size that they grow to, it's cut only to the fishes' appetite. Working out that appetite is only tested.
+- If a round would keep every tank with fish within all its limits, and within the danger limits of any size that they grow to, it's cut only to the fishes' appetite, in every tank whose meal isn't withheld. Working out that appetite is only tested.
 
 **Minutes and pumps**
-- If you're told that a tank has some minutes, and you stop those pumps and `advance` no more than that, its water is within the danger limits for its fish's size then. If you were given a cause, it's beyond them a minute later, and if not, you got the whole horizon, up to 366 days. Fish that are in danger already get 0 minutes.
+- If you're told that a tank has some minutes, and you stop those pumps and `advance` no more than that, its water is within the danger limits for its fish's size then. If you were given a cause, it's beyond them a minute later, and if not, you got the whole horizon, up to 366 days. Fish that are in danger already get 0 minutes. So do those with a standing reading beyond a danger limit, whatever the modelled water does next.
 - Each pump starts as the plan says, and only `set_pump` changes it. The tanks' flows are never out of date with the pumps, and a tank with no running pump has none. Adding up the outlets' flows is only tested.
 
 **Fish**
 - A move shifts exactly the fish that were asked for, with their share of the undigested feed rounded down to a microgram. It carries no water, and touches no other tank. It's refused only for a tank or a count that isn't there, or for a move to the same tank.
 - `remove_fish` takes the same share of the feed, and enters it in the books. The farm's head count is the sum of its tanks', and only `add_fish` and `remove_fish` change it.
 
+**Measurements**
+- If you measure a tank's water and then `advance` for less than the reading's minutes, the tank gets no feed if that reading is beyond its fish's feeding limits. That's so even if the list had a better reading too. The limit on free ammonia is proved only for the reading that stands.
+- Only `advance` and `measure` change a standing reading, so it stays with its tank when fish move.
+- `measure` returns the model's value from before the call, for each measurement in order. Any level, weight, capacity or standing reading that the list doesn't name is left as it was.
+- Measuring never changes a count of fish, or their undigested feed.
+
 **Waste**
-- In each minute, neither stage of the filter removes more than it held plus what reached it. Feed, ammonia, nitrite and nitrate each balance in the `books`, to the microgram. How much waste the flows carry, or the drain takes, is only tested.
-- Only `advance` changes the oxygen and the waste that any water holds, or the filter's capacity.
+- In each minute, neither stage of the filter removes more than it held plus what reached it. Feed, ammonia, nitrite and nitrate each balance in the `books`, to the microgram, counting what was found and written off. Only `measure` changes those two totals, and it changes no other. How much waste the flows carry, or the drain takes, is only tested.
+- Only `advance` and `measure` change the oxygen and the waste that any water holds, or the filter's capacity.
 
 **Bad input**
 - A call that's refused changes nothing, and no number that you pass to a farm's calls can make the library panic. Running out of memory still ends the process, and so does giving `sturgeon_describe` a problem whose `kind` isn't one of the header's. So read `failed` only from a call that failed.
-- `new`, `advance`, `feed`, `rations` and `minutes_available` always return, and minutes beyond the limits above are refused or cut. How long a call takes isn't proved.
+- `new`, `advance`, `measure`, `feed`, `rations` and `minutes_available` always return, and minutes beyond the limits above are refused or cut. How long a call takes isn't proved.
 
 ## What's only tested
 - All the rates, and the conversion of amounts to mg/L, which the proofs about limits take as given. Over ten days and four, two unlike farms agree with a plain model that's stepped every two seconds, to 1% plus 0.01 mg/L. So do drawn farms whose filters are short of air, over a day. That checks the arithmetic and not the biology, which hasn't been compared with a real farm. Stepping by whole minutes can also make a tank's minutes one or two more than its equations would give.
 - That circulating the water neither makes nor loses oxygen, at any flow.
 - How far the meals of an unsafe round are trimmed, and which measure or tank is named as a cause.
 - The fishes' weights, that a plan's water and conditions are copied rightly, and that a good plan is accepted and a bad one refused.
+- That a measured value takes the model's place as it would in a plan, and how much is entered as found and as written off. That a reading ends on time, or when it's replaced. Which lists of measurements are accepted. Drawn runs of measurements are compared with a plain log of them.
 - The calls from C, including several threads that read one farm.
 
 NOTES.md has the open questions, and the smaller rules.
