@@ -1,10 +1,7 @@
 # Notes
 
 ## Open questions about the spec
-- **Should the minutes foresee fish growing under a standing reading?** The ticket judges a reading by
-  the fish that are there when I ask, and keeps it out of the forecast. So if they grow into stricter
-  danger limits while it stands, the minutes drop to 0 with no warning. Rule 5 is taken to be about
-  the modelled water, where it still holds. The forecast could instead end at that minute.
+None.
 
 ## Rules that must always hold
 1. No meal goes into a tank whose oxygen or waste is beyond the farm's limits, or while a
@@ -13,9 +10,13 @@
 3. The filter never removes more waste than reaches it, and is credited only with what it removed.
    No waste just disappears: the books balance to the microgram, even after a correction.
 4. A tank never gets more feed than I asked for, and I'm told just what it got.
-5. If I'm told that a tank has so many minutes without a pump, it has at least that many.
+5. If I'm told that a tank has so many minutes without a pump, it has at least that many. That's
+   about the modelled water, since a standing reading stays out of the forecast.
 6. A call that's refused changes nothing, and a bad number never brings down my program.
 7. Measuring never changes a count of fish, or their undigested feed.
+8. Once the minutes of a change of air have passed, the tank has just the plan's aeration again,
+   however I split the time between calls.
+9. Until time passes, a change of air changes no water, fish, standing reading or total in the books.
 
 ## Other rules
 **Meals**
@@ -68,6 +69,21 @@
   tank with no fish is answered as if nothing stood.
 - A good reading never excuses bad modelled water. A standing reading doesn't otherwise enter a
   forecast, or cut another tank's meal. A tank's water is always reported as modelled.
+- So if fish grow into stricter danger limits while a reading stands, their minutes drop to 0 with no
+  warning. The owner has settled that.
+
+**Changes of air**
+- A tank has the aeration that I give, in place of the plan's, for exactly the minutes that I give. It
+  may be more, less or none, and it works in an empty tank and with the pumps stopped. The filter's
+  can't be changed.
+- It counts for the water, the meals and the minutes. The look-ahead and the minutes both foresee its
+  end, and assume no later call.
+- A later call for the same tank replaces the earlier one, which doesn't come back. One with 0 minutes
+  puts the plan's back at once. A change stays with its tank when fish move.
+- A tank's minutes left are 0 just when no call is in force. A call that gives the plan's own aeration
+  is in force like any other.
+- A call is refused for a tank that doesn't exist, an aeration that a plan would refuse (even with 0
+  minutes), or minutes outside 0 to 30 days. The first of those is the problem that's named.
 
 **Fish**
 - A tank has one mean weight, and the table's row for that applies to all its fish.
