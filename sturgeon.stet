@@ -7,13 +7,14 @@ must not panic
 part promises
 
 import ./src/amounts { Micrograms }
-import ./src/circuit { Books, Circuit }
+import ./src/circuit { Aeration, Books, Circuit }
 import ./src/filter { Capacity }
 import ./src/measurement { Measurement, Subject, Survey, are_modelled, corrected, subject_of }
 import ./src/outlook { Reserve, comes_true }
 import ./src/plan { Conditions, FilterPlan, Fish, TankPlan }
 import ./src/problem {
-  Problem, Quantity, checked_minutes, max_look_ahead_minutes, max_minutes, max_standing_minutes,
+  Problem, Quantity, checked_minutes, max_aeration_minutes, max_look_ahead_minutes, max_minutes,
+  max_standing_minutes,
 }
 import ./src/rations {
   Ration, add_no_danger, are_allowed, are_borne, are_harmless, are_untrimmed, endanger_none,
@@ -22,7 +23,7 @@ import ./src/rations {
 import ./src/standing { Standing }
 import ./src/stock { Count, Diet, max_fish, share_of }
 import ./src/tolerance { Tolerance, Tolerances }
-import ./src/water { Quality, Substance }
+import ./src/water { Quality, Substance, Water }
 
 // A pipe from a pump to a tank.
 pub data Outlet { tank: Int, liters_per_minute: F64 }
@@ -77,13 +78,19 @@ pub type Farm {
   // Only time and measurements change the water or the filter. So fish that are moved carry no
   // water.
   claim every method except [advance, measure] { has_same_water(@circuit, old @circuit) }
+  // Only time or another change ends a change of air. So it stays with its tank when fish move.
+  claim every method except [advance, set_aeration] {
+    every at in 0..@circuit.tanks.size {
+      identical(@circuit.aeration(at), (old @circuit).aeration(at))
+    }
+  }
   // Only time or another measurement ends a reading. So it stays with its tank when fish move.
   claim every method except [advance, measure] { identical(@standing, old @standing) }
   // The head count changes only when the farm says that fish came or went.
   claim every method except [add_fish, remove_fish] {
     @circuit.books.fish == old @circuit.books.fish
   }
-  // Changing a pump or the conditions does nothing to the fish until time passes.
+  // Changing a pump, the air or the conditions does nothing to the fish until time passes.
   claim every method except [advance, measure, feed, move_fish, add_fish, remove_fish] {
     every at, tank in @circuit.tanks { identical(tank.stock, (old @circuit.tanks)[at].stock) }
   }
@@ -107,11 +114,13 @@ pub type Farm {
       and @circuit.books.written_off == old @circuit.books.written_off
   }
 
+// Says that nothing about the water differs, unless it's the tanks' aeration.
 spec fn has_same_water(circuit: Circuit, before: Circuit) -> Bool {
   identical(circuit.filter, before.filter)
     and circuit.tanks.size == before.tanks.size
     and every at, tank in circuit.tanks {
-      identical(tank.water, before.tanks[at].water)
+      aeration_per_hour = tank.water.aeration_per_hour
+      identical(tank.water, Water { ..before.tanks[at].water, aeration_per_hour })
         and identical(tank.inlet_oxygen_mg_per_l, before.tanks[at].inlet_oxygen_mg_per_l)
     }
 }
@@ -203,6 +212,16 @@ export fn Farm.set_pump(edit self, pump: Int, is_running: Bool) fails Problem {
   if not 0 <= pump < @pumps.size { fail :no_such_pump(pump) }
   @pumps[pump].is_stopped = not is_running
   set_flows(edit @circuit, @pumps)
+}
+
+// Gives a tank this aeration, in place of the plan's, for `minutes`, up to 43200 (30 days). It
+// replaces any earlier call for that tank, so 0 minutes puts the plan's back at once.
+export fn Farm.set_aeration(edit self, tank: Int, per_hour: F64, minutes: Int) fails Problem {
+  @circuit.set_aeration(
+    @checked_tank(tank),
+    Quantity.aeration_per_hour.checked(per_hour),
+    checked_minutes(minutes, max_aeration_minutes),
+  )
 }
 
 // Returns how long each tank would last if these pumps stopped now, and no more meals were served.
@@ -578,6 +597,11 @@ export fn Farm.read_standing(self, tank: Int) -> Standing fails Problem {
   claim if succeeds { identical(result, @standing[tank]) }
 
   @standing[@checked_tank(tank)]
+}
+
+// Returns a tank's present aeration, and the minutes until it goes back to the plan's.
+export fn Farm.read_aeration(self, tank: Int) -> Aeration fails Problem {
+  @circuit.aeration(@checked_tank(tank))
 }
 
 pub data FilterReading { water: Quality, capacity: Capacity }

@@ -46,8 +46,22 @@ spec fn nitrite_in(tanks: [Tank]) -> Int { tanks.sum(tank => tank.water.waste.ni
 spec fn nitrate_in(tanks: [Tank]) -> Int { tanks.sum(tank => tank.water.waste.nitrate) }
 spec fn waste_in(tanks: [Tank]) -> Int { ammonia_in(tanks) + nitrite_in(tanks) + nitrate_in(tanks) }
 
+// A tank's air, as it is now.
+pub data Aeration {
+  // The transfer rate (kLa), as in a plan.
+  per_hour: F64,
+  // How long until it goes back to the plan's. It's 0 if no change is in force.
+  minutes_left: Int,
+}
+
+// While a tank's water has some other aeration, this keeps the plan's.
+pub data AirChange { planned_per_hour: F64, minutes_left: Int }
+
 pub type Circuit {
   pub readonly tanks: List<Tank>,
+  // The changes that are in force, by tank. They're inside the circuit, so that a forecast sees
+  // them end, and outside the tanks, so that a farm with none pays nothing for them.
+  pub readonly air_changes: Map<Int, AirChange> = Map(),
   pub readonly filter: Filter,
   pub readonly books: Books,
   pub readonly diet: Diet,
@@ -55,6 +69,7 @@ pub type Circuit {
   pub fresh_liters_per_day: F64,
 }
   claim fish_in(@tanks) == @books.fish
+  claim every at, change in @air_changes { 0 <= at < @tanks.size and change.minutes_left > 0 }
 
   // All the feed that was served is in a fish, or was digested, or left in a fish.
   claim feed_in(@tanks) + @books.feed_digested + @books.feed_taken_out == @books.feed_served
@@ -119,6 +134,7 @@ pub fn Circuit.set_flow(edit self, at: Size, liters_per_minute: F64) {
 
 pub spec fn Circuit.is_same_but_for_flows(self, other: Circuit) -> Bool {
   identical(@filter, other.filter)
+    and identical(@air_changes, other.air_changes)
     and @books == other.books
     and identical(@diet, other.diet)
     and identical(@climate, other.climate)
@@ -127,6 +143,32 @@ pub spec fn Circuit.is_same_but_for_flows(self, other: Circuit) -> Bool {
     and every at, tank in other.tanks {
       identical(@tanks[at], Tank { ..tank, liters_per_minute: @tanks[at].liters_per_minute })
     }
+}
+
+pub fn Circuit.aeration(self, at: Size) -> Aeration {
+  proved require at < @tanks.size
+
+  minutes_left = @air_changes.get(at)?.minutes_left else 0
+  Aeration { per_hour: @tanks[at].water.aeration_per_hour, minutes_left }
+}
+
+// Gives a tank an aeration for some minutes, in place of any earlier change.
+pub fn Circuit.set_aeration(edit self, at: Size, per_hour: F64, minutes: Int) {
+  proved require at < @tanks.size
+
+  edit water = @tanks[at].water
+  if @air_changes.swap_remove(at) is some(earlier) {
+    water.aeration_per_hour = earlier.planned_per_hour
+  }
+
+  if minutes > 0 {
+    @air_changes[at] = AirChange {
+      planned_per_hour: water.aeration_per_hour,
+      minutes_left: minutes,
+    }
+
+    water.aeration_per_hour = per_hour
+  }
 }
 
 pub fn Circuit.serve(edit self, at: Size, meal: Micrograms) {
@@ -214,6 +256,19 @@ pub fn Circuit.step(edit self) {
   for edit tank in @tanks {
     tank.follow_filter(first_oxygen, @filter.water.oxygen_mg_per_l, @climate)
   }
+
+  // This comes last, so that a tank has one aeration for the whole minute.
+  if not @air_changes.is_empty() { @count_down_air() }
+}
+
+// Takes a minute off each change of air, and ends those that have none left.
+fn Circuit.count_down_air(edit self) {
+  for at, edit change in @air_changes {
+    change.minutes_left -= 1
+    if change.minutes_left == 0 { @tanks[at].water.aeration_per_hour = change.planned_per_hour }
+  }
+
+  @air_changes.retain((_, change) => change.minutes_left > 0)
 }
 
 // The circuit as it will be after some minutes, if nobody touches it.

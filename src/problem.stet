@@ -27,6 +27,9 @@ pub const max_look_ahead_minutes = 30 * 24 * 60
 // The longest that a reading can stand.
 pub const max_standing_minutes = 30 * 24 * 60
 
+// The longest that a tank's air can be changed for.
+pub const max_aeration_minutes = 30 * 24 * 60
+
 pub type Problem =
   // A number is outside its range, or isn't a number.
   | out_of_range(Quantity)

@@ -1,0 +1,134 @@
+// How long a change of air lasts, and what it does to the water, the meals and the minutes.
+
+import /sturgeon { Farm, Plan }
+import /src/circuit { Aeration }
+import /src/measurement { tank_oxygen }
+import ./demo_farm { demo_farm, demo_plan, in_tank, kilogram }
+
+fn air(per_hour: F64, minutes_left: Int) -> Aeration { Aeration { per_hour, minutes_left } }
+
+// Returns the demo's plan, with an aerator in tank 0.
+fn aerated_plan(per_hour: F64) -> Plan {
+  var plan = demo_plan()
+  plan.tanks[0].water.aeration_per_hour = per_hour
+  plan
+}
+
+fn without_pumps(take farm: Farm) -> Farm {
+  for pump in 0..2 { farm.set_pump(pump, false) }
+  farm
+}
+
+fn expect_same_but_for_air(farm: Farm, other: Farm) {
+  expect farm.books() == other.books() and farm.read_filter() == other.read_filter()
+  for tank in 0..3 {
+    expect farm.read_tank(tank) == other.read_tank(tank)
+    expect farm.read_standing(tank) == other.read_standing(tank)
+  }
+}
+
+test "a battery aerator holds up the oxygen for its minutes, however they're split" {
+  var farm = without_pumps(demo_farm()), unaerated = without_pumps(demo_farm())
+  farm.set_aeration(0, 3.0, 60)
+  expect farm.read_tank(0).water.oxygen == 9.0 and farm.read_aeration(0) == air(3.0, 60)
+  var at_once = copy farm
+
+  farm.advance(60)
+  unaerated.advance(60)
+  expect farm.read_tank(0).water.oxygen.is_near(8.25, 0.005)
+  expect unaerated.read_tank(0).water.oxygen.is_near(6.35, 0.005)
+  expect farm.read_aeration(0) == air(0.0, 0)
+
+  farm.advance(60)
+  expect farm.read_tank(0).water.oxygen.is_near(5.6, 0.005)
+  at_once.advance(120)
+  expect_same_but_for_air(farm, at_once)
+  expect at_once.read_aeration(0) == air(0.0, 0)
+}
+
+test "a change is just like a planned aeration through its last minute, and no longer" {
+  (planned, given) = each((0.0, 3.0), (3.0, 0.0), (3.0, 1.0), (1.0, 1e4))
+  minutes = each(1, 2, 60)
+  var plan = aerated_plan(planned)
+  plan.tanks[0].inlet_oxygen_mg_per_l = each(0.0, 13.0)
+  var farm = Farm(plan)
+  plan.tanks[0].water.aeration_per_hour = given
+  var twin = Farm(plan)
+
+  farm.set_aeration(0, given, minutes)
+  farm.advance(minutes)
+  twin.advance(minutes)
+  expect_same_but_for_air(farm, twin)
+  expect farm.read_aeration(0) == air(planned, 0)
+
+  twin.set_aeration(0, planned, 100)
+  farm.advance(100)
+  twin.advance(100)
+  expect_same_but_for_air(farm, twin)
+}
+
+test "a change stays with its tank when fish move, and a later one replaces it for good" {
+  var farm = demo_farm()
+  farm.set_aeration(2, 3.0, 60)
+  farm.advance(20)
+  farm.move_fish(0, 2, 100)
+  expect farm.read_aeration(2) == air(3.0, 40) and farm.read_aeration(0) == air(0.0, 0)
+
+  farm.set_aeration(2, 1.0, 10)
+  farm.advance(9)
+  expect farm.read_aeration(2) == air(1.0, 1)
+  farm.advance(1)
+  expect farm.read_aeration(2) == air(0.0, 0)
+}
+
+test "an empty tank with no flow is aerated too" {
+  var farm = without_pumps(demo_farm())
+  _ = farm.measure([in_tank(2, tank_oxygen, 2.0)], 0)
+  farm.set_aeration(2, 6.0, 120)
+  farm.advance(120)
+  expect farm.read_tank(2).water.oxygen.is_near(9.092, 0.001)
+}
+
+test "each tank's change has its own minutes, even if it gives the plan's own aeration" {
+  var farm = Farm(aerated_plan(3.0))
+  farm.set_aeration(0, 3.0, 10)
+  farm.set_aeration(1, 2.0, 10)
+  farm.set_aeration(2, 1.0, 30)
+  farm.advance(9)
+  expect [0, 1, 2].map(at => farm.read_aeration(at)) == [air(3.0, 1), air(2.0, 1), air(1.0, 21)]
+  farm.advance(1)
+  expect [0, 1, 2].map(at => farm.read_aeration(at)) == [air(3.0, 0), air(0.0, 0), air(1.0, 20)]
+}
+
+test "until time passes, a change touches no water, fish, reading or total" {
+  var farm = Farm(aerated_plan(1.0))
+  _ = farm.feed([kilogram, kilogram, 0])
+  _ = farm.measure([in_tank(0, tank_oxygen, 7.0)], 600)
+  farm.advance(100)
+  before = copy farm
+  farm.set_aeration(each(0..3), each(0.0, 1e4), each(0, 60))
+  expect_same_but_for_air(farm, before)
+}
+
+test "a change can last 30 days, and a call that's refused leaves it in force" {
+  var farm = demo_farm()
+  farm.set_aeration(0, 3.0, 43_200)
+  for tank in [3, -1] {
+    expect farm.set_aeration(tank, 1.0, 60) fails :no_such_tank(tank)
+    expect farm.read_aeration(tank) fails :no_such_tank(tank)
+  }
+
+  for per_hour in [-1.0, 10_001.0, 0.0 / 0.0, F64.infinity()] {
+    expect farm.set_aeration(0, per_hour, 60) fails :out_of_range(:aeration_per_hour)
+    expect farm.set_aeration(0, per_hour, 0) fails :out_of_range(:aeration_per_hour)
+  }
+
+  expect farm.set_aeration(0, 1.0, -1) fails :negative
+  expect farm.set_aeration(0, 1.0, 43_201) fails :too_many_minutes(43_200)
+  expect farm.read_aeration(0) == air(3.0, 43_200)
+
+  farm.advance(43_199)
+  expect farm.read_aeration(0) == air(3.0, 1)
+  farm.advance(1)
+  expect farm.read_aeration(0) == air(0.0, 0)
+}
