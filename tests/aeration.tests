@@ -3,6 +3,9 @@
 import /sturgeon { Farm, Plan }
 import /src/circuit { Aeration }
 import /src/measurement { tank_oxygen }
+import /src/outlook { Reserve }
+import /src/rations { Ration }
+import /src/standing { StandingReading }
 import ./demo_farm { demo_farm, demo_plan, in_tank, kilogram }
 
 fn air(per_hour: F64, minutes_left: Int) -> Aeration { Aeration { per_hour, minutes_left } }
@@ -131,4 +134,79 @@ test "a change can last 30 days, and a call that's refused leaves it in force" {
   expect farm.read_aeration(0) == air(3.0, 1)
   farm.advance(1)
   expect farm.read_aeration(0) == air(0.0, 0)
+}
+
+fn in_a_power_cut(farm: Farm) -> List<Reserve> { farm.minutes_available([0, 1], 600) }
+
+fn suffocates(minutes: Int) -> Reserve { Reserve { minutes, runs_out: :oxygen } }
+
+const lasts = Reserve { minutes: 600, runs_out: none }
+
+test "more air gives its own tank more minutes" {
+  var farm = demo_farm()
+  expect in_a_power_cut(farm) == [suffocates(135), suffocates(172), lasts]
+  farm.set_aeration(0, 3.0, 1440)
+  expect in_a_power_cut(farm) == [lasts, suffocates(172), lasts]
+}
+
+test "no air takes those minutes away, until a call with 0 minutes puts the plan's back" {
+  var farm = Farm(aerated_plan(3.0))
+  farm.set_aeration(0, 0.0, 1440)
+  expect in_a_power_cut(farm)[0] == suffocates(135)
+  farm.set_aeration(0, 5.0, 0)
+  expect farm.read_aeration(0) == air(3.0, 0) and in_a_power_cut(farm)[0] == lasts
+}
+
+test "the minutes foresee the battery running out, and asking uses none of it" {
+  var farm = demo_farm()
+  farm.set_aeration(0, 3.0, 60)
+
+  // It has 8.25 mg/L after an hour, and then loses 2.65 an hour until it's down to 3.
+  expect in_a_power_cut(farm)[0] == suffocates(60 + 118)
+  expect farm.read_aeration(0) == air(3.0, 60)
+}
+
+test "the minutes foresee the air coming back, if that's in time" {
+  var farm = Farm(aerated_plan(3.0))
+  farm.set_aeration(0, 0.0, 135)
+  expect in_a_power_cut(farm)[0] == lasts
+  farm.set_aeration(0, 0.0, 136)
+  expect in_a_power_cut(farm)[0] == suffocates(135)
+}
+
+// Returns a farm whose tank 0 has this aeration, and no oxygen added at its inlet.
+fn short_of_oxygen(per_hour: F64) -> Farm {
+  var plan = aerated_plan(per_hour)
+  plan.tanks[0].inlet_oxygen_mg_per_l = 0.0
+  Farm(plan)
+}
+
+const meals = [4 * kilogram, 0, 0]
+const trimmed = Ration { micrograms: 28 * kilogram / 10, verdict: :trimmed(:water(:oxygen)) }
+const in_full = Ration { micrograms: 4 * kilogram, verdict: :in_full }
+
+test "more air lets a tank have its whole meal, and no air doesn't" {
+  var farm = short_of_oxygen(0.0), cleaned = short_of_oxygen(3.0)
+  expect farm.rations(meals)[0] == trimmed and cleaned.rations(meals)[0] == in_full
+  farm.set_aeration(0, 3.0, 1440)
+  cleaned.set_aeration(0, 0.0, 1440)
+  expect farm.feed(meals)[0] == in_full and cleaned.feed(meals)[0] == trimmed
+}
+
+test "a meal doesn't count on air that will be gone by its peak, or fear a gap that's over by then" {
+  var farm = short_of_oxygen(0.0), cleaned = short_of_oxygen(3.0)
+  farm.set_aeration(0, 3.0, 30)
+  cleaned.set_aeration(0, 0.0, 30)
+  expect farm.feed(meals)[0] == trimmed and cleaned.feed(meals)[0] == in_full
+  expect farm.read_aeration(0) == air(3.0, 30)
+}
+
+test "more air doesn't end a bad reading" {
+  var farm = demo_farm()
+  _ = farm.measure([in_tank(0, tank_oxygen, 5.0)], 60)
+  farm.set_aeration(0, 3.0, 1440)
+  farm.advance(30)
+  expect farm.read_standing(0).oxygen == StandingReading { mg_per_l: 5.0, minutes_left: 30 }
+  expect farm.read_tank(0).water.oxygen > 6.0
+  expect farm.feed(meals)[0] == Ration { micrograms: 0, verdict: :withheld(:oxygen) }
 }
