@@ -55,13 +55,13 @@ pub data Aeration {
 }
 
 // While a tank's water has some other aeration, this keeps the plan's.
-pub data AirChange { planned_per_hour: F64, minutes_left: Int }
+data AirChange { planned_per_hour: F64, minutes_left: Int } where minutes_left > 0
 
 pub type Circuit {
   pub readonly tanks: List<Tank>,
-  // The changes that are in force, by tank. They're inside the circuit, so that a forecast sees
-  // them end, and outside the tanks, so that a farm with none pays nothing for them.
-  pub readonly air_changes: Map<Int, AirChange> = Map(),
+  // The change that's in force for each tank. They're inside the circuit, so that a forecast sees
+  // them end. The list is empty until the first one, so that a farm with none pays nothing.
+  air_changes: List<AirChange?> = [],
   pub readonly filter: Filter,
   pub readonly books: Books,
   pub readonly diet: Diet,
@@ -69,7 +69,7 @@ pub type Circuit {
   pub fresh_liters_per_day: F64,
 }
   claim fish_in(@tanks) == @books.fish
-  claim every at, change in @air_changes { 0 <= at < @tanks.size and change.minutes_left > 0 }
+  claim @air_changes.size <= @tanks.size
 
   // All the feed that was served is in a fish, or was digested, or left in a fish.
   claim feed_in(@tanks) + @books.feed_digested + @books.feed_taken_out == @books.feed_served
@@ -145,10 +145,12 @@ pub spec fn Circuit.is_same_but_for_flows(self, other: Circuit) -> Bool {
     }
 }
 
+fn Circuit.air_change(self, at: Size) -> AirChange? { try @air_changes.get(at) }
+
 pub fn Circuit.aeration(self, at: Size) -> Aeration {
   proved require at < @tanks.size
 
-  minutes_left = @air_changes.get(at)?.minutes_left else 0
+  minutes_left = @air_change(at)?.minutes_left else 0
   Aeration { per_hour: @tanks[at].water.aeration_per_hour, minutes_left }
 }
 
@@ -156,18 +158,14 @@ pub fn Circuit.aeration(self, at: Size) -> Aeration {
 pub fn Circuit.set_aeration(edit self, at: Size, per_hour: F64, minutes: Int) {
   proved require at < @tanks.size
 
-  edit water = @tanks[at].water
-  if @air_changes.swap_remove(at) is some(earlier) {
-    water.aeration_per_hour = earlier.planned_per_hour
-  }
-
+  planned_per_hour = @air_change(at)?.planned_per_hour else @tanks[at].water.aeration_per_hour
+  @air_changes.grow_to(@tanks.size, none)
   if minutes > 0 {
-    @air_changes[at] = AirChange {
-      planned_per_hour: water.aeration_per_hour,
-      minutes_left: minutes,
-    }
-
-    water.aeration_per_hour = per_hour
+    @air_changes[at] = AirChange { planned_per_hour, minutes_left: minutes }
+    @tanks[at].water.aeration_per_hour = per_hour
+  } else {
+    @air_changes[at] = none
+    @tanks[at].water.aeration_per_hour = planned_per_hour
   }
 }
 
@@ -258,17 +256,22 @@ pub fn Circuit.step(edit self) {
   }
 
   // This comes last, so that a tank has one aeration for the whole minute.
-  if not @air_changes.is_empty() { @count_down_air() }
+  count_down_air(edit @air_changes, edit @tanks)
 }
 
 // Takes a minute off each change of air, and ends those that have none left.
-fn Circuit.count_down_air(edit self) {
-  for at, edit change in @air_changes {
-    change.minutes_left -= 1
-    if change.minutes_left == 0 { @tanks[at].water.aeration_per_hour = change.planned_per_hour }
-  }
+fn count_down_air(edit changes: [AirChange?], edit tanks: [Tank]) {
+  proved require changes.size <= tanks.size
 
-  @air_changes.retain((_, change) => change.minutes_left > 0)
+  for at, edit change in changes {
+    some(was) = change else continue
+    if was.minutes_left > 1 {
+      change = AirChange { ..was, minutes_left: was.minutes_left - 1 }
+    } else {
+      tanks[at].water.aeration_per_hour = was.planned_per_hour
+      change = none
+    }
+  }
 }
 
 // The circuit as it will be after some minutes, if nobody touches it.
