@@ -210,3 +210,62 @@ test "more air doesn't end a bad reading" {
   expect farm.read_tank(0).water.oxygen > 6.0
   expect farm.feed(meals)[0] == Ration { micrograms: 0, verdict: :withheld(:oxygen) }
 }
+
+type TankId = Int where 0 <= it < 3
+type Choice = Int where 0 <= it < 4
+
+type Event = change(TankId, Choice, Choice) | wait(Choice) | move(TankId, TankId) | probe(TankId)
+
+data Call { tank: Int, per_hour: F64, ends: Int }
+
+// Returns what the latest call for a tank gave, unless its minutes have passed.
+fn logged_air(calls: [Call], now: Int, tank: Int, plan: Plan) -> Aeration {
+  if calls.last_where(call => call.tank == tank) is some(call) and now < call.ends {
+    return air(call.per_hour, call.ends - now)
+  }
+
+  air(plan.tanks[tank].water.aeration_per_hour, 0)
+}
+
+// The twin is told afresh, each minute, of the aeration that the log gives.
+test "the air and the water agree with a plain log of the calls" (events: [Event; 12]) {
+  var plan = aerated_plan(3.0)
+  plan.tanks[2].water.aeration_per_hour = 0.5
+  var farm = Farm(plan), twin = Farm(plan), calls = List<Call>(), now = 0
+  for event in events {
+    match event {
+      :change(tank, level, span) => {
+        per_hour = [0.0, 1.0, 3.0, 1e4][level]
+        minutes = [0, 1, 60, 43_200][span]
+        farm.set_aeration(tank, per_hour, minutes)
+        calls.push(Call { tank, per_hour, ends: now + minutes })
+      }
+      :wait(span) => {
+        minutes = [0, 1, 59, 100][span]
+        farm.advance(minutes)
+        for _ in 0..minutes {
+          for at in 0..3 {
+            twin.set_aeration(at, logged_air(calls, now, at, plan).per_hour, 10)
+          }
+
+          twin.advance(1)
+          now += 1
+        }
+      }
+      :move(from, to) => if from != to {
+        count = farm.read_tank(from).fish
+        farm.move_fish(from, to, count)
+        twin.move_fish(from, to, count)
+      }
+      :probe(tank) => {
+        list = [in_tank(tank, tank_oxygen, 5.0)]
+        expect farm.measure(list, 60) == twin.measure(list, 60)
+      }
+    }
+
+    expect_same_but_for_air(farm, twin)
+    for at in 0..3 {
+      expect farm.read_aeration(at) == logged_air(calls, now, at, plan)
+    }
+  }
+}

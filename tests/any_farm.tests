@@ -267,3 +267,23 @@ test "any farm keeps those promises whatever it's corrected to" (
 
   check_minutes(farm, pump)
 }
+
+data AirCall { tank: TankId, level: Level, minutes: u8 }
+
+test "any farm keeps those promises while changes of air come and go" (
+  sketch: Sketch,
+  rounds: [([AirCall; 2], u8); 2],
+  pump: PumpId,
+) {
+  var farm = sketch.farm()
+  for (calls, minutes) in rounds {
+    for call in calls {
+      farm.set_aeration(call.tank, call.level.pick([0.0, 1.0, 8.0, 1e4]), call.minutes)
+    }
+
+    check_minutes(farm, pump)
+    feed_and_check(edit farm, [50_000_000, 2_000_000_000, 50_000_000])
+    farm.advance(minutes)
+    check_readings(farm)
+  }
+}

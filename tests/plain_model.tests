@@ -35,6 +35,9 @@ data Basin {
   count: F64,
   grams_each: F64,
   aeration_per_hour: F64 = 0.0,
+  // It has this in place of the planned aeration, until the model has had so many ticks.
+  other_aeration_per_hour: F64 = 0.0,
+  other_until_tick: Int = 0,
   stomach: F64 = 0.0,
   intestine: F64 = 0.0,
   pool: Pool = Pool {},
@@ -48,6 +51,7 @@ data Model {
   filter_aeration_per_hour: F64 = 10.0,
   first_g_per_day: F64 = 500.0,
   second_g_per_day: F64 = 400.0,
+  ticks: Int = 0,
 }
 
 fn Pool.move_toward(edit self, other: Pool, rate: F64) {
@@ -74,7 +78,9 @@ fn Model.tick(edit self) {
     basin.intestine += swallowed - digested
     basin.grams_each += digested / 1000.0 / conversion_ratio / basin.count
     basin.pool.oxygen -= (resting + 0.25 * digested) / basin.liters
-    basin.pool.oxygen += (saturation - basin.pool.oxygen) * basin.aeration_per_hour / 60.0 * step
+    is_changed = @ticks < basin.other_until_tick
+    aeration = if is_changed { basin.other_aeration_per_hour } else { basin.aeration_per_hour }
+    basin.pool.oxygen += (saturation - basin.pool.oxygen) * aeration / 60.0 * step
     basin.pool.ammonia += 0.092 * protein * digested / basin.liters
   }
 
@@ -94,6 +100,7 @@ fn Model.tick(edit self) {
 
   fresh = Pool { oxygen: saturation, ammonia: 0.0, nitrite: 0.0, nitrate: 0.0 }
   @filter.move_toward(fresh, fresh_flow / filter_liters)
+  @ticks += 1
 }
 
 // Returns the same farm in the library, with limits that never hold back a meal.
@@ -187,11 +194,23 @@ fn correct_both(edit model: Model, edit farm: Farm) {
   _ = farm.measure(measurements, 600)
 }
 
+data AirCall { hour: Int, tank: Int, per_hour: F64, minutes: Int }
+
+fn change_air_in_both(edit model: Model, edit farm: Farm, call: AirCall) {
+  model.basins[call.tank].other_aeration_per_hour = call.per_hour
+  model.basins[call.tank].other_until_tick = model.ticks + 30 * call.minutes
+  farm.set_aeration(call.tank, call.per_hour, call.minutes)
+}
+
 // Serves ever larger meals twice a day, and compares the two at every hour.
-fn run_both(take model: Model, days: Int, corrected_at_hour: Int? = none) {
+fn run_both(take model: Model, days: Int, corrected_at_hour: Int? = none, air: [AirCall] = []) {
   var farm = model.farm()
   for hour in 0..days * 24 {
     if corrected_at_hour == hour { correct_both(edit model, edit farm) }
+    for call in air {
+      if call.hour == hour { change_air_in_both(edit model, edit farm, call) }
+    }
+
     if hour % 12 == 0 {
       meals_mg = [1_500_000 + 10_000 * hour, 500_000]
       _ = farm.feed(meals_mg.map(meal => meal * 1000))
@@ -257,6 +276,18 @@ test "so does a cool farm with other feed, an aerator, a weak oxygenator and muc
   ]
 
   run_both(Model { site, basins }, days: 4)
+
+  // The air is turned off, doubled, replaced before its time, and put back early.
+  air = [
+    AirCall { hour: 2, tank: 0, per_hour: 0.0, minutes: 100 },
+    AirCall { hour: 3, tank: 1, per_hour: 6.0, minutes: 1000 },
+    AirCall { hour: 13, tank: 0, per_hour: 2.0, minutes: 600 },
+    AirCall { hour: 16, tank: 0, per_hour: 0.5, minutes: 130 },
+    AirCall { hour: 26, tank: 0, per_hour: 3.0, minutes: 43_200 },
+    AirCall { hour: 38, tank: 0, per_hour: 5.0, minutes: 0 },
+  ]
+
+  run_both(Model { site, basins }, days: 2, air: air)
 }
 
 fn between(low: F64, high: F64, drawn: u8) -> F64 { low + (high - low) * F64(drawn) / 255.0 }
