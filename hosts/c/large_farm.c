@@ -1,6 +1,6 @@
 // Runs a large farm that's always offered more feed than its water can take, which is the slowest
 // case, and then forecasts a power cut and checks the books. Last, it measures every tank each
-// minute for a day.
+// minute for a day, and then changes every tank's air for 30 days.
 // Usage: large_farm TANKS DAYS
 #include <assert.h>
 #include <stdio.h>
@@ -78,6 +78,22 @@ static void measure_for_a_day(sturgeon_Farm *farm, size_t count) {
   assert(books.fish == 1000 * (int64_t)count && books.found.nitrate > 0 && books.written_off.nitrate > 0);
 }
 
+// The odd tanks' aerators stop a minute before the others.
+static void aerate_for_a_month(sturgeon_Farm *farm, size_t count) {
+  enum { MONTH = 30 * 24 * 60 };
+  for (size_t i = 0; i < count; i++) {
+    sturgeon_NothingOrProblem changed = sturgeon_Farm_set_aeration(farm, i, 10000, MONTH - i % 2);
+    assert(changed.kind == sturgeon_NothingOrProblem_ok);
+  }
+
+  sturgeon_NothingOrProblem advanced = sturgeon_Farm_advance(farm, MONTH - 1);
+  assert(advanced.kind == sturgeon_NothingOrProblem_ok);
+  for (size_t i = 0; i < count; i++) {
+    sturgeon_Aeration air = sturgeon_Farm_read_aeration(farm, i).ok;
+    assert(i % 2 ? air.per_hour == 0 && air.minutes_left == 0 : air.per_hour == 10000 && air.minutes_left == 1);
+  }
+}
+
 int main(int argc, char **argv) {
   assert(argc == 3);
   size_t count = atoi(argv[1]);
@@ -124,5 +140,6 @@ int main(int argc, char **argv) {
   free(wanted);
 
   measure_for_a_day(&farm, count);
+  aerate_for_a_month(&farm, count);
   sturgeon_drop_Farm(&farm);
 }

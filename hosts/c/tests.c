@@ -179,6 +179,28 @@ static void test_a_made_up_kind_of_measurement_is_refused(void) {
   sturgeon_drop_Farm(&farm);
 }
 
+static bool has_air(const sturgeon_Farm *farm, int64_t tank, double per_hour, int64_t minutes_left) {
+  sturgeon_AerationOrProblem air = sturgeon_Farm_read_aeration(farm, tank);
+  return air.kind == sturgeon_AerationOrProblem_ok && air.ok.per_hour == per_hour && air.ok.minutes_left == minutes_left;
+}
+
+static void test_a_change_of_air_lasts_for_its_minutes(void) {
+  sturgeon_Farm farm = new_farm();
+  EXPECT(is_done(sturgeon_Farm_set_pump(&farm, 0, false)));
+  EXPECT(is_done(sturgeon_Farm_set_aeration(&farm, 0, 3, 60)));
+  EXPECT(is_refused(sturgeon_Farm_set_aeration(&farm, INT64_MIN, 1, 10), sturgeon_Problem_no_such_tank));
+  EXPECT(is_refused(sturgeon_Farm_set_aeration(&farm, 0, NAN, 10), sturgeon_Problem_out_of_range));
+  EXPECT(is_refused(sturgeon_Farm_set_aeration(&farm, 0, 1, INT64_MAX), sturgeon_Problem_too_many_minutes));
+  EXPECT(sturgeon_Farm_read_aeration(&farm, 2).kind == sturgeon_AerationOrProblem_failed);
+  EXPECT(has_air(&farm, 0, 3, 60) && has_air(&farm, 1, 0, 0));
+
+  EXPECT(is_done(sturgeon_Farm_advance(&farm, 60)) && has_air(&farm, 0, 0, 0));
+  double oxygen = read_tank(&farm, 0).water.oxygen;
+  EXPECT(oxygen > 7.5 && is_done(sturgeon_Farm_advance(&farm, 60)));
+  EXPECT(fabs(read_tank(&farm, 0).water.oxygen - (oxygen - 4.4)) < 1e-9);
+  sturgeon_drop_Farm(&farm);
+}
+
 static void test_no_number_of_minutes_hangs_a_call(void) {
   alarm(60);  // If a call does hang, this ends the tests. They take well under a second.
   sturgeon_Farm farm = new_farm();
@@ -221,10 +243,13 @@ static void *forecast_and_run(void *shared) {
 
 static void test_several_threads_can_read_one_farm(void) {
   sturgeon_Farm farm = new_farm();
+  // Every forecast counts this down, and none may do so in the farm itself.
+  EXPECT(is_done(sturgeon_Farm_set_aeration(&farm, 1, 0, 30)));
   pthread_t threads[4];
   for (int i = 0; i < 4; i++) EXPECT(pthread_create(&threads[i], NULL, forecast_and_run, &farm) == 0);
   for (int i = 0; i < 4; i++) EXPECT(pthread_join(threads[i], NULL) == 0);
   EXPECT(read_tank(&farm, 0).water.oxygen == 9 && sturgeon_Farm_books(&farm).feed_served == 0);
+  EXPECT(has_air(&farm, 1, 0, 30));
   sturgeon_drop_Farm(&farm);
 }
 
@@ -236,6 +261,7 @@ int main(void) {
   test_bad_numbers_come_back_as_problems();
   test_a_measurement_corrects_the_farm_and_stands();
   test_a_made_up_kind_of_measurement_is_refused();
+  test_a_change_of_air_lasts_for_its_minutes();
   test_no_number_of_minutes_hangs_a_call();
   test_several_threads_can_read_one_farm();
   puts("The C tests passed.");
