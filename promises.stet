@@ -71,3 +71,32 @@ pub fn a_bad_reading_stops_the_meal(
   _ = later.feed(wanted)
   not is_bad or later.read_tank(at).undigested == before.undigested
 }
+
+// A tank has the air that I gave it until just those minutes have passed, and then the plan's,
+// however I split the time, and whatever change was in force before.
+pub fn the_air_comes_back(
+  farm: Farm,
+  tank: Int,
+  per_hour: F64,
+  minutes: Int,
+  waits: [Int],
+) -> Aeration fails Problem {
+  claim if succeeds {
+    if waits.sum() < minutes {
+      identical(result.per_hour, per_hour) and result.minutes_left == minutes - waits.sum()
+    } else {
+      identical(result.per_hour, farm.circuit.planned_aeration(tank)) and result.minutes_left == 0
+    }
+  }
+
+  var later = copy farm
+  later.set_aeration(tank, per_hour, minutes)
+  spec changed = later.circuit
+  for done, wait in waits {
+    invariant waits[..done].sum() >= 0 and later.circuit.has_air_after(changed, waits[..done].sum())
+
+    later.advance(wait)
+  }
+
+  later.read_aeration(tank)
+}

@@ -78,6 +78,13 @@ pub type Farm {
   // Only time and measurements change the water or the filter. So fish that are moved carry no
   // water.
   claim every method except [advance, measure] { has_same_water(@circuit, old @circuit) }
+  // The air that a tank goes back to is always the plan's, and the filter has no other.
+  claim every method {
+    identical(@circuit.filter.water.aeration_per_hour, old @circuit.filter.water.aeration_per_hour)
+      and every at in 0..@circuit.tanks.size {
+        identical(@circuit.planned_aeration(at), (old @circuit).planned_aeration(at))
+      }
+  }
   // Only time or another change ends a change of air. So it stays with its tank when fish move.
   claim every method except [advance, set_aeration] {
     every at in 0..@circuit.tanks.size {
@@ -137,6 +144,13 @@ export fn Farm.new(plan: Plan) -> Farm fails Problem {
     }
   }
 
+  claim if succeeds {
+    every at, tank in plan.tanks {
+      result.circuit.aeration(at).minutes_left == 0
+        and identical(result.circuit.planned_aeration(at), tank.water.aeration_per_hour)
+    }
+  }
+
   diet = Diet {
     protein_percent: Quantity.protein_percent.checked(plan.diet.protein_percent),
     conversion_ratio: Quantity.conversion_ratio.checked(plan.diet.conversion_ratio),
@@ -180,12 +194,14 @@ export fn Farm.advance(edit self, minutes: Int) fails Problem {
   claim if fails { identical(self, old self) }
   claim every tank: Int { @fish(tank) == (old self).fish(tank) }
   claim if succeeds { identical(@circuit, (old @circuit).after(minutes)) }
+  claim if succeeds { @circuit.has_air_after(old @circuit, minutes) }
   claim if succeeds {
     every at, was in old @standing { identical(@standing[at], was.after(minutes)) }
   }
 
   for minute in 0..checked_minutes(minutes, max_minutes) {
     invariant identical(@circuit, (old @circuit).after(minute))
+    invariant @circuit.has_air_after(old @circuit, minute)
 
     @circuit.step()
   }
@@ -217,6 +233,23 @@ export fn Farm.set_pump(edit self, pump: Int, is_running: Bool) fails Problem {
 // Gives a tank this aeration, in place of the plan's, for `minutes`, up to 43200 (30 days). It
 // replaces any earlier call for that tank, so 0 minutes puts the plan's back at once.
 export fn Farm.set_aeration(edit self, tank: Int, per_hour: F64, minutes: Int) fails Problem {
+  claim succeeds == (@has_tank(tank) and 0.0 <= per_hour <= 10_000.0 and 0 <= minutes <= 43_200)
+  claim if succeeds {
+    air = @circuit.aeration(tank)
+    air.minutes_left == minutes and (minutes == 0 or identical(air.per_hour, per_hour))
+  }
+
+  claim every at in 0..@circuit.tanks.size {
+    at == tank or identical(@circuit.aeration(at), (old @circuit).aeration(at))
+  }
+
+  // Until time passes, it shows in nothing else that I can read.
+  claim @books() == (old self).books() and identical(@read_filter(), (old self).read_filter())
+  claim every at in 0..@circuit.tanks.size {
+    identical(@read_tank(at), (old self).read_tank(at))
+      and identical(@read_standing(at), (old self).read_standing(at))
+  }
+
   @circuit.set_aeration(
     @checked_tank(tank),
     Quantity.aeration_per_hour.checked(per_hour),
@@ -601,6 +634,18 @@ export fn Farm.read_standing(self, tank: Int) -> Standing fails Problem {
 
 // Returns a tank's present aeration, and the minutes until it goes back to the plan's.
 export fn Farm.read_aeration(self, tank: Int) -> Aeration fails Problem {
+  claim succeeds == @has_tank(tank)
+  claim if succeeds { identical(result, @circuit.aeration(tank)) }
+
+  // This is the aeration that the water is stepped with.
+  claim if succeeds {
+    identical(result.per_hour, @circuit.tanks[tank].water.aeration_per_hour)
+  }
+
+  claim if succeeds and result.minutes_left == 0 {
+    identical(result.per_hour, @circuit.planned_aeration(tank))
+  }
+
   @circuit.aeration(@checked_tank(tank))
 }
 

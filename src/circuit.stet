@@ -154,6 +154,27 @@ pub fn Circuit.aeration(self, at: Size) -> Aeration {
   Aeration { per_hour: @tanks[at].water.aeration_per_hour, minutes_left }
 }
 
+// The aeration that a tank has when no change is in force.
+pub spec fn Circuit.planned_aeration(self, at: Size) -> F64 {
+  require at < @tanks.size
+
+  if @air_change(at) is some(change) { change.planned_per_hour } else { @aeration(at).per_hour }
+}
+
+// Says that the air is as it was in `before`, but for these minutes having passed.
+pub spec fn Circuit.has_air_after(self, before: Circuit, minutes: Int) -> Bool {
+  identical(@filter.water.aeration_per_hour, before.filter.water.aeration_per_hour)
+    and @tanks.size == before.tanks.size
+    and every at in 0..@tanks.size {
+      now = @aeration(at)
+      was = before.aeration(at)
+      planned = before.planned_aeration(at)
+      now.minutes_left == max(was.minutes_left - minutes, 0)
+        and identical(now.per_hour, if minutes < was.minutes_left { was.per_hour } else { planned })
+        and identical(@planned_aeration(at), planned)
+    }
+}
+
 // Gives a tank an aeration for some minutes, in place of any earlier change.
 pub fn Circuit.set_aeration(edit self, at: Size, per_hour: F64, minutes: Int) {
   proved require at < @tanks.size
@@ -231,6 +252,7 @@ pub fn Circuit.correct_capacity(edit self, stage: Stage, g_per_day: F64) {
 pub fn Circuit.step(edit self) {
   claim @tanks.size == old @tanks.size
   claim every at, tank in @tanks { tank.stock.count == (old @tanks)[at].stock.count }
+  claim @has_air_after(old self, 1)
 
   first_oxygen = @filter.water.oxygen_mg_per_l
   metabolism = live_in_all(edit @tanks, first_oxygen, @diet, @climate)
@@ -256,12 +278,38 @@ pub fn Circuit.step(edit self) {
   }
 
   // This comes last, so that a tank has one aeration for the whole minute.
+  prove have_same_air(@tanks, old @tanks)
   count_down_air(edit @air_changes, edit @tanks)
+}
+
+spec fn have_same_air(tanks: [Tank], before: [Tank]) -> Bool {
+  tanks.size == before.size and every at, tank in tanks {
+    identical(tank.water.aeration_per_hour, before[at].water.aeration_per_hour)
+  }
 }
 
 // Takes a minute off each change of air, and ends those that have none left.
 fn count_down_air(edit changes: [AirChange?], edit tanks: [Tank]) {
   proved require changes.size <= tanks.size
+
+  claim every at, was in old changes {
+    match was {
+      none => changes[at] is none
+      some(change) => if change.minutes_left == 1 {
+        changes[at] is none
+          and identical(tanks[at].water.aeration_per_hour, change.planned_per_hour)
+      } else {
+        changes[at] is some(now)
+          and now.minutes_left == change.minutes_left - 1
+          and identical(now.planned_per_hour, change.planned_per_hour)
+      }
+    }
+  }
+
+  claim every at, tank in old tanks {
+    is_over = at < changes.size and (old changes)[at]?.minutes_left == 1
+    is_over or identical(tanks[at].water.aeration_per_hour, tank.water.aeration_per_hour)
+  }
 
   for at, edit change in changes {
     some(was) = change else continue
@@ -303,6 +351,7 @@ fn live_in_all(
   claim result.ammonia <= result.digested
   claim nitrite_in(tanks) == nitrite_in(old tanks) and nitrate_in(tanks) == nitrate_in(old tanks)
   claim fish_in(tanks) == fish_in(old tanks)
+  claim have_same_air(tanks, old tanks)
   claim every at, tank in tanks { tank.stock.count == (old tanks)[at].stock.count }
 
   var total = Metabolism {}
@@ -350,8 +399,8 @@ fn refill(edit tanks: [Tank], edit pool: Waste, mixed_liters: F64) {
   }
 }
 
-// Says that waste has passed between the tanks and a pool with no loss, and the fish are as they
-// were.
+// Says that waste has passed between the tanks and a pool with no loss, and the fish and the air
+// are as they were.
 spec fn is_only_waste_moved(
   before: [Tank],
   pool_before: Waste,
@@ -364,5 +413,6 @@ spec fn is_only_waste_moved(
     and fish_in(after) == fish_in(before)
     and feed_in(after) == feed_in(before)
     and after.size == before.size
+    and have_same_air(after, before)
     and every at, tank in after { tank.stock.count == before[at].stock.count }
 }
