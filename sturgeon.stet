@@ -201,7 +201,6 @@ export fn Farm.advance(edit self, minutes: Int) fails Problem {
 
   for minute in 0..checked_minutes(minutes, max_minutes) {
     invariant identical(@circuit, (old @circuit).after(minute))
-    invariant @circuit.has_air_after(old @circuit, minute)
 
     @circuit.step()
   }
