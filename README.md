@@ -21,6 +21,7 @@ The demo runs a small farm for a month, and prints [these charts](hosts/c/demo.t
 | `minutes_available` | Says how long each tank would last if some pumps stopped now. |
 | `move_fish`, `add_fish`, `remove_fish` | Move fish between tanks, or onto or off the farm. |
 | `set_pump`, `set_conditions` | Start or stop a pump, or change the temperature, pH and fresh water. |
+| `set_aeration`, `read_aeration` | Change a tank's air for some minutes, or give its present air and the minutes left. |
 | `read_tank`, `read_filter`, `books` | Give the water, the fish, the filter's capacity and the farm's totals. |
 | `read_standing` | Gives a tank's standing readings, and the minutes that each has left. |
 
@@ -53,11 +54,29 @@ sturgeon_drop_F64List(&was.ok);
 
 - Each replaces that one value. If you give one measure of the same water several times, the worst counts. Waste that this adds is `found` in the books, and waste that it takes away is `written_off`.
 - A reading of a tank's water stands until its minutes have passed, or a later call gives that measure for that tank. Meanwhile a bad one withholds the tank's meals, and a dangerous one gives it 0 minutes, even if the modelled water has cleared. `read_tank` still reports the model.
+- A reading is judged by the fish that are in the tank when you ask, and stays out of the forecast. So if they grow into stricter danger limits while it stands, their minutes drop to 0 with no warning.
 - One bad measurement refuses the whole list.
 - Five measurements for each of 1,000 tanks take about 0.2 ms.
 
+## Changing a tank's air for a while
+Pass the tank, an aeration in the units of the plan's `aeration_per_hour`, and the minutes, from 0 to 30 days.
+```c
+// A battery aerator goes into tank 0 for an hour.
+sturgeon_NothingOrProblem changed = sturgeon_Farm_set_aeration(&farm, 0, 3, 60);
+if (changed.kind != sturgeon_NothingOrProblem_ok) give_up(&changed.failed);
+
+sturgeon_AerationOrProblem air = sturgeon_Farm_read_aeration(&farm, 0);
+if (air.kind != sturgeon_AerationOrProblem_ok) give_up(&air.failed);
+printf("%g an hour, for %lld more minutes\n", air.ok.per_hour, (long long)air.ok.minutes_left);
+```
+
+- It takes the place of the plan's, and isn't added to it. So pass 0 while you clean the diffusers, and the sum of the two if a battery aerator runs beside them.
+- The plan's comes back by itself, and `minutes_left` is then 0. A later call for that tank replaces the earlier one, so a call with 0 minutes puts the plan's back at once.
+- The meals and the minutes count on that air for just those minutes. So give a battery no more than it will surely last, and a cleaning no fewer than it may take.
+- It stays with the tank when fish move. The filter's aeration stays as planned.
+
 ## Warnings
-- **A farm can't be saved.** If your program restarts, it has to build a new one from its readings. That one begins with empty guts, new books and no standing readings, so it overstates the minutes and the appetite of fish that have just eaten.
+- **A farm can't be saved.** If your program restarts, it has to build a new one from its readings. That one begins with empty guts, new books, no standing readings and no changes of air, so it overstates the minutes and the appetite of fish that have just eaten.
 - **Don't mix sizes in a tank.** A tank has one mean weight, and the limits go by that. Fry that are put in with adults can be fed in water that's beyond their own limits.
 - **Cold water needs a longer look-ahead.** A meal is followed only for `look_ahead_minutes`. Twelve hours covers its peak at 20 °C, but at 8 °C with a weak filter, a meal that passed 12 hours endangered its fish after 23.
 
@@ -85,6 +104,12 @@ These hold for every farm and every input. They're about the library's model of 
 - `measure` returns the model's value from before the call, for each measurement in order. Any level, weight, capacity or standing reading that the list doesn't name is left as it was.
 - Measuring never changes a count of fish, or their undigested feed.
 
+**Air**
+- If you give a tank an aeration and then `advance`, in any steps, it reads that aeration and the minutes that are left until just those minutes have passed. From then on it reads the plan's, with 0 left, whatever change came before.
+- Only `advance` and `set_aeration` change a tank's aeration or its minutes left, so it stays with its tank when fish move. A call for one tank leaves the others' air alone, and nothing changes the filter's.
+- Until time passes, `set_aeration` changes no water, fish, standing reading or total in the books. It's refused only for a tank that isn't there, an aeration that isn't from 0 to 10,000, or minutes outside 0 to 30 days.
+- All that's proved of meals and minutes holds with changes of air in force, and as they end. What the air does to the oxygen is only tested.
+
 **Waste**
 - In each minute, neither stage of the filter removes more than it held plus what reached it. Feed, ammonia, nitrite and nitrate each balance in the `books`, to the microgram, counting what was found and written off. Only `measure` changes those two totals, and it changes no other. How much waste the flows carry, or the drain takes, is only tested.
 - Only `advance` and `measure` change the oxygen and the waste that any water holds, or the filter's capacity.
@@ -99,6 +124,7 @@ These hold for every farm and every input. They're about the library's model of 
 - How far the meals of an unsafe round are trimmed, and which measure or tank is named as a cause.
 - The fishes' weights, that a plan's water and conditions are copied rightly, and that a good plan is accepted and a bad one refused.
 - That a measured value takes the model's place as it would in a plan, and how much is entered as found and as written off. That a reading ends on time, or when it's replaced. Which lists of measurements are accepted. Drawn runs of measurements are compared with a plain log of them.
+- That a changed aeration acts on the water just as a planned one does, through its last minute and no longer. Drawn runs of changes are compared with a plain log of them, and one farm's with the plain model.
 - The calls from C, including several threads that read one farm.
 
 NOTES.md has the open questions, and the smaller rules.
