@@ -81,17 +81,20 @@ printf("%g an hour, for %lld more minutes\n", air.ok.per_hour, (long long)air.ok
 - **Cold water needs a longer look-ahead.** A meal is followed only for `look_ahead_minutes`. Twelve hours covers its peak at 20 °C, but at 8 °C with a weak filter, a meal that passed 12 hours endangered its fish after 23.
 
 ## What's proved
-These hold for every farm and every input. They're about the library's model of the water, and not the real water.
+These hold for every farm and every input. They're about the library's model of the water, and not the real water. Four things that they rely on are only tested: the model's rates, its use of your temperature and pH, the room in the fishes' guts, and how it works out each level in mg/L, including free ammonia.
 
 **Meals**
 - No feed goes into a tank whose water, as `read_tank` reports it, is beyond the feeding limits for its fish's size, or that has a standing reading beyond them. A meal is called withheld exactly when one of those is so and the tank has fish.
 - No tank gets more than was asked for, or than its fish have room for, and they gain exactly the ration that's returned. `rations` returns just what `feed` would serve, and is refused just when it would be.
-- If you only `advance` after a round, each tank that was fed stays within its feeding limits for the whole look-ahead. Where any tank's fish are beyond a danger limit in that time, it's by no more than the worst that their water would have reached anyway. Both go by the fishes' size at the meal.
-- At no minute of the look-ahead are any fish beyond a danger limit that they'd have been within, at that minute, without the round. That goes by the size that they've grown to. Nothing is proved past the look-ahead.
-- If a round would keep every tank with fish within all its limits, and within the danger limits of any size that they grow to, it's cut only to the fishes' appetite, in every tank whose meal isn't withheld. Working out that appetite is only tested.
+- If you only `advance` after a round, each tank that was fed stays within its feeding limits for the whole look-ahead. Those are the limits for its fish's size at the meal. Nothing is proved past the look-ahead.
+- In that time, the round never puts any fish beyond a danger limit at a minute when they'd have been within it. That goes by the size that they've grown to.
+- If fish would have passed a danger limit anyway, the round doesn't take that measure past the worst that it would have reached. That goes by their size at the meal.
+- A harmless round is cut only to the fishes' appetite, apart from meals that are withheld. Harmless means that every tank with fish would stay within all its limits, and within the danger limits of any size that they grow to. In any other round, a meal may be cut more than it needs to be.
 
 **Minutes and pumps**
-- If you're told that a tank has some minutes, and you stop those pumps and `advance` no more than that, its water is within the danger limits for its fish's size then. If you were given a cause, it's beyond them a minute later, and if not, you got the whole horizon, up to 366 days. Fish that are in danger already get 0 minutes. So do those with a standing reading beyond a danger limit, whatever the modelled water does next.
+- If you're told that a tank has a minute or more, and you stop those pumps and only `advance`, its water stays within the danger limits for that long. That goes by the size that its fish have grown to.
+- If you were given a cause too, the water is beyond those limits a minute later. If you weren't, you got the whole horizon, up to 366 days.
+- Fish that are in danger already get 0 minutes. So do those with a standing reading beyond a danger limit, whatever the modelled water does next.
 - Each pump starts as the plan says, and only `set_pump` changes it. The tanks' flows are never out of date with the pumps, and a tank with no running pump has none. Adding up the outlets' flows is only tested.
 
 **Fish**
@@ -99,7 +102,9 @@ These hold for every farm and every input. They're about the library's model of 
 - `remove_fish` takes the same share of the feed, and enters it in the books. The farm's head count is the sum of its tanks', and only `add_fish` and `remove_fish` change it.
 
 **Measurements**
-- If you measure a tank's water and then `advance` for less than the reading's minutes, the tank gets no feed if that reading is beyond its fish's feeding limits. That's so even if the list had a better reading too. The limit on free ammonia is proved only for the reading that stands.
+
+These rely on each `kind` being matched to the right value, which is only tested.
+- If you measure a tank's water and then `advance` for less than the reading's minutes, the tank gets no feed if that reading is beyond its fish's feeding limits. That's so even if the list had a better reading too. If the list gives a tank's ammonia more than once, the limit on free ammonia is proved only for the reading that stands.
 - Only `advance` and `measure` change a standing reading, so it stays with its tank when fish move.
 - `measure` returns the model's value from before the call, for each measurement in order. Any level, weight, capacity or standing reading that the list doesn't name is left as it was.
 - Measuring never changes a count of fish, or their undigested feed.
@@ -116,13 +121,14 @@ These hold for every farm and every input. They're about the library's model of 
 
 **Bad input**
 - A call that's refused changes nothing, and no number that you pass to a farm's calls can make the library panic. Running out of memory still ends the process, and so does giving `sturgeon_describe` a problem whose `kind` isn't one of the header's. So read `failed` only from a call that failed.
-- `new`, `advance`, `measure`, `feed`, `rations` and `minutes_available` always return, and minutes beyond the limits above are refused or cut. How long a call takes isn't proved.
+- `new`, `advance`, `measure`, `feed`, `rations` and `minutes_available` always return. How long they take isn't proved.
+- Too long an `advance` or look-ahead is refused, and too long a horizon is cut. That `measure` refuses more than 30 days is only tested.
 
 ## What's only tested
-- All the rates, and the conversion of amounts to mg/L, which the proofs about limits take as given. Over ten days and four, two unlike farms agree with a plain model that's stepped every two seconds, to 1% plus 0.01 mg/L. So do drawn farms whose filters are short of air, over a day. That checks the arithmetic and not the biology, which hasn't been compared with a real farm. Stepping by whole minutes can also make a tank's minutes one or two more than its equations would give.
+- All the rates, and the levels in mg/L. Over ten days and four, two unlike farms agree with a plain model that's stepped every two seconds, to 1% plus 0.01 mg/L. So do drawn farms whose filters are short of air, over a day. That checks the arithmetic and not the biology, which hasn't been compared with a real farm. Stepping by whole minutes can also make a tank's minutes one or two more than its equations would give, or many more where its water only just reaches a limit.
 - That circulating the water neither makes nor loses oxygen, at any flow.
 - How far the meals of an unsafe round are trimmed, and which measure or tank is named as a cause.
-- The fishes' weights, that a plan's water and conditions are copied rightly, and that a good plan is accepted and a bad one refused.
+- The fishes' weights, that a plan's water and conditions are copied rightly, that `set_conditions` takes effect, and that a good plan is accepted and a bad one refused.
 - That a measured value takes the model's place as it would in a plan, and how much is entered as found and as written off. That a reading ends on time, or when it's replaced. Which lists of measurements are accepted. Drawn runs of measurements are compared with a plain log of them.
 - That a changed aeration acts on the water just as a planned one does, through its last minute and no longer. Drawn runs of changes are compared with a plain log of them, and one farm's with the plain model.
 - The calls from C, including several threads that read one farm.
