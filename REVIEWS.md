@@ -63,3 +63,72 @@ hurt, so here is how much.
   `int64_t`. There was no crash, and no reading was NaN or infinite. Valgrind passed 300 of them.
 - Times for 1,000 tanks, with changes of air and with the oxygen used up. They match README.md's.
 - A farm with no tanks, three rounds in one minute, and README.md's commands to build the demo.
+
+## 2027-01-09, of 7f08e43
+A second review, of what the first didn't try. It found two more bugs, both with a weak filter, and
+the first review's two are still there. Every case was run from C, and starts from the demo's farm,
+newly opened. The worst harm that I saw is the first gap below, where the fry starve.
+
+### Bugs
+**3. Twelve hours doesn't cover a meal's peak at 20 °C, though README.md and the header say so.**
+- Input: plan the filter with capacities of 400 for ammonia and 0 for nitrite, like a young one whose
+  second stage hasn't started. Keep 20 °C and the look-ahead of 720. Feed 6 and 3.6 kg, and then only
+  `advance`.
+- Right: the round's waste peaks within 12 hours, so the fed tanks stay within their feeding limits.
+  README.md says "Twelve hours covers its peak at 20 °C", and warns only of cold water. The header
+  says the same of `look_ahead_minutes`. Either that has to hold, or the advice has to change.
+- Got: 2.4 and 1.8 kg are served. The fry's nitrite passes its feeding limit of 0.8 after 13 hours,
+  and peaks at 1.94 after 38. With a look-ahead of three days, they get 0.8 and 0.48 kg, and it peaks
+  at 0.58.
+- That's short of the demo's danger limit of 3. But on a farm that gives its feeding limits as both
+  sets, as NOTES.md allows, the same round takes two tanks that were safe for a week into danger
+  after 763 and 773 minutes.
+- The peak is late with a stronger filter too. It comes after 17 hours if both stages have 700.
+
+**4. Tanks with the same limits don't share a weak filter evenly if their sizes differ.**
+- Input: plan tank 2 with the same fish as tank 0, which is 200 of 3,000 g, in 100,000 liters at 500
+  a minute. Plan the filter's capacity for nitrite at 100. Feed 4, 0 and 4 kg.
+- Right: 2.8 kg each. NOTES.md says that tanks with the same limits share a weak filter evenly, and
+  the same farm serves 2.8, 0 and 2.8 in full. It serves tank 0's 4 kg in full when that's the only
+  meal, so the shared filter is all that holds it back.
+- Got: 2 kg for tank 0, trimmed for nitrite, and all 4 kg for tank 2. Asked for 1, 0 and 6, it cuts
+  the 1 to 0.6 and serves all of the 6. Over a week of three rounds of 4, 0 and 4 a day, they get 5.4
+  and 8.0 kg.
+- This isn't bug 1, since the meal that makes the nitrite is served.
+
+### For the owner to decide
+README.md or NOTES.md names each of these, and the first review didn't list them.
+- **Fish with stricter limits can starve for months while the others eat.** Run the demo for 120 days
+  in place of 30. The fry get nothing after day 31: 268 meals in a row are withheld for nitrate. The
+  other tanks are served 2,351 kg meanwhile, which keeps it between the fry's feeding limit of 150
+  and their own of 200. Fry that don't eat never grow into the looser limits.
+- **A power cut's minutes count on the aerators.** Plan tank 0 with an aeration of 3, and stop every
+  pump, which the header calls a power cut. It's told the whole horizon of 1,440. If its blower is on
+  the mains, it has 135. Only a real `set_aeration` to 0 shows that.
+- **A second probe's call wipes out the first's alarm.** Measure 2.5 mg/L of oxygen in tank 0, and it
+  has 0 minutes. Measure 9 in another call in the same minute, and it has 135 and is fed in full. The
+  worst counts only within one list.
+- **An impossible reading is believed.** A probe that's set to percent gives 95 for tank 0's oxygen.
+  That's taken as mg/L, and a power cut leaves it 2,083 minutes, where 9 mg/L gives 135.
+- **A dead filter can't be reported if `max_g_per_day` is set high, to mean no limit.** With a million,
+  a measured capacity of 0 is kept as 2,000, which is more than the demo starts with. A round of 6 and
+  3.6 kg is then served in full, where the demo's own maximum gives 1.8 and 1.08.
+- **A horizon of `INT64_MAX` is slow on a large farm,** though README.md offers it. Asking about one
+  pump of 1,000, each with its own tank, took 51 seconds.
+
+### What else I tried, and found nothing in
+- The ticket's seven cases, which all give its answers.
+- 6,000 drawn farms, each with its tanks in reverse order, at 64 times the size, with more air, and
+  asked again for just what it offered. Order changed nothing, air cost no minutes, and no meal added
+  any. Size changed a meal on two farms, by one cut and under 10 g.
+- 4,000 runs of 60 moves, deliveries, harvests, meals, waits and changes of conditions, on four
+  threads, with the plan overwritten after `new`. The fish's total weight always matched the feed.
+  Splitting the time, and measuring every value at what it read, changed no oxygen and nothing in the
+  books. Helgrind and valgrind passed a few.
+- 2,000 mixes of fish whose mean weight is exactly a row's edge, and ten years of feeding.
+- A round for 1,000 tanks with one in trouble. It took 1.7 seconds, even with a table of 40 rows, and
+  21 with a week's look-ahead.
+- The demo as C99 and C2x, static, and with `-ffast-math` or sanitizers, and the header as C++.
+
+The generated header lists `Farm`'s 15 `every method` claims as "not proved". That looks like the
+toolchain's slip: in a scratch copy where I broke one of them, `stet prove` refused it.
