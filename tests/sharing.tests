@@ -1,0 +1,58 @@
+// How a round of meals shares the filter, since nitrite and nitrate reach every tank.
+
+import /sturgeon { Farm, Plan }
+import /src/measurement { tank_nitrite }
+import /src/plan { Fish }
+import /src/rations { Cause, Ration }
+import ./demo_farm { demo_farm, demo_plan, gram, in_tank, kilogram }
+
+fn full(grams: Int) -> Ration { Ration { micrograms: grams * gram, verdict: :in_full } }
+
+fn cut_to(grams: Int, cause: Cause) -> Ration {
+  Ration { micrograms: grams * gram, verdict: :trimmed(cause) }
+}
+
+// Returns what hosts/c/demo.c asks for, three times a day.
+fn demo_meal(farm: Farm, tank: Int) -> Int {
+  reading = farm.read_tank(tank)
+  weight = reading.grams_each
+  daily_share = if weight < 200.0 { 0.02 } else if weight < 2000.0 { 0.012 } else { 0.007 }
+  (F64(reading.fish) * weight * daily_share * 8.0 / 24.0 * 1e6).to_int() else panic("it's finite")
+}
+
+test "the fry are fed on each of 120 days of the demo's schedule" {
+  set_time_limit(120s)
+  var farm = demo_farm(), fry_total = 0
+  for day in 1..=120 {
+    if day == 10 { farm.add_fish(2, Fish { count: 1200, grams_each: 1000.0 }) }
+
+    var fry_today = 0
+    for _ in 0..3 {
+      fry_today += farm.feed(List.filled_by(3, tank => demo_meal(farm, tank)))[1].micrograms
+      farm.advance(480)
+    }
+
+    expect fry_today > 0
+    fry_total += fry_today
+  }
+
+  expect fry_total > 400 * kilogram
+  expect 2400 * kilogram <= farm.books().feed_served <= 2700 * kilogram
+}
+
+test "hardy fish are cut for the fry's nitrite, whether or not the fry are being fed" {
+  var plan = demo_plan()
+  plan.filter.capacity.nitrite_g_per_day = 100.0
+  plan.tolerances[1].feeding.max_nitrite = 2.0
+  farm = Farm(plan)
+  expect farm.rations([4 * kilogram, 2 * kilogram, 0])[..2]
+    == [cut_to(1600, :other_tank(1)), cut_to(800, :water(:nitrite))]
+  expect farm.rations([6 * kilogram, 0, 0])[..2] == [cut_to(2400, :other_tank(1)), full(0)]
+}
+
+test "fry that are beyond their limit already don't cut a meal that takes them no higher" {
+  var farm = demo_farm()
+  _ = farm.measure([in_tank(1, tank_nitrite, 1.0)], 600)
+  expect farm.rations([4 * kilogram, 2 * kilogram, 0])[..2]
+    == [full(4000), Ration { micrograms: 0, verdict: :withheld(:nitrite) }]
+}
