@@ -56,3 +56,16 @@ test "fry that are beyond their limit already don't cut a meal that takes them n
   expect farm.rations([4 * kilogram, 2 * kilogram, 0])[..2]
     == [full(4000), Ration { micrograms: 0, verdict: :withheld(:nitrite) }]
 }
+
+test "the same fish keep the same share of their meals, in a small tank and a large one" {
+  var plan = demo_plan()
+  plan.tanks[2].fish = plan.tanks[0].fish
+  plan.tanks[2].water.liters = 100_000.0
+  plan.pumps[1].outlets[1].liters_per_minute = 500.0
+  plan.filter.capacity.nitrite_g_per_day = 100.0
+  farm = Farm(plan)
+  expect farm.rations([4 * kilogram, 0, 4 * kilogram])
+    == [cut_to(2800, :water(:nitrite)), full(0), cut_to(2800, :other_tank(0))]
+  expect farm.rations([kilogram, 0, 6 * kilogram]).map(ration => ration.micrograms)
+    == [900 * gram, 0, 5400 * gram]
+}
