@@ -17,7 +17,7 @@ import ./src/problem {
   max_standing_minutes,
 }
 import ./src/rations {
-  Ration, add_no_danger, are_allowed, are_borne, are_harmless, are_untrimmed, endanger_none,
+  Ration, add_no_danger, are_allowed, are_borne, are_harmless, are_untrimmed, crowd_out_none, endanger_none,
   is_fit_to_feed, is_sensible, offer_all,
 }
 import ./src/standing { Standing }
@@ -443,7 +443,12 @@ export fn Farm.feed(edit self, wanted: [Int]) -> List<Ration> fails Problem {
     are_borne(result, before.circuit, @circuit, @tolerances, @look_ahead_minutes)
   }
 
-  // Nor does the round endanger any tank's fish in that time, whether they were fed or not.
+  // Nor does the round take any tank's nitrite or nitrate beyond them, whether it was fed or not.
+  claim if succeeds {
+    crowd_out_none(before.circuit, @circuit, @tolerances, @look_ahead_minutes)
+  }
+
+  // Nor does it endanger any tank's fish in that time.
   claim if succeeds {
     endanger_none(before.circuit, @circuit, @tolerances, @look_ahead_minutes)
   }

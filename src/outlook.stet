@@ -250,6 +250,22 @@ pub spec fn stays_within(circuit: Circuit, at: Int, limits: Limits, minutes: Int
   }
 }
 
+// Says that a tank's nitrite and nitrate are no higher than these levels now, or in any of the next
+// `minutes`.
+pub spec fn stays_under(
+  circuit: Circuit,
+  at: Int,
+  nitrite: F64,
+  nitrate: F64,
+  minutes: Int,
+) -> Bool {
+  0 <= at < circuit.tanks.size and every minute in 0..=max(minutes, 0) {
+    later = circuit.after(minute)
+    water = later.tanks[at].water.quality(later.climate)
+    water.nitrite <= nitrite and water.nitrate <= nitrate
+  }
+}
+
 // Says that a list has the worst water of each tank, so that it's within just the limits that the
 // tank stays within.
 pub spec fn is_worst_water(worst: [Quality], circuit: Circuit, minutes: Int) -> Bool {

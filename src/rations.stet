@@ -3,7 +3,7 @@
 import ./amounts { Micrograms }
 import ./circuit { Circuit }
 import ./climate { Climate }
-import ./outlook { added_dangers, is_as_safe, is_safe, is_worst_water, stays_within, worst_water }
+import ./outlook { added_dangers, is_as_safe, is_safe, is_worst_water, stays_under, stays_within, worst_water }
 import ./problem { Problem }
 import ./standing { Standing }
 import ./tank { Tank }
@@ -87,6 +87,29 @@ pub spec fn are_borne(
   rations.size == before.tanks.size and every at, tank in before.tanks {
     feeding = tolerances.row_for(tank.stock.grams_each).feeding
     rations[at].micrograms == 0 or stays_within(fed, at, feeding, minutes)
+  }
+}
+
+// Says that the meals take no fish's nitrite or nitrate beyond their feeding limit, or further
+// beyond it than it would go anyway. That is, wherever lines are drawn at those limits or past them,
+// a tank that would have kept under them for these minutes still does.
+pub spec fn crowd_out_none(
+  before: Circuit,
+  fed: Circuit,
+  tolerances: Tolerances,
+  minutes: Int,
+) -> Bool {
+  every at, tank in before.tanks {
+    feeding = tolerances.row_for(tank.stock.grams_each).feeding
+    tank.stock.count == 0 or every nitrite: F64 {
+      every nitrate: F64 {
+        if nitrite >= feeding.max_nitrite
+            and nitrate >= feeding.max_nitrate
+            and stays_under(before, at, nitrite, nitrate, minutes) {
+          stays_under(fed, at, nitrite, nitrate, minutes)
+        }
+      }
+    }
   }
 }
 
