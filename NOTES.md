@@ -17,6 +17,11 @@ None.
 8. Once the minutes of a change of air have passed, the tank has just the plan's aeration again,
    however I split the time between calls.
 9. Until time passes, a change of air changes no water, fish, standing reading or total in the books.
+10. Within the look-ahead, a round never takes any fish's nitrite or nitrate beyond their feeding
+    limit. If it would have gone beyond anyway, the round doesn't take it past the worst that it
+    would have reached.
+11. Within the look-ahead, a round that's served keeps each fed tank within all its feeding limits,
+    and adds to no fish's danger.
 
 ## Other rules
 **Meals**
@@ -28,12 +33,18 @@ None.
 - It's then cut until its tank stays within the feeding limits for the plan's `look_ahead_minutes`.
   Each cut is a tenth of the meal, or a third of what's left if that's less. Under a hundredth, the
   tank gets nothing. The reason that's given is the one for the last cut.
+- If the round would take any tank's fish beyond their feeding limit for nitrite or nitrate, every
+  meal in it is cut, whether or not that tank is being fed. A tank that gets no feed, and would be
+  beyond that limit anyway, counts only if the round takes it past the worst that it would have
+  reached. A meal's reason is the first measure whose feeding limit its own tank would pass, or else
+  the first tank that counts.
 - If the round would put any tank's fish beyond a danger limit at a minute when they'd have been
   within it, or take their water past the worst that it would have reached anyway, every meal in the
   round is cut, even in a tank with no flow, and even for a tank that's heading for danger anyway.
   But if a fed tank's danger comes from growing into stricter limits, its own meal is cut first.
-- Tanks with the same limits share a weak filter evenly. Fish with stricter limits lose their meals
-  first.
+- Meals that only nitrite or nitrate holds back all keep the same share, apart from rounding. The
+  feeding limits for oxygen, ammonia and free ammonia count only in a tank that's fed, and cut only
+  its own meal.
 - The look-ahead uses the limits for the fishes' present size, and also the danger limits of any
   size that they grow to. It assumes no later meals and no change to the pumps. Feed that's withheld
   or trimmed isn't owed later. A meal is followed no further than the look-ahead, however cold it is.

@@ -31,6 +31,12 @@ The demo runs a small farm for a month, and prints [these charts](hosts/c/demo.t
 - One tank takes about 0.1 µs a minute. Trimming tries a round of meals out many times, so for 1,000 tanks it can take about a second with a look-ahead of 12 hours, and longer in proportion.
 - `advance` refuses more than 366 days at once, and a plan can't look more than 30 days ahead. `minutes_available` cuts a longer horizon to 366 days, so you may pass `INT64_MAX`.
 
+## How a round is trimmed
+Each round is tried out for the plan's `look_ahead_minutes`, and cut in steps until it passes.
+
+- **Nitrite and nitrate are shared.** If the round would take any tank's fish beyond their feeding limit for either, every meal is cut, so all keep the same share. That goes for a tank that isn't being fed too, but if it would be beyond the limit anyway, it counts only if the round takes it past the worst that it would have reached. A meal's reason is the measure if its own tank would pass a feeding limit, and otherwise the first tank that it's cut for.
+- **Oxygen, ammonia and free ammonia go by each fed tank's own limits.** So fish with stricter limits for those can still lose their meals first. The other tanks are cut for them only if they'd be in danger.
+
 ## Correcting it from what you measure
 Pass a list of measurements that were all made now, and the minutes for which they stand, from 0 to 30 days.
 ```c
@@ -87,6 +93,7 @@ These hold for every farm and every input. They're about the library's model of 
 - No feed goes into a tank whose water, as `read_tank` reports it, is beyond the feeding limits for its fish's size, or that has a standing reading beyond them. A meal is called withheld exactly when one of those is so and the tank has fish.
 - No tank gets more than was asked for, or than its fish have room for, and they gain exactly the ration that's returned. `rations` returns just what `feed` would serve, and is refused just when it would be.
 - If you only `advance` after a round, each tank that was fed stays within its feeding limits for the whole look-ahead. Those are the limits for its fish's size at the meal. Nothing is proved past the look-ahead.
+- In that time, the round takes no fish's nitrite or nitrate beyond their feeding limit, whether or not they were fed. If it would have gone beyond anyway, the round doesn't take it past the worst that it would have reached. That too goes by their size at the meal.
 - In that time, the round never puts any fish beyond a danger limit at a minute when they'd have been within it. That goes by the size that they've grown to.
 - If fish would have passed a danger limit anyway, the round doesn't take that measure past the worst that it would have reached. That goes by their size at the meal.
 - A harmless round is cut only to the fishes' appetite, apart from meals that are withheld. Harmless means that every tank with fish would stay within all its limits, and within the danger limits of any size that they grow to. In any other round, a meal may be cut more than it needs to be.
@@ -127,7 +134,7 @@ These rely on each `kind` being matched to the right value, which is only tested
 ## What's only tested
 - All the rates, and the levels in mg/L. Over ten days and four, two unlike farms agree with a plain model that's stepped every two seconds, to 1% plus 0.01 mg/L. So do drawn farms whose filters are short of air, over a day. That checks the arithmetic and not the biology, which hasn't been compared with a real farm. Stepping by whole minutes can also make a tank's minutes one or two more than its equations would give, or many more where its water only just reaches a limit.
 - That circulating the water neither makes nor loses oxygen, at any flow.
-- How far the meals of an unsafe round are trimmed, and which measure or tank is named as a cause.
+- How far the meals of an unsafe round are trimmed, and which measure or tank is named as a cause. Drawn rounds check that meals which only nitrite or nitrate holds back keep the same share. The demo's fry are fed on each of 120 days.
 - The fishes' weights, that a plan's water and conditions are copied rightly, that `set_conditions` takes effect, and that a good plan is accepted and a bad one refused.
 - That a measured value takes the model's place as it would in a plan, and how much is entered as found and as written off. That a reading ends on time, or when it's replaced. Which lists of measurements are accepted. Drawn runs of measurements are compared with a plain log of them.
 - That a changed aeration acts on the water just as a planned one does, through its last minute and no longer. Drawn runs of changes are compared with a plain log of them, and one farm's with the plain model.

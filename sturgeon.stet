@@ -17,8 +17,8 @@ import ./src/problem {
   max_standing_minutes,
 }
 import ./src/rations {
-  Ration, add_no_danger, are_allowed, are_borne, are_harmless, are_untrimmed, crowd_out_none, endanger_none,
-  is_fit_to_feed, is_sensible, offer_all,
+  Ration, add_no_danger, are_allowed, are_borne, are_harmless, are_untrimmed, crowd_out_none,
+  endanger_none, is_fit_to_feed, is_sensible, offer_all,
 }
 import ./src/standing { Standing }
 import ./src/stock { Count, Diet, max_fish, share_of }

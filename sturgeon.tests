@@ -553,12 +553,22 @@ test "a tank that's short of oxygen on its own account doesn't starve the others
 
 test "hardy fish aren't fed so much that the fry next door are endangered" {
   var plan = careful_plan()
+  plan.tolerances[0].feeding.max_ammonia = 0.05
+  plan.tolerances[0].danger.max_ammonia = 0.1
+  ration = Farm(plan).rations([2 * kilogram, 0, 0])[0]
+  expect ration.verdict == :trimmed(:other_tank(1))
+  expect worst_after(plan, [ration.micrograms, 0, 0], 1).ammonia <= 0.1
+  expect worst_after(plan, [ration.micrograms + kilogram / 5, 0, 0], 1).ammonia > 0.1
+}
+
+test "for nitrite, hardy fish are held to the feeding limit of the fry next door" {
+  var plan = careful_plan()
   plan.tolerances[0].feeding.max_nitrite = 0.05
   plan.tolerances[0].danger.max_nitrite = 0.1
   ration = Farm(plan).rations([2 * kilogram, 0, 0])[0]
   expect ration.verdict == :trimmed(:other_tank(1))
-  expect worst_after(plan, [ration.micrograms, 0, 0], 1).nitrite <= 0.1
-  expect worst_after(plan, [ration.micrograms + kilogram / 5, 0, 0], 1).nitrite > 0.1
+  expect worst_after(plan, [ration.micrograms, 0, 0], 1).nitrite <= 0.05
+  expect worst_after(plan, [ration.micrograms + kilogram / 5, 0, 0], 1).nitrite > 0.05
 }
 
 test "a round is trimmed for any one waste that would endanger another tank's fish" {

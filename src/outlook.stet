@@ -276,14 +276,26 @@ pub spec fn is_worst_water(worst: [Quality], circuit: Circuit, minutes: Int) -> 
   }
 }
 
+// Says that this water has the highest nitrite and nitrate that a tank reaches.
+pub spec fn has_worst_waste(water: Quality, circuit: Circuit, at: Int, minutes: Int) -> Bool {
+  every nitrite: F64 {
+    every nitrate: F64 {
+      (water.nitrite <= nitrite and water.nitrate <= nitrate)
+        == stays_under(circuit, at, nitrite, nitrate, minutes)
+    }
+  }
+}
+
 // Returns the worst that each measure gets in each tank, from now until `minutes` have passed.
 pub fn worst_water(take circuit: Circuit, minutes: Int) -> List<Quality> {
   claim is_worst_water(result, old circuit, minutes)
+  claim every at, water in result { has_worst_waste(water, old circuit, at, minutes) }
 
   var worst = circuit.tanks.map(tank => tank.water.quality(circuit.climate))
   for minute in 0..minutes {
     invariant identical(circuit, (old circuit).after(minute))
     invariant is_worst_water(worst, old circuit, minute)
+    invariant every at, water in worst { has_worst_waste(water, old circuit, at, minute) }
 
     circuit.step()
     prove identical(circuit, (old circuit).after(minute + 1))
@@ -297,6 +309,10 @@ pub fn worst_water(take circuit: Circuit, minutes: Int) -> List<Quality> {
             if other < at { minute + 1 } else { minute },
           )
         }
+      }
+
+      invariant every other, water in worst {
+        has_worst_waste(water, old circuit, other, if other < at { minute + 1 } else { minute })
       }
 
       worst[at] = worst[at].worst_with(tank.water.quality(circuit.climate))

@@ -3,7 +3,10 @@
 import ./amounts { Micrograms }
 import ./circuit { Circuit }
 import ./climate { Climate }
-import ./outlook { added_dangers, is_as_safe, is_safe, is_worst_water, stays_under, stays_within, worst_water }
+import ./outlook {
+  added_dangers, has_worst_waste, is_as_safe, is_safe, is_worst_water, stays_under, stays_within,
+  worst_water,
+}
 import ./problem { Problem }
 import ./standing { Standing }
 import ./tank { Tank }
@@ -26,7 +29,8 @@ pub type Cause =
   | appetite
   // It would have taken this measure beyond the tank's feeding limit.
   | water(Measure)
-  // It would have endangered the fish in this tank, through the water that they share.
+  // It would have taken this tank's nitrite or nitrate beyond the feeding limit, or endangered its
+  // fish, through the water that they share.
   | other_tank(Int)
 
 pub data Ration { micrograms: Micrograms, verdict: Verdict }
@@ -91,8 +95,8 @@ pub spec fn are_borne(
 }
 
 // Says that the meals take no fish's nitrite or nitrate beyond their feeding limit, or further
-// beyond it than it would go anyway. That is, wherever lines are drawn at those limits or past them,
-// a tank that would have kept under them for these minutes still does.
+// beyond it than it would go anyway. That is, wherever lines are drawn at those limits or past
+// them, a tank that would have kept under them for these minutes still does.
 pub spec fn crowd_out_none(
   before: Circuit,
   fed: Circuit,
@@ -201,6 +205,7 @@ pub fn decide(
   claim if succeeds { total(result) <= circuit.room_in_books() }
   claim if succeeds {
     are_borne(result, circuit, served(circuit, result), tolerances, look_ahead_minutes)
+      and crowd_out_none(circuit, served(circuit, result), tolerances, look_ahead_minutes)
       and endanger_none(circuit, served(circuit, result), tolerances, look_ahead_minutes)
       and add_no_danger(circuit, served(circuit, result), tolerances, look_ahead_minutes)
   }
@@ -279,6 +284,7 @@ fn find_objections(
   claim if succeeds { result.size == rations.size }
   claim if succeeds and are_unopposed(rations, result) {
     are_borne(rations, circuit, served(circuit, rations), tolerances, look_ahead_minutes)
+      and crowd_out_none(circuit, served(circuit, rations), tolerances, look_ahead_minutes)
       and endanger_none(circuit, served(circuit, rations), tolerances, look_ahead_minutes)
       and add_no_danger(circuit, served(circuit, rations), tolerances, look_ahead_minutes)
   }
@@ -287,16 +293,22 @@ fn find_objections(
     result.all(objection => objection is none)
   }
 
+  if rations.all(ration => ration.micrograms == 0) { return List.filled(rations.size, none) }
+
   fed = served(circuit, rations)
   worst = worst_water(fed, look_ahead_minutes)
-
-  // A tank that can't take its own meal is cut first, since that may be all that's wrong.
   own = List.filled_by(rations.size, at => {
     limits = tolerances.row_for(circuit.tanks[at].stock.grams_each).feeding
     if rations[at].micrograms == 0 { return none }
     some(Cause.water(try limits.breach(worst[at])))
   })
 
+  // Every meal adds to the nitrite and nitrate that all the tanks share, so all are cut together.
+  if find_crowded_out(circuit, tolerances, rations, worst, look_ahead_minutes) is some(at) {
+    return own.map(objection => some(objection else Cause.other_tank(at)))
+  }
+
+  // Otherwise a tank that can't take its own meal is cut first, since that may be all that's wrong.
   if own.any(objection => objection is not none) { return own }
 
   // A tank that's fed and keeps to its feeding limits can still be in danger, if its fish grow into
@@ -317,6 +329,88 @@ fn find_objections(
 spec fn are_unopposed(rations: [Ration], objections: [Cause?]) -> Bool {
   rations.size <= objections.size
     and every at, ration in rations { ration.micrograms == 0 or objections[at] is none }
+}
+
+// Returns the first tank whose nitrite or nitrate the meals would take beyond its feeding limit.
+// One that gets no feed counts only if they'd take it further beyond than it would go without them.
+fn find_crowded_out(
+  circuit: Circuit,
+  tolerances: Tolerances,
+  rations: [Ration],
+  worst_if_fed: [Quality],
+  look_ahead_minutes: Int,
+) -> Size? {
+  proved require worst_if_fed.size == rations.size == circuit.tanks.size
+
+  claim if result is none {
+    every at, tank in circuit.tanks {
+      tank.stock.count == 0
+        or is_spared(
+          worst_if_fed[at],
+          tolerances.row_for(tank.stock.grams_each).feeding,
+          circuit,
+          at,
+          look_ahead_minutes,
+        )
+    }
+  }
+
+  claim if result is some(at) {
+    at < circuit.tanks.size
+      and circuit.tanks[at].stock.count > 0
+      and not is_within(
+        worst_if_fed[at],
+        tolerances.row_for(circuit.tanks[at].stock.grams_each).feeding,
+      )
+  }
+
+  var worst_if_unfed: List<Quality>? = none
+  for at, tank in circuit.tanks {
+    invariant if worst_if_unfed is some(known) {
+      identical(known, worst_water(circuit, look_ahead_minutes))
+    }
+
+    invariant every other, earlier in circuit.tanks[..at] {
+      earlier.stock.count == 0
+        or is_spared(
+          worst_if_fed[other],
+          tolerances.row_for(earlier.stock.grams_each).feeding,
+          circuit,
+          other,
+          look_ahead_minutes,
+        )
+    }
+
+    feeding = tolerances.row_for(tank.stock.grams_each).feeding
+    if tank.stock.count == 0 or feeding.admits_shared_waste(worst_if_fed[at]) { continue }
+    if rations[at].micrograms > 0 { return at }
+
+    // Water that never gets worse than it is now needs no second forecast.
+    now = tank.water.quality(circuit.climate)
+    prove identical(now, circuit.after(0).tanks[at].water.quality(circuit.after(0).climate))
+    if feeding.loosened_for(now).admits_shared_waste(worst_if_fed[at]) { continue }
+
+    unfed = worst_if_unfed.take() else worst_water(circuit, look_ahead_minutes)
+    prove has_worst_waste(unfed[at], circuit, at, look_ahead_minutes)
+    if not feeding.loosened_for(unfed[at]).admits_shared_waste(worst_if_fed[at]) { return at }
+    worst_if_unfed = unfed
+  }
+
+  none
+}
+
+// Says that this water is under any lines, at the limits or past them, that a tank's nitrite and
+// nitrate would have kept under.
+spec fn is_spared(water: Quality, limits: Limits, unfed: Circuit, at: Int, minutes: Int) -> Bool {
+  every nitrite: F64 {
+    every nitrate: F64 {
+      if nitrite >= limits.max_nitrite
+          and nitrate >= limits.max_nitrate
+          and stays_under(unfed, at, nitrite, nitrate, minutes) {
+        water.nitrite <= nitrite and water.nitrate <= nitrate
+      }
+    }
+  }
 }
 
 // Returns a tank that the meals would take beyond a danger limit, or further beyond it than it

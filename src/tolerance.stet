@@ -52,6 +52,12 @@ pub fn Limits.admits(self, water: Quality, measure: Measure) -> Bool {
   }
 }
 
+// Says that nitrite and nitrate are within their limits. The filter makes those, and sends them to
+// every tank, whichever was fed.
+pub fn Limits.admits_shared_waste(self, water: Quality) -> Bool {
+  @admits(water, :nitrite) and @admits(water, :nitrate)
+}
+
 // Returns the first measure that's beyond its limit.
 pub fn Limits.breach(self, water: Quality) -> Measure? {
   claim (result is none) == is_within(water, self)
