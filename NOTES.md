@@ -47,7 +47,8 @@ None.
   its own meal.
 - The look-ahead uses the limits for the fishes' present size, and also the danger limits of any
   size that they grow to. It assumes no later meals and no change to the pumps. Feed that's withheld
-  or trimmed isn't owed later. A meal is followed no further than the look-ahead, however cold it is.
+  or trimmed isn't owed later. A meal is followed no further than the look-ahead, however cold the
+  water or weak the filter.
 
 **Minutes available**
 - They run until any measure passes a danger limit, with no more meals served. Aerators keep running,

@@ -84,7 +84,8 @@ printf("%g an hour, for %lld more minutes\n", air.ok.per_hour, (long long)air.ok
 ## Warnings
 - **A farm can't be saved.** If your program restarts, it has to build a new one from its readings. That one begins with empty guts, new books, no standing readings and no changes of air, so it overstates the minutes and the appetite of fish that have just eaten.
 - **Don't mix sizes in a tank.** A tank has one mean weight, and the limits go by that. Fry that are put in with adults can be fed in water that's beyond their own limits.
-- **Cold water needs a longer look-ahead.** A meal is followed only for `look_ahead_minutes`. Twelve hours covers its peak at 20 °C, but at 8 °C with a weak filter, a meal that passed 12 hours endangered its fish after 23.
+- **A young or weak filter needs a longer look-ahead, even in warm water.** A meal is followed only for `look_ahead_minutes`, and such a filter delays its peak. Take the demo's farm at 20 °C, with capacities of 400 for ammonia and 0 for nitrite. A round of 2.4 and 1.8 kg passes 12 hours, and then takes the fry's nitrite to 1.94 mg/L after 38, against a feeding limit of 0.8. A look-ahead of three days (4,320 minutes) covers that peak: the round is cut to 0.96 and 0.72 kg, and the nitrite stops at 0.76.
+- **So does cold water.** At 8 °C with a weak filter, a meal that passed 12 hours endangered its fish after 23.
 
 ## What's proved
 These hold for every farm and every input. They're about the library's model of the water, and not the real water. Four things that they rely on are only tested: the model's rates, its use of your temperature and pH, the room in the fishes' guts, and how it works out each level in mg/L, including free ammonia.

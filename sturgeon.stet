@@ -39,8 +39,11 @@ pub data Plan {
   tolerances: List<Tolerance>,
   diet: Diet,
   conditions: Conditions,
-  // How far ahead each round of meals is tried out. At 20 °C, 720 covers a meal's peak, and colder
-  // water needs longer. With 0, rations are trimmed only to appetite. The most is 43200 (30 days).
+  // How far ahead each round of meals is tried out, and no further. Cold water delays a meal's
+  // peak, and so does a young or weak filter, even in warm water. With a young filter at 20 °C, a
+  // round that passed 720 took the fry's nitrite to 1.94 mg/L after 38 hours, against a feeding
+  // limit of 0.8. There 4320 (three days) covers the peak. With 0, rations are trimmed only to
+  // appetite. The most is 43200 (30 days).
   look_ahead_minutes: Int,
 }
 

@@ -1,6 +1,7 @@
 // How a round of meals shares the filter, since nitrite and nitrate reach every tank.
 
 import /sturgeon { Farm, Plan }
+import /src/filter { Capacity }
 import /src/measurement { tank_nitrite }
 import /src/plan { Fish }
 import /src/rations { Cause, Ration }
@@ -68,4 +69,36 @@ test "the same fish keep the same share of their meals, in a small tank and a la
     == [cut_to(2800, :water(:nitrite)), full(0), cut_to(2800, :other_tank(0))]
   expect farm.rations([kilogram, 0, 6 * kilogram]).map(ration => ration.micrograms)
     == [900 * gram, 0, 5400 * gram]
+}
+
+// Serves a round with a filter whose second stage hasn't started. Returns what was served, and the
+// fry's nitrite in each hour of the next five days.
+fn feed_young_filter(look_ahead_minutes: Int, wanted: [Int]) -> (List<Int>, List<F64>) {
+  var plan = Plan { ..demo_plan(), look_ahead_minutes }
+  plan.filter.capacity = Capacity { ammonia_g_per_day: 400.0, nitrite_g_per_day: 0.0 }
+  var farm = Farm(plan), nitrite = List<F64>()
+  served = farm.feed(wanted).map(ration => ration.micrograms)
+  for _ in 0..120 {
+    nitrite.push(farm.read_tank(1).water.nitrite)
+    farm.advance(60)
+  }
+
+  (served, nitrite)
+}
+
+test "with a young filter, a round that passes twelve hours peaks after 38, as README.md warns" {
+  wanted = [2400 * gram, 1800 * gram, 0]
+  (served, nitrite) = feed_young_filter(720, wanted)
+  expect served == wanted and nitrite[12] <= 0.8
+  expect nitrite.find_max_by(level => level) == 38 and nitrite[38].is_near(1.94, 0.005)
+}
+
+test "a look-ahead of three days covers that peak" {
+  (wanted, allowed, highest) =
+    each(([2400, 1800, 0], [960, 720, 0], 0.76), ([6000, 3600, 0], [800, 480, 0], 0.58))
+
+  (served, nitrite) = feed_young_filter(4320, wanted.map(grams => grams * gram))
+  expect served == allowed.map(grams => grams * gram)
+  peak = nitrite.find_max_by(level => level) else panic("no hours")
+  expect 24 < peak < 72 and nitrite[peak].is_near(highest, 0.005)
 }

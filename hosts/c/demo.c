@@ -62,7 +62,7 @@ static sturgeon_Farm open_farm(void) {
     },
     .diet = {.protein_percent = 45, .conversion_ratio = 1.25},
     .conditions = {.celsius = 20, .ph = 7.2, .fresh_liters_per_day = 6000},
-    .look_ahead_minutes = 720,
+    .look_ahead_minutes = 720,  // A young or weak filter needs longer, as does cold water. See README.md.
   };
 
   sturgeon_FarmOrProblem made = sturgeon_Farm_new(&plan);
