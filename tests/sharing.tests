@@ -102,3 +102,48 @@ test "a look-ahead of three days covers that peak" {
   peak = nitrite.find_max_by(level => level) else panic("no hours")
   expect 24 < peak < 72 and nitrite[peak].is_near(highest, 0.005)
 }
+
+// Tank 2 is so crowded that it can take little or no feed, for lack of oxygen.
+fn crowded_plan(inlet_oxygen_mg_per_l: F64) -> Plan {
+  var plan = demo_plan()
+  plan.tanks[2].fish = Fish { count: 1600, grams_each: 1000.0 }
+  plan.tanks[2].inlet_oxygen_mg_per_l = inlet_oxygen_mg_per_l
+  plan
+}
+
+test "healthy tanks aren't cut for a meal that another tank hasn't the oxygen for" {
+  (inlet_oxygen, grams) = each((0.0, 0), (10.0, 1422))
+  rations = Farm(crowded_plan(inlet_oxygen)).rations([2 * kilogram, 1200 * gram, 16 * kilogram])
+  expect rations[..2] == [full(2000), full(1200)]
+  expect rations[2].micrograms / gram == grams and rations[2].verdict == :trimmed(:water(:oxygen))
+}
+
+test "those healthy tanks still get no more than they have room for" {
+  rations = Farm(crowded_plan(0.0)).rations([0, 5 * kilogram, 16 * kilogram])
+  expect rations == [full(0), cut_to(3600, :appetite), cut_to(0, :water(:oxygen))]
+}
+
+test "nor do they lose a small meal, where even a hundredth of that one would be too much" {
+  var plan = crowded_plan(0.0)
+  plan.tolerances[0].feeding.max_nitrite = 0.005
+  expect Farm(plan).rations([10 * gram, 10 * gram, 16 * kilogram])
+    == [full(10), full(10), cut_to(0, :water(:oxygen))]
+}
+
+test "a tank with no flow isn't cut for fry whose nitrite will pass its limit anyway" {
+  var plan = demo_plan()
+  plan.filter.water.nitrite_mg_per_l = 10.0
+  plan.tanks[0].water.aeration_per_hour = 6.0
+  plan.pumps[0].is_stopped = true
+  expect Farm(plan).rations([500 * gram, kilogram, 0])[..2]
+    == [full(500), cut_to(0, :water(:nitrite))]
+}
+
+test "a small meal doesn't get the last of the filter, when the fry's is cut to nothing for it" {
+  var plan = demo_plan()
+  plan.tolerances[0].feeding.max_nitrite = 0.001
+  farm = Farm(plan)
+  expect farm.rations([gram, 0, 0])[0] == full(1)
+  expect farm.rations([gram, 3 * kilogram, 0])[..2]
+    == [cut_to(0, :other_tank(1)), cut_to(0, :water(:nitrite))]
+}
