@@ -8,6 +8,7 @@ import /src/tolerance { Limits, Measure, Tolerance }
 import /src/water { Quality }
 import ./demo_farm { demo_plan, gram }
 
+type TankId = Int where 0 <= it < 3
 type Choice = Int where 0 <= it < 4
 
 data TankSketch { liters: Choice, fish: Choice, flow: Choice, nitrite: Choice, meal: Choice }
@@ -70,27 +71,32 @@ fn course_after(plan: Plan, meals: [Int]) -> Course {
   course
 }
 
-// Returns how far the water is beyond one limit, or 0 if it's within it.
-fn excess(water: Quality, limits: Limits, measure: Measure) -> F64 {
-  beyond = match measure {
-    :oxygen => limits.min_oxygen - water.oxygen
-    :ammonia => water.ammonia - limits.max_ammonia
-    :free_ammonia => water.free_ammonia - limits.max_free_ammonia
-    :nitrite => water.nitrite - limits.max_nitrite
-    :nitrate => water.nitrate - limits.max_nitrate
-  }
-
-  max(beyond, 0.0)
+// Oxygen is negated here and in `limit_of`, so that more is worse for every measure.
+fn level_of(water: Quality, measure: Measure) -> F64 {
+  [-water.oxygen, water.ammonia, water.free_ammonia, water.nitrite, water.nitrate][Int(measure)]
 }
 
-fn worst_excess(waters: [Quality], limits: Limits, measure: Measure) -> F64 {
-  var worst = 0.0
-  for water in waters { worst = max(worst, excess(water, limits, measure)) }
-  worst
+fn limit_of(limits: Limits, measure: Measure) -> F64 {
+  match measure {
+    :oxygen => -limits.min_oxygen
+    :ammonia => limits.max_ammonia
+    :free_ammonia => limits.max_free_ammonia
+    :nitrite => limits.max_nitrite
+    :nitrate => limits.max_nitrate
+  }
+}
+
+fn worst_of(waters: [Quality], measure: Measure) -> F64 {
+  waters.map(water => level_of(water, measure)).max_by(level => level) else panic("no minutes")
 }
 
 fn first_passed(waters: [Quality], limits: Limits) -> Measure? {
-  Measure.all.first_where(measure => worst_excess(waters, limits, measure) > 0.0)
+  Measure.all.first_where(measure => worst_of(waters, measure) > limit_of(limits, measure))
+}
+
+// Says that a measure goes beyond its limit, and past the worst that it would have reached.
+fn is_worsened(fed: [Quality], unfed: [Quality], limits: Limits, measure: Measure) -> Bool {
+  worst_of(fed, measure) > max(limit_of(limits, measure), worst_of(unfed, measure))
 }
 
 // Returns the first tank whose fish have their nitrite or nitrate taken beyond the feeding limit,
@@ -99,7 +105,7 @@ fn first_crowded_out(plan: Plan, fed: Course, unfed: Course) -> Int? {
   [0, 1, 2].first_where(tank => {
     limits = row_of(plan, tank).feeding
     plan.tanks[tank].fish.count > 0 and [Measure.nitrite, :nitrate].any(measure => {
-      worst_excess(fed[tank], limits, measure) > worst_excess(unfed[tank], limits, measure)
+      is_worsened(fed[tank], unfed[tank], limits, measure)
     })
   })
 }
@@ -154,5 +160,53 @@ test "meals that only nitrite or nitrate holds back all keep the largest share t
     if offers[tank] > 0 {
       expect ration.verdict == if share == 1.0 { :in_full } else { :trimmed(reasons[tank]) }
     }
+  }
+}
+
+// No fish here grow into another row of the table, so that's left out.
+fn passes_every_rule(plan: Plan, meals: [Int], unfed: Course) -> Bool {
+  fed = course_after(plan, meals)
+  for tank, meal in meals {
+    if plan.tanks[tank].fish.count == 0 { continue }
+
+    row = row_of(plan, tank)
+    if meal > 0 and first_passed(fed[tank], row.feeding) is not none { return false }
+    for measure in Measure.all {
+      if is_worsened(fed[tank], unfed[tank], row.danger, measure) { return false }
+      for minute, water in fed[tank] {
+        anyway = level_of(unfed[tank][minute], measure)
+        if anyway <= limit_of(row.danger, measure) < level_of(water, measure) { return false }
+      }
+    }
+  }
+
+  first_crowded_out(plan, fed, unfed) is none
+}
+
+test "beside meals that are cut for oxygen or to nothing, the rest are uncut if they'd pass" (
+  sketch: Sketch,
+  short_of_oxygen: TankId,
+  inlet_oxygen: Choice,
+) {
+  var plan = sketch.plan()
+  plan.tanks[short_of_oxygen].water.aeration_per_hour = 0.0
+  plan.tanks[short_of_oxygen].inlet_oxygen_mg_per_l = [0.0, 8.0, 10.0, 12.0][inlet_oxygen]
+
+  offers = sketch.offers(plan)
+  rations = Farm(plan).rations(offers)
+  meals = rations.map(ration => ration.micrograms)
+  unfed = course_after(plan, [0, 0, 0])
+  expect passes_every_rule(plan, meals, unfed)
+
+  // Good meals can go to nothing along with a hopeless one, so they're tried as the rest too.
+  for is_only_hopeless in [false, true] {
+    uncut = List.filled_by(3, tank => {
+      is_hopeless = first_passed(unfed[tank], row_of(plan, tank).feeding) is not none
+      stays_cut = rations[tank].verdict == :trimmed(:water(:oxygen))
+        or if is_only_hopeless { is_hopeless } else { meals[tank] == 0 }
+      if stays_cut { meals[tank] } else { offers[tank] }
+    })
+
+    expect meals == uncut or not passes_every_rule(plan, uncut, unfed)
   }
 }
