@@ -1,7 +1,11 @@
 # Notes
 
 ## Open questions about the spec
-None.
+1. Should the other meals be trimmed afresh, if they don't quite pass uncut beside a tank that's short
+   of oxygen? You asked for them back only if they all pass uncut, so they keep their cuts. Plan the
+   demo's tank 2 with 1,600 fish of 1,000 g and no oxygen at its inlet, and ask for 16 kg there, which
+   it doesn't get. Tanks 0 and 1 get 5 and 3 kg in full. But if they ask for 6 and 3.6, they get 1.8
+   and 1.08, where 5.4 and 3.24 would pass.
 
 ## Rules that must always hold
 1. No meal goes into a tank whose oxygen or waste is beyond the farm's limits, or while a
@@ -45,6 +49,11 @@ None.
 - Meals that only nitrite or nitrate holds back all keep the same share, apart from rounding. The
   feeding limits for oxygen, ammonia and free ammonia count only in a tank that's fed, and cut only
   its own meal.
+- Where meals end up cut for oxygen or to nothing, the rest are served uncut, apart from appetite, if
+  that whole round passes every rule. Otherwise they keep their cuts.
+- A meal that was itself cut to nothing is first tried as one of the rest, unless that was for oxygen,
+  or its tank would pass a feeding limit with no meals at all. So a tank that can take nothing doesn't
+  drag good meals down to nothing with it.
 - The look-ahead uses the limits for the fishes' present size, and also the danger limits of any
   size that they grow to. It assumes no later meals and no change to the pumps. Feed that's withheld
   or trimmed isn't owed later. A meal is followed no further than the look-ahead, however cold the

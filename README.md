@@ -36,6 +36,7 @@ Each round is tried out for the plan's `look_ahead_minutes`, and cut in steps un
 
 - **Nitrite and nitrate are shared.** If the round would take any tank's fish beyond their feeding limit for either, every meal is cut, so all keep the same share. That goes for a tank that isn't being fed too, but if it would be beyond the limit anyway, it counts only if the round takes it past the worst that it would have reached. A meal's reason is the measure if its own tank would pass a feeding limit, and otherwise the first tank that it's cut for.
 - **Oxygen, ammonia and free ammonia go by each fed tank's own limits.** So fish with stricter limits for those can still lose their meals first. The other tanks are cut for them only if they'd be in danger.
+- **Cuts for feed that's never served are undone.** Where meals end up cut for oxygen or to nothing, and all the rest would pass uncut beside what those tanks really get, the rest are served uncut. If they wouldn't, they keep their cuts, so you may get more by asking again with no more than those tanks were offered.
 
 ## Correcting it from what you measure
 Pass a list of measurements that were all made now, and the minutes for which they stand, from 0 to 30 days.
@@ -135,7 +136,7 @@ These rely on each `kind` being matched to the right value, which is only tested
 ## What's only tested
 - All the rates, and the levels in mg/L. Over ten days and four, two unlike farms agree with a plain model that's stepped every two seconds, to 1% plus 0.01 mg/L. So do drawn farms whose filters are short of air, over a day. That checks the arithmetic and not the biology, which hasn't been compared with a real farm. Stepping by whole minutes can also make a tank's minutes one or two more than its equations would give, or many more where its water only just reaches a limit.
 - That circulating the water neither makes nor loses oxygen, at any flow.
-- How far the meals of an unsafe round are trimmed, and which measure or tank is named as a cause. Drawn rounds check that meals which only nitrite or nitrate holds back keep the same share. The demo's fry are fed on each of 120 days.
+- How far the meals of an unsafe round are trimmed, and which measure or tank is named as a cause. Drawn rounds check that meals which only nitrite or nitrate holds back keep the same share, and that the rest are served uncut when they should be. The demo's fry are fed on each of 120 days.
 - The fishes' weights, that a plan's water and conditions are copied rightly, that `set_conditions` takes effect, and that a good plan is accepted and a bad one refused.
 - That a measured value takes the model's place as it would in a plan, and how much is entered as found and as written off. That a reading ends on time, or when it's replaced. Which lists of measurements are accepted. Drawn runs of measurements are compared with a plain log of them.
 - That a changed aeration acts on the water just as a planned one does, through its last minute and no longer. Drawn runs of changes are compared with a plain log of them, and one farm's with the plain model.

@@ -146,6 +146,19 @@ pub spec fn add_no_danger(
   every at in 0..before.tanks.size { is_as_safe(fed, before, at, tolerances, minutes) }
 }
 
+spec fn pass_every_rule(
+  rations: [Ration],
+  before: Circuit,
+  fed: Circuit,
+  tolerances: Tolerances,
+  minutes: Int,
+) -> Bool {
+  are_borne(rations, before, fed, tolerances, minutes)
+    and crowd_out_none(before, fed, tolerances, minutes)
+    and endanger_none(before, fed, tolerances, minutes)
+    and add_no_danger(before, fed, tolerances, minutes)
+}
+
 // Says that with these rations served, every tank with fish would stay within both its sets of
 // limits for some minutes, and within the danger limits of any size that they grow to.
 pub spec fn are_harmless(
@@ -204,10 +217,7 @@ pub fn decide(
   claim if succeeds { are_allowed(result, wanted, circuit, standing, tolerances) }
   claim if succeeds { total(result) <= circuit.room_in_books() }
   claim if succeeds {
-    are_borne(result, circuit, served(circuit, result), tolerances, look_ahead_minutes)
-      and crowd_out_none(circuit, served(circuit, result), tolerances, look_ahead_minutes)
-      and endanger_none(circuit, served(circuit, result), tolerances, look_ahead_minutes)
-      and add_no_danger(circuit, served(circuit, result), tolerances, look_ahead_minutes)
+    pass_every_rule(result, circuit, served(circuit, result), tolerances, look_ahead_minutes)
   }
 
   claim if is_sensible(wanted, circuit) { succeeds and total(result) <= wanted.sum() }
@@ -247,8 +257,93 @@ pub fn decide(
       }
     }
 
-    if not is_any_cut { return rations }
+    if not is_any_cut {
+      return restore(circuit, tolerances, offers, rations, look_ahead_minutes)
+    }
   }
+}
+
+// Meals are cut together, so good ones may have been cut for feed that was then cut away itself.
+// This gives them back, if they all pass beside the meals that were cut for oxygen or to nothing.
+fn restore(
+  circuit: Circuit,
+  tolerances: Tolerances,
+  offers: [Ration],
+  trimmed: [Ration],
+  look_ahead_minutes: Int,
+) -> List<Ration> fails Problem {
+  proved require can_eat(circuit.tanks, offers) and are_cut_from(trimmed, offers)
+
+  claim if total(offers) <= circuit.room_in_books() { succeeds }
+  claim if succeeds { are_picked_from(result, trimmed, offers) }
+  claim if succeeds and not identical(result, trimmed) {
+    total(result) <= circuit.room_in_books()
+      and pass_every_rule(result, circuit, served(circuit, result), tolerances, look_ahead_minutes)
+  }
+
+  // Good meals can go to nothing along with a hopeless one. So the first try leaves a tank with
+  // nothing only if it would pass a feeding limit with no meals at all.
+  if trimmed.any(ration => ration.micrograms == 0 and ration.verdict is :trimmed(:water(_))) {
+    worst_if_unfed = worst_water(circuit, look_ahead_minutes)
+    is_hopeless = List.filled_by(trimmed.size, at => {
+      feeding = tolerances.row_for(circuit.tanks[at].stock.grams_each).feeding
+      feeding.breach(worst_if_unfed[at]) is not none
+    })
+
+    if try_uncut(circuit, tolerances, offers, trimmed, is_hopeless, look_ahead_minutes)
+        is some(uncut) {
+      return uncut
+    }
+  }
+
+  gets_nothing = trimmed.map(ration => ration.micrograms == 0)
+  try_uncut(circuit, tolerances, offers, trimmed, gets_nothing, look_ahead_minutes) else trimmed
+}
+
+// Returns the round with its cuts undone, except those for oxygen and those that are to stay, if
+// that passes every rule.
+fn try_uncut(
+  circuit: Circuit,
+  tolerances: Tolerances,
+  offers: [Ration],
+  trimmed: [Ration],
+  stays_cut: [Bool],
+  look_ahead_minutes: Int,
+) -> List<Ration>? fails Problem {
+  proved require can_eat(circuit.tanks, offers) and are_cut_from(trimmed, offers)
+  proved require stays_cut.size == trimmed.size
+
+  claim if total(offers) <= circuit.room_in_books() { succeeds }
+  claim if succeeds and result is some(uncut) {
+    are_picked_from(uncut, trimmed, offers)
+      and total(uncut) <= circuit.room_in_books()
+      and pass_every_rule(uncut, circuit, served(circuit, uncut), tolerances, look_ahead_minutes)
+  }
+
+  uncut = List.filled_by(trimmed.size, at => {
+    is_for_oxygen = trimmed[at].verdict is :trimmed(:water(:oxygen))
+    if is_for_oxygen or stays_cut[at] { trimmed[at] } else { offers[at] }
+  })
+
+  // Both of these rounds have been tried already.
+  if uncut == trimmed or uncut == offers { return none }
+
+  for at, objection in find_objections(circuit, tolerances, uncut, look_ahead_minutes) {
+    if uncut[at].micrograms > 0 and objection is not none { return none }
+  }
+
+  uncut
+}
+
+spec fn are_cut_from(trimmed: [Ration], offers: [Ration]) -> Bool {
+  trimmed.size == offers.size
+    and every at, ration in trimmed { ration.micrograms <= offers[at].micrograms }
+}
+
+// Says that each tank has its ration from one round or the other.
+spec fn are_picked_from(rations: [Ration], first: [Ration], second: [Ration]) -> Bool {
+  rations.size == first.size == second.size
+    and every at, ration in rations { ration == first[at] or ration == second[at] }
 }
 
 // Cuts a ration by a tenth of what was first offered. Small rations lose only a third at a time, or
@@ -283,10 +378,7 @@ fn find_objections(
   claim fails == (total(rations) > circuit.room_in_books())
   claim if succeeds { result.size == rations.size }
   claim if succeeds and are_unopposed(rations, result) {
-    are_borne(rations, circuit, served(circuit, rations), tolerances, look_ahead_minutes)
-      and crowd_out_none(circuit, served(circuit, rations), tolerances, look_ahead_minutes)
-      and endanger_none(circuit, served(circuit, rations), tolerances, look_ahead_minutes)
-      and add_no_danger(circuit, served(circuit, rations), tolerances, look_ahead_minutes)
+    pass_every_rule(rations, circuit, served(circuit, rations), tolerances, look_ahead_minutes)
   }
 
   claim if succeeds and are_harmless(rations, circuit, tolerances, look_ahead_minutes) {
