@@ -1,0 +1,45 @@
+// Waste is kept in whole micrograms, which mustn't put water that's exactly at a limit beyond it.
+
+import /sturgeon { Farm, Plan }
+import /src/measurement { tank_ammonia, tank_nitrite }
+import /src/outlook { Reserve }
+import /src/rations { Ration }
+import ./demo_farm { demo_plan, gram, in_tank }
+
+const liters_per_gallon = 3.785_411_784
+
+fn plan_with(liters: F64) -> Plan {
+  var plan = demo_plan()
+  plan.tanks[0].water.liters = liters
+  plan
+}
+
+test "ammonia at the feeding limit gets its meal, in a tank that isn't whole liters" {
+  var plan = plan_with(16_384.1), measured = Farm(plan)
+  _ = measured.measure([in_tank(0, tank_ammonia, 1.5)], 60)
+  plan.tanks[0].water.ammonia_mg_per_l = 1.5
+  for farm in [measured, Farm(plan)] {
+    expect farm.rations([100 * gram, 0, 0])[0]
+      == Ration { micrograms: 100 * gram, verdict: :in_full }
+  }
+}
+
+fn reserve_after_measuring(liters: F64, nitrite: F64) -> Reserve {
+  var farm = Farm(plan_with(liters))
+  _ = farm.measure([in_tank(0, tank_nitrite, nitrite)], 0)
+  farm.minutes_available([0, 1], 600)[0]
+}
+
+test reserve_after_measuring {
+  16_384.1, 5.0        => Reserve { minutes: 111, runs_out: :oxygen }
+  18_927.058_92, 5.0   => Reserve { minutes: 128, runs_out: :oxygen }
+  18_927.058_92, 5.001 => Reserve { minutes: 0, runs_out: :nitrite }
+}
+
+test "no tank from 100 to 20,000 gallons reads above a measured 0.8" {
+  for gallons in 100..=20_000 by 100 {
+    var farm = Farm(plan_with(F64(gallons) * liters_per_gallon))
+    _ = farm.measure([in_tank(0, tank_nitrite, 0.8)], 0)
+    expect farm.read_tank(0).water.nitrite <= 0.8
+  }
+}
