@@ -154,6 +154,12 @@ export fn Farm.new(plan: Plan) -> Farm fails Problem {
     }
   }
 
+  // No waste reads higher than it was planned, so water that's planned at a limit is within it.
+  claim if succeeds {
+    plan.filter.water.is_not_overstated_by(result.circuit.filter.water)
+      and every at, tank in plan.tanks { tank.water.is_not_overstated_by(result.circuit.tanks[at].water) }
+  }
+
   diet = Diet {
     protein_percent: Quantity.protein_percent.checked(plan.diet.protein_percent),
     conversion_ratio: Quantity.conversion_ratio.checked(plan.diet.conversion_ratio),
@@ -368,6 +374,15 @@ export fn Farm.measure(edit self, measurements: [Measurement], minutes: Int) -> 
   }
 
   claim if succeeds { are_modelled(result, measurements, old @circuit) }
+
+  // No level that was measured reads higher than all that were given for it.
+  claim if succeeds {
+    every subject: Subject {
+      if subject.is_water() and measurements.any(given => given.is_of(subject)) {
+        measurements.any(given => given.is_of(subject) and subject.value_in(@circuit) <= given.value)
+      }
+    }
+  }
 
   // Each reading of a tank's water now stands for these minutes, unless a worse one does.
   claim if succeeds and minutes > 0 {

@@ -78,6 +78,8 @@ fn Subject.quantity(self) -> Quantity {
   }
 }
 
+pub spec fn Subject.is_water(self) -> Bool { self is :tank_water(_, _) | :filter_water(_) }
+
 pub fn Subject.is_in(self, circuit: Circuit) -> Bool {
   match self {
     :tank_water(at, _) | :weight(at) => 0 <= at < circuit.tanks.size

@@ -45,6 +45,13 @@ pub data Conditions {
   fresh_liters_per_day: F64,
 }
 
+// Says that no waste in the water reads higher than it was planned.
+pub spec fn WaterPlan.is_not_overstated_by(self, water: Water) -> Bool {
+  water.level(:ammonia) <= @ammonia_mg_per_l
+    and water.level(:nitrite) <= @nitrite_mg_per_l
+    and water.level(:nitrate) <= @nitrate_mg_per_l
+}
+
 pub fn WaterPlan.build(self) -> Water fails Problem {
   claim if succeeds { result.waste.total() <= max_micrograms }
 

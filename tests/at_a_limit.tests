@@ -1,7 +1,7 @@
 // Waste is kept in whole micrograms, which mustn't put water that's exactly at a limit beyond it.
 
 import /sturgeon { Farm, Plan }
-import /src/measurement { tank_ammonia, tank_nitrite }
+import /src/measurement { filter_nitrate, tank_ammonia, tank_nitrite }
 import /src/outlook { Reserve }
 import /src/rations { Ration }
 import ./demo_farm { demo_plan, gram, in_tank }
@@ -41,5 +41,39 @@ test "no tank from 100 to 20,000 gallons reads above a measured 0.8" {
     var farm = Farm(plan_with(F64(gallons) * liters_per_gallon))
     _ = farm.measure([in_tank(0, tank_nitrite, 0.8)], 0)
     expect farm.read_tank(0).water.nitrite <= 0.8
+  }
+}
+
+type Scale = Int where 0 <= it <= 9
+
+// Past about 1,000 tonnes in one water, a float can't tell one microgram from the next.
+fn is_just_under(reading: F64, given: F64, liters: F64) -> Bool {
+  reading <= given and (given - reading) * liters * 1e3 <= 1.0 + given * liters * 1e3 * 1e-15
+}
+
+test "waste reads at most a microgram under what was planned or measured, in water of any size" (
+  size: (u32, Scale),
+  level: (u32, Scale),
+) {
+  // The liters go down from a billion, and the level from 10,000 mg/L.
+  liters = max(1.0, (1e9 - F64(size.0) * 0.2) / F64(10.0).powi(size.1))
+  given = (1e4 - F64(level.0) * 2e-6) / F64(10.0).powi(level.1)
+
+  var plan = plan_with(liters)
+  plan.tanks[0].water.ammonia_mg_per_l = given
+  plan.filter.water.liters = liters
+  var farm = Farm(plan)
+  _ = farm.measure([in_tank(0, tank_nitrite, given), in_tank(0, filter_nitrate, given)], 0)
+
+  water = farm.read_tank(0).water
+  for reading in [water.ammonia, water.nitrite, farm.read_filter().water.nitrate] {
+    expect is_just_under(reading, given, liters)
+  }
+
+  // Measuring what it reads moves no waste, so a day of readings can't wear it down.
+  if given * liters < 1e12 {
+    books = farm.books()
+    _ = farm.measure([in_tank(0, tank_ammonia, water.ammonia)], 0)
+    expect farm.books() == books
   }
 }
