@@ -26,6 +26,7 @@
     would have reached.
 11. Within the look-ahead, a round that's served keeps each fed tank within all its feeding limits,
     and adds to no fish's danger.
+12. Water that I plan or measure at exactly a limit is within it, in a tank of any size.
 
 ## Other rules
 **Meals**
@@ -115,6 +116,8 @@
 
 **Water and the filter**
 - The rates in src/ are typical of recirculating farms, and aren't fitted to this one.
+- Waste that's planned or measured is kept to the nearest microgram that doesn't read higher than the
+  value that was given. Past about 1,000 tonnes in one water, that can be a few micrograms less.
 - Every tank overflows into the one filter. Fresh water enters there, clean and saturated with oxygen
   at sea level. Temperature and pH are the same everywhere, and stay as the farm sets them.
 - Each stage of the filter is kept between 0.2% of `max_g_per_day` and all of it, even if the plan's

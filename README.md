@@ -126,6 +126,7 @@ These rely on each `kind` being matched to the right value, which is only tested
 
 **Waste**
 - In each minute, neither stage of the filter removes more than it held plus what reached it. Feed, ammonia, nitrite and nitrate each balance in the `books`, to the microgram, counting what was found and written off. Only `measure` changes those two totals, and it changes no other. How much waste the flows carry, or the drain takes, is only tested.
+- Straight after `new` or `measure`, no ammonia, nitrite or nitrate reads higher than the highest value that you gave for it, in a tank of any size or in the filter. That it reads no more than a microgram lower is only tested.
 - Only `advance` and `measure` change the oxygen and the waste that any water holds, or the filter's capacity.
 
 **Bad input**

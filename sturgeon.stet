@@ -157,7 +157,9 @@ export fn Farm.new(plan: Plan) -> Farm fails Problem {
   // No waste reads higher than it was planned, so water that's planned at a limit is within it.
   claim if succeeds {
     plan.filter.water.is_not_overstated_by(result.circuit.filter.water)
-      and every at, tank in plan.tanks { tank.water.is_not_overstated_by(result.circuit.tanks[at].water) }
+      and every at, tank in plan.tanks {
+        tank.water.is_not_overstated_by(result.circuit.tanks[at].water)
+      }
   }
 
   diet = Diet {
@@ -379,7 +381,9 @@ export fn Farm.measure(edit self, measurements: [Measurement], minutes: Int) -> 
   claim if succeeds {
     every subject: Subject {
       if subject.is_water() and measurements.any(given => given.is_of(subject)) {
-        measurements.any(given => given.is_of(subject) and subject.value_in(@circuit) <= given.value)
+        measurements.any(
+          given => given.is_of(subject) and not subject.reads_above(given.value, @circuit)
+        )
       }
     }
   }

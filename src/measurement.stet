@@ -99,6 +99,10 @@ pub fn Subject.value_in(self, circuit: Circuit) -> F64 {
   }
 }
 
+pub spec fn Subject.reads_above(self, mg_per_l: F64, circuit: Circuit) -> Bool {
+  @is_water() and @is_in(circuit) and @value_in(circuit) > mg_per_l
+}
+
 // A list of measurements that has been checked.
 pub data Survey {
   // The value that counts for each thing that was measured.
@@ -128,7 +132,18 @@ spec fn are_the_worst(values: Map<Subject, F64>, measurements: [Measurement]) ->
     }
 }
 
+// Says that each thing that was measured has a value, which is no higher than one that was given.
+spec fn are_given(values: Map<Subject, F64>, measurements: [Measurement]) -> Bool {
+  (every subject, value in values {
+    measurements.any(given => given.is_of(subject) and value <= given.value)
+  })
+    and every given in measurements {
+      if subject_of(given.kind, given.tank) is some(subject) { values.has(subject) }
+    }
+}
+
 pub fn Survey.new(measurements: [Measurement], circuit: Circuit) -> Survey fails Problem {
+  claim if succeeds { are_given(result.values, measurements) }
   claim if succeeds {
     are_modelled(result.modelled, measurements, circuit)
       and are_the_worst(result.values, measurements)
@@ -138,6 +153,7 @@ pub fn Survey.new(measurements: [Measurement], circuit: Circuit) -> Survey fails
   var survey = Survey {}
   for at, measurement in measurements {
     invariant are_the_worst(survey.values, measurements[..at])
+    invariant are_given(survey.values, measurements[..at])
 
     subject = measurement.checked_subject(circuit)
     var value = measurement.value
@@ -160,10 +176,14 @@ pub fn corrected(circuit: Circuit, values: Map<Subject, F64>) -> Circuit fails P
   proved require every subject, _ in values { subject.is_in(circuit) }
 
   claim if succeeds { are_others_kept(result, circuit, values) }
+  claim if succeeds {
+    every subject, value in values { not subject.reads_above(value, result) }
+  }
 
   var next = copy circuit
   for subject, value in values {
     invariant are_others_kept(next, circuit, values)
+    invariant every done, level in values { _rest.has(done) or not done.reads_above(level, next) }
 
     correct(edit next, subject, value)
   }

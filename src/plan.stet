@@ -6,7 +6,7 @@ import ./filter { Capacity, Filter }
 import ./problem { Problem, Quantity }
 import ./stock { Count, Stock }
 import ./tank { Tank }
-import ./water { Waste, Water }
+import ./water { Waste, Water, concentration }
 
 // A body of water, and what's in it at the start. Waste is given as its nitrogen.
 pub data WaterPlan {
@@ -54,6 +54,8 @@ pub spec fn WaterPlan.is_not_overstated_by(self, water: Water) -> Bool {
 
 pub fn WaterPlan.build(self) -> Water fails Problem {
   claim if succeeds { result.waste.total() <= max_micrograms }
+  claim if succeeds { @is_not_overstated_by(result) }
+  claim if succeeds { identical(result.aeration_per_hour, @aeration_per_hour) }
 
   liters = Quantity.liters.checked(@liters)
   waste = Waste {
@@ -70,10 +72,19 @@ pub fn WaterPlan.build(self) -> Water fails Problem {
   }
 }
 
-// Returns the waste that's in some water, to the nearest microgram.
+// Returns the waste that's in some water, to the nearest microgram that doesn't read higher than
+// `mg_per_l`. So water that's exactly at a limit is within it.
 pub fn dissolved(mg_per_l: F64, liters: F64) -> Micrograms fails Problem {
+  claim if succeeds {
+    result <= max_micrograms / 3 and not concentration(result, liters) > mg_per_l
+  }
+
   micrograms = Quantity.mg_per_l.checked(mg_per_l) * liters * 1e3
-  micrograms.round().to_int(0, max_micrograms / 3) else fail :too_much
+  var amount = micrograms.round().to_int(0, max_micrograms / 3) else fail :too_much
+
+  // One step is enough, unless there's so much that a float can't tell a microgram from the next.
+  while amount > 0 and concentration(amount, liters) > mg_per_l { amount -= 1 }
+  amount
 }
 
 pub fn Fish.build(self) -> Stock fails Problem {

@@ -120,8 +120,11 @@ pub fn Water.level(self, substance: Substance) -> F64 {
   }
 }
 
-// This divides only once. Rounding twice could put water that's exactly at a limit beyond it.
-fn Water.mg_per_l(self, amount: Micrograms) -> F64 { F64(amount) / (@liters * 1e3) }
+fn Water.mg_per_l(self, amount: Micrograms) -> F64 { concentration(amount, @liters) }
+
+// Returns the level in mg/L. It divides only once, so that waste in whole liters reads back
+// exactly.
+pub fn concentration(amount: Micrograms, liters: F64) -> F64 { F64(amount) / (liters * 1e3) }
 
 // Air pulls the oxygen toward saturation, just as an inflow of saturated water would.
 pub fn Water.aeration(self, climate: Climate) -> Inflow {

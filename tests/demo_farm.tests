@@ -1,4 +1,4 @@
-// The farm of hosts/c/demo.c, newly opened, for the tests of rounds, of measurements and of air.
+// The farm of hosts/c/demo.c, newly opened, for the tests in this folder.
 
 import /sturgeon { Farm, Outlet, Plan, Pump }
 import /src/filter { Capacity }
