@@ -28,15 +28,15 @@ The demo runs a small farm for a month, and prints [these charts](hosts/c/demo.t
 - Feed is in whole micrograms, as an `int64_t`. Water quality is in mg/L, with waste as its nitrogen.
 - A call that can be refused returns a struct whose `kind` is `ok` or `failed`, and `sturgeon_describe` puts the problem into words.
 - Free a farm, a list or a text with its `sturgeon_drop_…`. While a call changes a farm, no other thread may use that farm.
-- One tank takes about 0.1 µs a minute. Trimming tries a round of meals out many times, so for 1,000 tanks it can take about a second with a look-ahead of 12 hours, and longer in proportion.
+- One tank takes about 0.1 µs a minute. Trimming tries a round of meals out many times, so for 1,000 tanks it can take a second or two with a look-ahead of 12 hours, and longer in proportion.
 - `advance` refuses more than 366 days at once, and a plan can't look more than 30 days ahead. `minutes_available` cuts a longer horizon to 366 days, so you may pass `INT64_MAX`.
 
 ## How a round is trimmed
 Each round is tried out for the plan's `look_ahead_minutes`, and cut in steps until it passes.
 
 - **Nitrite and nitrate are shared.** If the round would take any tank's fish beyond their feeding limit for either, every meal is cut, so all keep the same share. That goes for a tank that isn't being fed too, but if it would be beyond the limit anyway, it counts only if the round takes it past the worst that it would have reached. A meal's reason is the measure if its own tank would pass a feeding limit, and otherwise the first tank that it's cut for.
-- **Oxygen, ammonia and free ammonia go by each fed tank's own limits.** So fish with stricter limits for those can still lose their meals first. The other tanks are cut for them only if they'd be in danger.
-- **Cuts for feed that's never served are undone.** Where meals end up cut for oxygen or to nothing, and all the rest would pass uncut beside what those tanks really get, the rest are served uncut. If they wouldn't, they keep their cuts, so you may get more by asking again with no more than those tanks were offered.
+- **Oxygen, ammonia and free ammonia go by each fed tank's own limits.** So fish with stricter limits for those can still lose their meals first. For those three, other tanks' meals are cut only to keep fish out of danger.
+- **Cuts for feed that's never served are undone.** Where meals end up cut for oxygen or to nothing, and all the rest would pass uncut beside what those tanks really get, the rest are served uncut. If they wouldn't, they keep their cuts, so it can pay to ask `rations` first, and then `feed` with those tanks' meals lowered to what it gave them.
 
 ## Correcting it from what you measure
 Pass a list of measurements that were all made now, and the minutes for which they stand, from 0 to 30 days.
@@ -126,7 +126,7 @@ These rely on each `kind` being matched to the right value, which is only tested
 
 **Waste**
 - In each minute, neither stage of the filter removes more than it held plus what reached it. Feed, ammonia, nitrite and nitrate each balance in the `books`, to the microgram, counting what was found and written off. Only `measure` changes those two totals, and it changes no other. How much waste the flows carry, or the drain takes, is only tested.
-- Straight after `new` or `measure`, no ammonia, nitrite or nitrate reads higher than the highest value that you gave for it, in a tank of any size or in the filter. That it reads no more than a microgram lower is only tested.
+- Straight after `new` or `measure`, no ammonia, nitrite or nitrate reads higher than the highest value that you gave for it, in a tank of any size or in the filter. That it's kept to within a microgram is only tested, and past 1,000 tonnes in one water it can be a few.
 - Only `advance` and `measure` change the oxygen and the waste that any water holds, or the filter's capacity.
 
 **Bad input**

@@ -146,6 +146,7 @@ pub spec fn add_no_danger(
   every at in 0..before.tanks.size { is_as_safe(fed, before, at, tolerances, minutes) }
 }
 
+// Says all that the look-ahead asks of a round that's served.
 spec fn pass_every_rule(
   rations: [Ration],
   before: Circuit,
@@ -385,6 +386,7 @@ fn find_objections(
     result.all(objection => objection is none)
   }
 
+  // With nothing to serve, there's nothing to forecast.
   if rations.all(ration => ration.micrograms == 0) { return List.filled(rations.size, none) }
 
   fed = served(circuit, rations)
