@@ -1,5 +1,6 @@
 import ./src/plan { WaterPlan }
 import ./src/tolerance { Limits, Measure }
+import ./tests/helpers { cut_to, full, kilogram, lasts, suffocates, withheld }
 
 const feeding = Limits {
   min_oxygen: 6.0,
@@ -279,8 +280,6 @@ test "a call can advance a leap year, a plan can look 30 days ahead, and any mor
   }
 }
 
-const kilogram = 1_000_000_000
-
 test "moved fish take their weight and their undigested feed along" {
   var farm = Farm(small_plan())
   _ = farm.feed([2 * kilogram, 0, 0])
@@ -338,8 +337,6 @@ test "fish that aren't there can't be moved" {
   expect farm.add_fish(2, Fish { count: max_fish, grams_each: 1.0 }) fails :too_much
 }
 
-fn full(micrograms: Micrograms) -> Ration { Ration { micrograms, verdict: :in_full } }
-
 test "good water gets its meal, as was foretold, and an empty tank gets none" {
   var farm = Farm(small_plan())
   foretold = farm.rations([kilogram, 5, kilogram])
@@ -361,8 +358,7 @@ test "any one measure withholds a meal, and only from its own tank" {
   }
 
   var farm = Farm(plan)
-  expect farm.feed([1000, 1000, 0])[..2]
-    == [Ration { micrograms: 0, verdict: :withheld(measure) }, full(1000)]
+  expect farm.feed([1000, 1000, 0])[..2] == [withheld(measure), full(1000)]
 }
 
 test "the limits are those for the size of the fish that are in the tank now" {
@@ -378,9 +374,8 @@ test "the limits are those for the size of the fish that are in the tank now" {
 test "fish take only what they have room for, and get hungry again" {
   var farm = Farm(small_plan())
   _ = farm.feed([3 * kilogram, 0, 0])
-  expect farm.feed([Int.max_value(), 0, 0])[0]
-    == Ration { micrograms: kilogram, verdict: :trimmed(:appetite) }
-  expect farm.feed([1, 0, 0])[0] == Ration { micrograms: 0, verdict: :trimmed(:appetite) }
+  expect farm.feed([Int.max_value(), 0, 0])[0] == cut_to(kilogram, :appetite)
+  expect farm.feed([1, 0, 0])[0] == cut_to(0, :appetite)
   farm.advance(1440)
   expect farm.feed([3 * kilogram, 0, 0])[0] == full(3 * kilogram)
 }
@@ -394,10 +389,6 @@ test "a round of meals that makes no sense is refused" {
   farm = Farm(Plan { ..small_plan(), tanks: [whales, whales, whales] })
   expect farm.feed([Int.max_value(), 1, 0]) fails :too_much
 }
-
-fn lasts(minutes: Int) -> Reserve { Reserve { minutes, runs_out: none } }
-
-fn suffocates(minutes: Int) -> Reserve { Reserve { minutes, runs_out: :oxygen } }
 
 test "a stopped pump leaves the minutes that are worked out by hand" {
   // Tank 0 has 60 g of oxygen to spare, and uses 733 mg a minute. Tank 1 has a second pump, and
@@ -513,7 +504,7 @@ test "a meal is trimmed for any one measure that it would take beyond its limit"
 test "a meal is trimmed to the most tenths that the oxygen will bear" {
   plan = careful_plan()
   rations = Farm(plan).rations([4 * kilogram, kilogram, 0])
-  expect rations[0] == Ration { micrograms: 2_800_000_000, verdict: :trimmed(:water(:oxygen)) }
+  expect rations[0] == cut_to(2_800_000_000, :water(:oxygen))
   expect rations[1] == full(kilogram)
   expect worst_after(plan, [2_800_000_000, kilogram, 0], 0).oxygen >= 6.0
   expect worst_after(plan, [3_200_000_000, kilogram, 0], 0).oxygen < 6.0
@@ -533,14 +524,14 @@ test "tanks share a weak filter equally" {
   plan.tanks[1] = plan.tanks[0]
   plan.pumps = [pump_to([(0, 1000.0), (1, 1000.0)])]
   plan.filter.capacity = Capacity { ammonia_g_per_day: 0.0, nitrite_g_per_day: 0.0 }
-  share = Ration { micrograms: 800_000_000, verdict: :trimmed(:water(:ammonia)) }
+  share = cut_to(800_000_000, :water(:ammonia))
   expect Farm(plan).rations([2 * kilogram, 2 * kilogram, 0])[..2] == [share, share]
 }
 
 test "a tank whose pump has just stopped gets nothing, and doesn't starve the others" {
   var farm = Farm(careful_plan())
   farm.set_pump(0, false)
-  nothing = Ration { micrograms: 0, verdict: :trimmed(:water(:oxygen)) }
+  nothing = cut_to(0, :water(:oxygen))
   expect farm.rations([each(1, 15, kilogram), kilogram / 2, 0])[..2]
     == [nothing, full(kilogram / 2)]
 }
@@ -590,8 +581,7 @@ test "a round isn't served if it would add to the danger that another tank is in
   plan.tolerances[0].feeding.max_nitrate = 10.0
   plan.tolerances[0].danger.max_nitrate = 10.0
   expect worst_after(plan, [0, 0, 0], 1).nitrate > 10.0
-  expect Farm(plan).rations([kilogram, 0, 0])[0]
-    == Ration { micrograms: 0, verdict: :trimmed(:other_tank(1)) }
+  expect Farm(plan).rations([kilogram, 0, 0])[0] == cut_to(0, :other_tank(1))
 }
 
 // Returns how many of the next 720 minutes a tank's nitrite spends above a level.

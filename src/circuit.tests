@@ -1,7 +1,6 @@
+import /tests/helpers { kilogram }
 import ./filter { Capacity }
 import ./water { Quality, Water }
-
-const kilogram = 1_000_000_000
 
 fn water_of(liters: F64, waste: Waste = Waste {}, aeration_per_hour: F64 = 0.0) -> Water {
   Water { liters, aeration_per_hour, oxygen_mg_per_l: 9.0, waste }

@@ -1,6 +1,7 @@
+import /tests/helpers { kilogram }
+
 const mild = Climate(20.0, 7.0)
 const pellets = Diet { protein_percent: 45.0, conversion_ratio: 1.25 }
-const kilogram = 1_000_000_000
 
 // Feeds a kilogram to 100 fish of 1 kg, and returns what they do in each minute of a fortnight.
 fn after_a_meal(climate: Climate) -> (Stock, List<Metabolism>) {

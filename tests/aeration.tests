@@ -4,9 +4,12 @@ import /sturgeon { Farm, Plan }
 import /src/circuit { Aeration }
 import /src/measurement { tank_oxygen }
 import /src/outlook { Reserve }
-import /src/rations { Ration }
 import /src/standing { StandingReading }
-import ./demo_farm { demo_farm, demo_plan, in_tank, kilogram }
+import ./demo_farm { demo_farm, demo_plan }
+import ./helpers {
+  Choice, TankId, cut_to, expect_same_water_and_fish, full, in_tank, kilogram, lasts, suffocates,
+  withheld,
+}
 
 fn air(per_hour: F64, minutes_left: Int) -> Aeration { Aeration { per_hour, minutes_left } }
 
@@ -23,11 +26,9 @@ fn without_pumps(take farm: Farm) -> Farm {
 }
 
 fn expect_same_but_for_air(farm: Farm, other: Farm) {
-  expect farm.books() == other.books() and farm.read_filter() == other.read_filter()
-  for tank in 0..3 {
-    expect farm.read_tank(tank) == other.read_tank(tank)
-    expect farm.read_standing(tank) == other.read_standing(tank)
-  }
+  expect_same_water_and_fish(farm, other)
+  expect farm.books() == other.books()
+  for tank in 0..3 { expect farm.read_standing(tank) == other.read_standing(tank) }
 }
 
 test "a battery aerator holds up the oxygen for its minutes, however they're split" {
@@ -138,15 +139,11 @@ test "a change can last 30 days, and a call that's refused leaves it in force" {
 
 fn in_a_power_cut(farm: Farm) -> List<Reserve> { farm.minutes_available([0, 1], 600) }
 
-fn suffocates(minutes: Int) -> Reserve { Reserve { minutes, runs_out: :oxygen } }
-
-const lasts = Reserve { minutes: 600, runs_out: none }
-
 test "more air gives its own tank more minutes" {
   var farm = demo_farm()
-  expect in_a_power_cut(farm) == [suffocates(135), suffocates(172), lasts]
+  expect in_a_power_cut(farm) == [suffocates(135), suffocates(172), lasts(600)]
   farm.set_aeration(0, 3.0, 1440)
-  expect in_a_power_cut(farm) == [lasts, suffocates(172), lasts]
+  expect in_a_power_cut(farm) == [lasts(600), suffocates(172), lasts(600)]
 }
 
 test "no air takes those minutes away, until a call with 0 minutes puts the plan's back" {
@@ -154,7 +151,7 @@ test "no air takes those minutes away, until a call with 0 minutes puts the plan
   farm.set_aeration(0, 0.0, 1440)
   expect in_a_power_cut(farm)[0] == suffocates(135)
   farm.set_aeration(0, 5.0, 0)
-  expect farm.read_aeration(0) == air(3.0, 0) and in_a_power_cut(farm)[0] == lasts
+  expect farm.read_aeration(0) == air(3.0, 0) and in_a_power_cut(farm)[0] == lasts(600)
 }
 
 test "the minutes foresee the battery running out, and asking uses none of it" {
@@ -169,7 +166,7 @@ test "the minutes foresee the battery running out, and asking uses none of it" {
 test "the minutes foresee the air coming back, if that's in time" {
   var farm = Farm(aerated_plan(3.0))
   farm.set_aeration(0, 0.0, 135)
-  expect in_a_power_cut(farm)[0] == lasts
+  expect in_a_power_cut(farm)[0] == lasts(600)
   farm.set_aeration(0, 0.0, 136)
   expect in_a_power_cut(farm)[0] == suffocates(135)
 }
@@ -182,8 +179,8 @@ fn short_of_oxygen(per_hour: F64) -> Farm {
 }
 
 const meals = [4 * kilogram, 0, 0]
-const trimmed = Ration { micrograms: 28 * kilogram / 10, verdict: :trimmed(:water(:oxygen)) }
-const in_full = Ration { micrograms: 4 * kilogram, verdict: :in_full }
+const trimmed = cut_to(28 * kilogram / 10, :water(:oxygen))
+const in_full = full(4 * kilogram)
 
 test "more air lets a tank have its whole meal, and no air doesn't" {
   var farm = short_of_oxygen(0.0), cleaned = short_of_oxygen(3.0)
@@ -208,11 +205,8 @@ test "more air doesn't end a bad reading" {
   farm.advance(30)
   expect farm.read_standing(0).oxygen == StandingReading { mg_per_l: 5.0, minutes_left: 30 }
   expect farm.read_tank(0).water.oxygen > 6.0
-  expect farm.feed(meals)[0] == Ration { micrograms: 0, verdict: :withheld(:oxygen) }
+  expect farm.feed(meals)[0] == withheld(:oxygen)
 }
-
-type TankId = Int where 0 <= it < 3
-type Choice = Int where 0 <= it < 4
 
 type Event = change(TankId, Choice, Choice) | wait(Choice) | move(TankId, TankId) | probe(TankId)
 

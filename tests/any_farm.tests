@@ -7,13 +7,13 @@ import /src/plan { Conditions, FilterPlan, Fish, TankPlan, WaterPlan }
 import /src/stock { Diet }
 import /src/tolerance { Limits, Tolerance }
 import /src/water { Quality }
+import ./helpers { TankId }
 
 // Each number is the least that's allowed, one of two that a real farm might have, or the most.
 type Level = least | modest | ample | most
 
 fn Level.pick(self, values: [F64; 4]) -> F64 { values[Int(self)] }
 
-type TankId = Int where 0 <= it < 3
 type PumpId = Int where 0 <= it < 2
 
 data TankSketch {

@@ -6,10 +6,8 @@ import /src/plan { Fish, TankPlan, WaterPlan }
 import /src/rations { Cause }
 import /src/tolerance { Limits, Measure, Tolerance }
 import /src/water { Quality }
-import ./demo_farm { demo_plan, gram }
-
-type TankId = Int where 0 <= it < 3
-type Choice = Int where 0 <= it < 4
+import ./demo_farm { demo_plan }
+import ./helpers { Choice, TankId, gram }
 
 data TankSketch { liters: Choice, fish: Choice, flow: Choice, nitrite: Choice, meal: Choice }
 

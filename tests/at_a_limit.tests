@@ -3,8 +3,8 @@
 import /sturgeon { Farm, Plan }
 import /src/measurement { filter_nitrate, tank_ammonia, tank_nitrite }
 import /src/outlook { Reserve }
-import /src/rations { Ration }
-import ./demo_farm { demo_plan, gram, in_tank }
+import ./demo_farm { demo_plan }
+import ./helpers { full, gram, in_tank, suffocates }
 
 const liters_per_gallon = 3.785_411_784
 
@@ -19,8 +19,7 @@ test "ammonia at the feeding limit gets its meal, in a tank that isn't whole lit
   _ = measured.measure([in_tank(0, tank_ammonia, 1.5)], 60)
   plan.tanks[0].water.ammonia_mg_per_l = 1.5
   for farm in [measured, Farm(plan)] {
-    expect farm.rations([100 * gram, 0, 0])[0]
-      == Ration { micrograms: 100 * gram, verdict: :in_full }
+    expect farm.rations([100 * gram, 0, 0])[0] == full(100 * gram)
   }
 }
 
@@ -31,8 +30,8 @@ fn reserve_after_measuring(liters: F64, nitrite: F64) -> Reserve {
 }
 
 test reserve_after_measuring {
-  16_384.1, 5.0        => Reserve { minutes: 111, runs_out: :oxygen }
-  18_927.058_92, 5.0   => Reserve { minutes: 128, runs_out: :oxygen }
+  16_384.1, 5.0        => suffocates(111)
+  18_927.058_92, 5.0   => suffocates(128)
   18_927.058_92, 5.001 => Reserve { minutes: 0, runs_out: :nitrite }
 }
 

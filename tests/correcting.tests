@@ -8,13 +8,8 @@ import /src/measurement {
 }
 import /src/plan { TankPlan, WaterPlan }
 import /src/water { Waste }
-import ./demo_farm { demo_farm, demo_plan, gram, in_filter, in_tank, kilogram }
-
-// Says that two farms read the same, whatever their books say.
-fn read_alike(farm: Farm, other: Farm) -> Bool {
-  farm.read_filter() == other.read_filter()
-    and [0, 1, 2].all(tank => farm.read_tank(tank) == other.read_tank(tank))
-}
+import ./demo_farm { demo_farm, demo_plan }
+import ./helpers { expect_same_water_and_fish, gram, in_filter, in_tank, kilogram }
 
 test "a measurement replaces its own value alone, and the farm goes on as if it had been planned" {
   var plan = demo_plan()
@@ -40,10 +35,10 @@ test "a measurement replaces its own value alone, and the farm goes on as if it 
 
   var planned = Farm(plan)
   expect farm.measure([in_tank(1, kind, value)], 60) == [was]
-  expect read_alike(farm, planned)
+  expect_same_water_and_fish(farm, planned)
   farm.advance(90)
   planned.advance(90)
-  expect read_alike(farm, planned)
+  expect_same_water_and_fish(farm, planned)
 }
 
 test "waste that's added is found, and waste that's taken away is written off" {

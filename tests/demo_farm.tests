@@ -2,13 +2,9 @@
 
 import /sturgeon { Farm, Outlet, Plan, Pump }
 import /src/filter { Capacity }
-import /src/measurement { Measurement }
 import /src/plan { Conditions, FilterPlan, Fish, TankPlan, WaterPlan }
 import /src/stock { Diet }
 import /src/tolerance { Limits, Tolerance }
-
-pub const gram = 1_000_000
-pub const kilogram = 1_000_000_000
 
 // Tank 0 has 200 fish of 3000 g, tank 1 has 3000 of 60 g, and tank 2 is empty.
 pub fn demo_plan() -> Plan {
@@ -65,9 +61,3 @@ fn limits(levels: [F64; 5]) -> Limits {
     max_nitrate: levels[4],
   }
 }
-
-pub fn in_tank(tank: Int, kind: Int, value: F64) -> Measurement {
-  Measurement { kind, tank, value }
-}
-
-pub fn in_filter(kind: Int, value: F64) -> Measurement { Measurement { kind, value } }

@@ -1,5 +1,6 @@
-// Compares the library with a plain log of all that was measured, written from the ticket's words.
-// A twin farm gets the same corrections with no minutes, so it shows what the model alone says.
+// Compares the library with a plain log of all that was measured, written from the rules for
+// standing readings in README.md and NOTES.md. A twin farm gets the same corrections with no
+// minutes, so it shows what the model alone says.
 
 import /sturgeon { Farm, Plan }
 import /src/measurement { Measurement, tank_ammonia, tank_nitrate, tank_nitrite, tank_oxygen }
@@ -9,10 +10,8 @@ import /src/rations { Ration }
 import /src/standing { Standing, StandingReading }
 import /src/tolerance { Limits, Measure }
 import /src/water { Quality }
-import ./demo_farm { demo_plan, kilogram }
-
-type TankId = Int where 0 <= it < 3
-type Choice = Int where 0 <= it < 4
+import ./demo_farm { demo_plan }
+import ./helpers { Choice, TankId, kilogram }
 
 // The levels are good, then too bad to feed fry, then too bad to feed any fish, and then dangerous.
 table Probe | kind: Int    | levels: [F64; 4] {

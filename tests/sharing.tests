@@ -4,14 +4,8 @@ import /sturgeon { Farm, Plan }
 import /src/filter { Capacity }
 import /src/measurement { tank_nitrite }
 import /src/plan { Fish }
-import /src/rations { Cause, Ration }
-import ./demo_farm { demo_farm, demo_plan, gram, in_tank, kilogram }
-
-fn full(grams: Int) -> Ration { Ration { micrograms: grams * gram, verdict: :in_full } }
-
-fn cut_to(grams: Int, cause: Cause) -> Ration {
-  Ration { micrograms: grams * gram, verdict: :trimmed(cause) }
-}
+import ./demo_farm { demo_farm, demo_plan }
+import ./helpers { cut_to, full, gram, in_tank, kilogram, withheld }
 
 // Returns what hosts/c/demo.c asks for, three times a day.
 fn demo_meal(farm: Farm, tank: Int) -> Int {
@@ -47,15 +41,15 @@ test "hardy fish are cut for the fry's nitrite, whether or not the fry are being
   plan.tolerances[1].feeding.max_nitrite = 2.0
   farm = Farm(plan)
   expect farm.rations([4 * kilogram, 2 * kilogram, 0])[..2]
-    == [cut_to(1600, :other_tank(1)), cut_to(800, :water(:nitrite))]
-  expect farm.rations([6 * kilogram, 0, 0])[..2] == [cut_to(2400, :other_tank(1)), full(0)]
+    == [cut_to(1600 * gram, :other_tank(1)), cut_to(800 * gram, :water(:nitrite))]
+  expect farm.rations([6 * kilogram, 0, 0])[..2] == [cut_to(2400 * gram, :other_tank(1)), full(0)]
 }
 
 test "fry that are beyond their limit already don't cut a meal that takes them no higher" {
   var farm = demo_farm()
   _ = farm.measure([in_tank(1, tank_nitrite, 1.0)], 600)
   expect farm.rations([4 * kilogram, 2 * kilogram, 0])[..2]
-    == [full(4000), Ration { micrograms: 0, verdict: :withheld(:nitrite) }]
+    == [full(4000 * gram), withheld(:nitrite)]
 }
 
 test "the same fish keep the same share of their meals, in a small tank and a large one" {
@@ -66,7 +60,7 @@ test "the same fish keep the same share of their meals, in a small tank and a la
   plan.filter.capacity.nitrite_g_per_day = 100.0
   farm = Farm(plan)
   expect farm.rations([4 * kilogram, 0, 4 * kilogram])
-    == [cut_to(2800, :water(:nitrite)), full(0), cut_to(2800, :other_tank(0))]
+    == [cut_to(2800 * gram, :water(:nitrite)), full(0), cut_to(2800 * gram, :other_tank(0))]
   expect farm.rations([kilogram, 0, 6 * kilogram]).map(ration => ration.micrograms)
     == [900 * gram, 0, 5400 * gram]
 }
@@ -114,20 +108,20 @@ fn crowded_plan(inlet_oxygen_mg_per_l: F64) -> Plan {
 test "healthy tanks aren't cut for a meal that another tank hasn't the oxygen for" {
   (inlet_oxygen, grams) = each((0.0, 0), (10.0, 1422))
   rations = Farm(crowded_plan(inlet_oxygen)).rations([2 * kilogram, 1200 * gram, 16 * kilogram])
-  expect rations[..2] == [full(2000), full(1200)]
+  expect rations[..2] == [full(2000 * gram), full(1200 * gram)]
   expect rations[2].micrograms / gram == grams and rations[2].verdict == :trimmed(:water(:oxygen))
 }
 
 test "those healthy tanks still get no more than they have room for" {
   rations = Farm(crowded_plan(0.0)).rations([0, 5 * kilogram, 16 * kilogram])
-  expect rations == [full(0), cut_to(3600, :appetite), cut_to(0, :water(:oxygen))]
+  expect rations == [full(0), cut_to(3600 * gram, :appetite), cut_to(0, :water(:oxygen))]
 }
 
 test "nor do they lose a small meal, where even a hundredth of that one would be too much" {
   var plan = crowded_plan(0.0)
   plan.tolerances[0].feeding.max_nitrite = 0.005
   expect Farm(plan).rations([10 * gram, 10 * gram, 16 * kilogram])
-    == [full(10), full(10), cut_to(0, :water(:oxygen))]
+    == [full(10 * gram), full(10 * gram), cut_to(0, :water(:oxygen))]
 }
 
 test "a tank with no flow isn't cut for fry whose nitrite will pass its limit anyway" {
@@ -136,14 +130,14 @@ test "a tank with no flow isn't cut for fry whose nitrite will pass its limit an
   plan.tanks[0].water.aeration_per_hour = 6.0
   plan.pumps[0].is_stopped = true
   expect Farm(plan).rations([500 * gram, kilogram, 0])[..2]
-    == [full(500), cut_to(0, :water(:nitrite))]
+    == [full(500 * gram), cut_to(0, :water(:nitrite))]
 }
 
 test "a small meal doesn't get the last of the filter, when the fry's is cut to nothing for it" {
   var plan = demo_plan()
   plan.tolerances[0].feeding.max_nitrite = 0.001
   farm = Farm(plan)
-  expect farm.rations([gram, 0, 0])[0] == full(1)
+  expect farm.rations([gram, 0, 0])[0] == full(gram)
   expect farm.rations([gram, 3 * kilogram, 0])[..2]
     == [cut_to(0, :other_tank(1)), cut_to(0, :water(:nitrite))]
 }

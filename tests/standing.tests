@@ -6,9 +6,10 @@ import /src/measurement {
 }
 import /src/outlook { Reserve }
 import /src/plan { Conditions }
-import /src/rations { Ration, Verdict }
+import /src/rations { Verdict }
 import /src/standing { Standing, StandingReading }
-import ./demo_farm { demo_farm, demo_plan, in_filter, in_tank, kilogram }
+import ./demo_farm { demo_farm, demo_plan }
+import ./helpers { full, in_filter, in_tank, kilogram, lasts, suffocates, withheld }
 
 fn stands(mg_per_l: F64, minutes_left: Int) -> StandingReading? {
   StandingReading { mg_per_l, minutes_left }
@@ -53,8 +54,6 @@ fn verdict_for(farm: Farm, tank: Int) -> Verdict {
   farm.rations(List.filled_by(3, at => if at == tank { kilogram } else { 0 }))[tank].verdict
 }
 
-const whole_meal = Ration { micrograms: kilogram, verdict: :in_full }
-
 test "a bad reading withholds meals until its last minute, though the model has cleared" {
   var farm = demo_farm()
   expect farm.measure([in_tank(0, tank_oxygen, 5.0)], 60) == [9.0]
@@ -63,10 +62,10 @@ test "a bad reading withholds meals until its last minute, though the model has 
   farm.advance(59)
   expect farm.read_tank(0).water.oxygen.is_near(9.8, 0.05)
   expect farm.read_standing(0) == Standing { oxygen: stands(5.0, 1) }
-  expect farm.feed([kilogram, 0, 0])[0] == Ration { micrograms: 0, verdict: :withheld(:oxygen) }
+  expect farm.feed([kilogram, 0, 0])[0] == withheld(:oxygen)
 
   farm.advance(1)
-  expect farm.read_standing(0) == Standing {} and farm.feed([kilogram, 0, 0])[0] == whole_meal
+  expect farm.read_standing(0) == Standing {} and farm.feed([kilogram, 0, 0])[0] == full(kilogram)
 }
 
 test "the lowest oxygen in a list stands, until a later call finds it at the limit" {
@@ -78,7 +77,7 @@ test "the lowest oxygen in a list stands, until a later call finds it at the lim
   expect verdict_for(farm, 0) == :withheld(:oxygen)
 
   expect farm.measure([in_tank(0, tank_oxygen, 6.0)], 60) == [5.5]
-  expect farm.feed([kilogram, 0, 0])[0] == whole_meal
+  expect farm.feed([kilogram, 0, 0])[0] == full(kilogram)
 }
 
 test "a reading stays with its tank, and is judged for the fish that are moved in" {
@@ -96,7 +95,7 @@ test "a reading stays with its tank, and is judged for the fish that are moved i
 
 test "a reading is judged for the weight that the fish turn out to have" {
   var farm = demo_farm()
-  expect farm.feed([0, kilogram, 0])[1] == whole_meal
+  expect farm.feed([0, kilogram, 0])[1] == full(kilogram)
   _ = farm.measure([in_tank(1, tank_oxygen, 6.5)], 60)
   expect verdict_for(farm, 1) == :withheld(:oxygen)
 
@@ -128,7 +127,7 @@ test "a reading of any waste withholds only its own tank's meal, once the model 
   _ = farm.measure([in_tank(0, kind, mg_per_l)], 600)
   farm.advance(300)
   rations = farm.rations([kilogram, kilogram, 0])
-  expect rations[0].verdict == verdict and rations[1] == whole_meal
+  expect rations[0].verdict == verdict and rations[1] == full(kilogram)
 }
 
 test "a reading that's just beyond a limit withholds the meal, even if the model rounds it away" {
@@ -161,10 +160,10 @@ test "a tank has no minutes while a reading is beyond a danger limit" {
   _ = farm.measure([in_tank(0, tank_oxygen, 2.5)], 60)
   farm.advance(30)
   expect farm.read_tank(0).water.oxygen.is_near(7.1, 0.05)
-  expect reserve_of(farm, 0) == Reserve { minutes: 0, runs_out: :oxygen }
-  expect farm.minutes_available([], 0)[0] == Reserve { minutes: 0, runs_out: :oxygen }
+  expect reserve_of(farm, 0) == suffocates(0)
+  expect farm.minutes_available([], 0)[0] == suffocates(0)
   farm.advance(30)
-  expect reserve_of(farm, 0) == Reserve { minutes: 141, runs_out: :oxygen }
+  expect reserve_of(farm, 0) == suffocates(141)
 }
 
 test "the first measure in danger is named, whether it's in the model or a reading" {
@@ -176,20 +175,20 @@ test "the first measure in danger is named, whether it's in the model or a readi
   farm.set_conditions(Conditions { ..demo_plan().conditions, ph: 7.9 })
   expect reserve_of(farm, 0) == Reserve { minutes: 0, runs_out: :free_ammonia }
   _ = farm.measure([in_tank(0, tank_oxygen, 2.0)], 0)
-  expect reserve_of(farm, 0) == Reserve { minutes: 0, runs_out: :oxygen }
+  expect reserve_of(farm, 0) == suffocates(0)
 }
 
 test "a dangerous reading costs an empty tank no minutes, until fish are put in it" {
   var farm = demo_farm()
   _ = farm.measure([in_tank(2, tank_oxygen, 3.5)], 600)
   farm.advance(60)
-  expect reserve_of(farm, 2) == Reserve { minutes: 1440, runs_out: none }
+  expect reserve_of(farm, 2) == lasts(1440)
 
   // That's enough oxygen for large fish, and not for small ones.
   farm.move_fish(0, 2, 1)
-  expect reserve_of(farm, 2) == Reserve { minutes: 1440, runs_out: none }
+  expect reserve_of(farm, 2) == lasts(1440)
   farm.move_fish(1, 2, 1000)
-  expect reserve_of(farm, 2) == Reserve { minutes: 0, runs_out: :oxygen }
+  expect reserve_of(farm, 2) == suffocates(0)
 }
 
 test "a reading in danger cuts no other tank's meal, and one short of danger cuts no minutes" {
@@ -212,7 +211,7 @@ test "the forecast doesn't judge a reading by the size that the fish will grow t
   var farm = Farm(plan)
   _ = farm.feed([0, kilogram, 0])
   _ = farm.measure([in_tank(1, tank_nitrate, 260.0)], 600)
-  expect farm.minutes_available([], 600)[1] == Reserve { minutes: 600, runs_out: none }
+  expect farm.minutes_available([], 600)[1] == lasts(600)
   farm.advance(300)
   expect farm.read_tank(1).water.nitrate < 250.0
   expect farm.minutes_available([], 600)[1] == Reserve { minutes: 0, runs_out: :nitrate }
