@@ -1,60 +1,9 @@
+// The calls one at a time: plans, pumps, conditions, fish, and meals with no look-ahead.
+
 import ./src/plan { WaterPlan }
-import ./src/tolerance { Limits, Measure }
-import ./tests/helpers { cut_to, full, kilogram, lasts, suffocates, withheld }
-
-const feeding = Limits {
-  min_oxygen: 6.0,
-  max_ammonia: 2.0,
-  max_free_ammonia: 0.02,
-  max_nitrite: 1.0,
-  max_nitrate: 150.0,
-}
-
-const danger = Limits {
-  min_oxygen: 3.0,
-  max_ammonia: 10.0,
-  max_free_ammonia: 0.2,
-  max_nitrite: 5.0,
-  max_nitrate: 400.0,
-}
-
-// Fish under 100 g eat more for their size, and need more oxygen.
-const tolerances: List<Tolerance> = [
-  Tolerance {
-    from_grams: 0.0,
-    full_gut_percent: 2.0,
-    feeding: Limits { ..feeding, min_oxygen: 7.0 },
-    danger: Limits { ..danger, min_oxygen: 4.0 },
-  },
-  Tolerance { from_grams: 100.0, full_gut_percent: 1.0, feeding, danger },
-]
-
-const clean = WaterPlan { liters: 10_000.0, oxygen_mg_per_l: 9.0 }
-
-fn tank_of(count: Int, grams_each: F64) -> TankPlan {
-  TankPlan { water: clean, fish: Fish { count, grams_each }, inlet_oxygen_mg_per_l: 12.0 }
-}
-
-// Pump 0 supplies tank 0, pump 1 supplies tank 2, which is empty, and they share tank 1.
-fn small_plan() -> Plan {
-  Plan {
-    tanks: [tank_of(400, 1000.0), tank_of(2000, 50.0), tank_of(0, 0.0)],
-    filter: FilterPlan {
-      water: WaterPlan { ..clean, aeration_per_hour: 10.0 },
-      capacity: Capacity { ammonia_g_per_day: 1500.0, nitrite_g_per_day: 1500.0 },
-      max_g_per_day: 4000.0,
-    },
-    pumps: [pump_to([(0, 300.0), (1, 100.0)]), pump_to([(1, 150.0), (2, 200.0)])],
-    tolerances,
-    diet: Diet { protein_percent: 45.0, conversion_ratio: 1.25 },
-    conditions: Conditions { celsius: 20.0, ph: 7.2, fresh_liters_per_day: 2000.0 },
-    look_ahead_minutes: 0,
-  }
-}
-
-fn pump_to(flows: [(Int, F64)]) -> Pump {
-  Pump { outlets: flows.map(((tank, liters_per_minute)) => Outlet { tank, liters_per_minute }) }
-}
+import ./src/tolerance { Measure }
+import ./tests/helpers { cut_to, full, kilogram, suffocates, withheld }
+import ./tests/small_farm { clean, pump_to, small_plan, tank_of }
 
 fn Farm.readings(self) -> List<TankReading> {
   List.filled_by(@circuit.tanks.size, tank => @read_tank(tank))
@@ -69,45 +18,6 @@ test "a new farm reads as it was planned" {
   expect reading.water.oxygen == 9.0 and reading.water.ammonia == 0.3
   expect reading.water.nitrite == 0.0 and reading.water.nitrate == 40.0
   expect farm.read_filter().capacity == plan.filter.capacity and farm.books().fish == 2400
-}
-
-test "starting waste is rounded to the nearest microgram, and water at a limit is fed" {
-  var plan = small_plan()
-  plan.tanks[0].water = WaterPlan { liters: 700.0, oxygen_mg_per_l: 14.0, nitrite_mg_per_l: 0.35 }
-  plan.tolerances[1].feeding.min_oxygen = 14.0
-  plan.tolerances[1].feeding.max_nitrite = 0.35
-  farm = Farm(plan)
-  expect farm.read_tank(0).water.oxygen == 14.0 and farm.read_tank(0).water.nitrite == 0.35
-  expect farm.rations([1000, 0, 0])[0] == full(1000)
-}
-
-test "water that's planned at a limit is within it in a tank of an odd size" {
-  var plan = small_plan()
-  plan.tanks[0].water = WaterPlan { ..clean, liters: 1001.0, nitrite_mg_per_l: 0.35 }
-  plan.tolerances[1].feeding.max_nitrite = 0.35
-  plan.tolerances[1].danger.max_nitrite = 0.35
-  farm = Farm(plan)
-  expect farm.rations([1000, 0, 0])[0] == full(1000)
-  expect farm.minutes_available([], 60)[0] == lasts(60)
-}
-
-test "waste that's planned to three places, in whole liters, reads back exactly" (
-  size: u16,
-  thousandths: [u16; 3],
-) {
-  [ammonia, nitrite, nitrate] =
-    thousandths.map(level => F64(level) / 1000.0) else panic("there are three")
-  var plan = small_plan()
-  plan.tanks[0].water = WaterPlan {
-    ..clean,
-    liters: F64(size) + 1.0,
-    ammonia_mg_per_l: ammonia,
-    nitrite_mg_per_l: nitrite,
-    nitrate_mg_per_l: nitrate,
-  }
-
-  water = Farm(plan).read_tank(0).water
-  expect (water.ammonia, water.nitrite, water.nitrate) == (ammonia, nitrite, nitrate)
 }
 
 test "the filter's water reads just as a tank's does" {
@@ -388,291 +298,4 @@ test "a round of meals that makes no sense is refused" {
   whales = tank_of(1_000_000_000, 1e7)
   farm = Farm(Plan { ..small_plan(), tanks: [whales, whales, whales] })
   expect farm.feed([Int.max_value(), 1, 0]) fails :too_much
-}
-
-test "a stopped pump leaves the minutes that are worked out by hand" {
-  // Tank 0 has 60 g of oxygen to spare, and uses 733 mg a minute. Tank 1 has a second pump, and
-  // without either it has 50 g, and uses 334 mg a minute.
-  farm = Farm(small_plan())
-  expect farm.minutes_available([0], 600) == [suffocates(81), lasts(600), lasts(600)]
-  expect farm.minutes_available([0, 1], 600) == [suffocates(81), suffocates(149), lasts(600)]
-  expect farm.minutes_available([], 600) == [lasts(600), lasts(600), lasts(600)]
-}
-
-test "a tank that keeps its pump gets no more minutes than the farm has oxygen for" {
-  // The tank and the filter have 120 g to spare between them, and the fish use 733 mg a minute.
-  // That's 163 minutes, less 5 because the tank is always a little worse off than the filter.
-  var plan = small_plan()
-  plan.tanks = [TankPlan { ..tank_of(400, 1000.0), inlet_oxygen_mg_per_l: 0.0 }]
-  plan.pumps = [pump_to([(0, 1000.0)])]
-  plan.filter.water = clean
-  plan.conditions.fresh_liters_per_day = 0.0
-  expect Farm(plan).minutes_available([], 600) == [suffocates(158)]
-}
-
-test "the horizon is the last minute that's looked at" {
-  farm = Farm(small_plan())
-  expect farm.minutes_available([0], 81)[0] == lasts(81)
-  expect farm.minutes_available([0], 82)[0] == suffocates(81)
-  expect farm.minutes_available([0, 1], Int.max_value())[1] == suffocates(149)
-}
-
-test "a horizon beyond a year is cut to a year, so that a tank that lasts can't hang the call" {
-  farm = Farm(small_plan())
-  expect farm.minutes_available([0], Int.max_value())
-    == [suffocates(81), lasts(527_040), lasts(527_040)]
-}
-
-test "fish that are digesting have fewer minutes" {
-  var fasting = Farm(small_plan()), fed = Farm(small_plan())
-  _ = fed.feed([2 * kilogram, 0, 0])
-  fasting.advance(240)
-  fed.advance(240)
-  expect 2 * fed.minutes_available([0], 600)[0].minutes
-    < fasting.minutes_available([0], 600)[0].minutes
-}
-
-test "with an aerator running, it's the ammonia that runs out" {
-  var plan = small_plan()
-  plan.tanks[0].water.aeration_per_hour = 6.0
-  var farm = Farm(plan)
-  _ = farm.feed([3 * kilogram, 0, 0])
-  expect farm.minutes_available([0], 1440)[0]
-    is Reserve { minutes: 600..=900, runs_out: some(:ammonia) }
-}
-
-test "fish that are in danger now have no minutes, even if the water is about to recover" {
-  var plan = small_plan()
-  plan.tanks[0].water.oxygen_mg_per_l = 2.99
-  expect Farm(plan).minutes_available([], each(0, 600))[0] == suffocates(0)
-}
-
-test "a pump that has already stopped stays stopped in the forecast" {
-  var farm = Farm(small_plan())
-  farm.set_pump(0, false)
-  expect farm.minutes_available([1], 600)[1] == suffocates(149)
-  expect farm.minutes_available([2], 600) fails :no_such_pump(2)
-  expect farm.minutes_available([1], -1) fails :negative
-}
-
-fn careful_plan() -> Plan { Plan { ..small_plan(), look_ahead_minutes: 720 } }
-
-// Serves the meals with no look ahead, and returns the worst water that a tank has in 12 hours. It
-// doesn't use `worst_with`, since the trimming that it checks does.
-fn worst_after(plan: Plan, meals: [Int], tank: Int) -> Quality {
-  var farm = Farm(Plan { ..plan, look_ahead_minutes: 0 })
-  _ = farm.feed(meals)
-
-  var worst = farm.read_tank(tank).water
-  for _ in 0..720 {
-    farm.advance(1)
-    water = farm.read_tank(tank).water
-    if water.oxygen < worst.oxygen { worst.oxygen = water.oxygen }
-    if water.ammonia > worst.ammonia { worst.ammonia = water.ammonia }
-    if water.free_ammonia > worst.free_ammonia { worst.free_ammonia = water.free_ammonia }
-    if water.nitrite > worst.nitrite { worst.nitrite = water.nitrite }
-    if water.nitrate > worst.nitrate { worst.nitrate = water.nitrate }
-  }
-
-  worst
-}
-
-// Sets one limit so low that 2 kg of feed in tank 0 would take its water beyond it. A waste would
-// pass it in tank 1 too.
-fn Limits.tighten(edit self, measure: Measure) {
-  match measure {
-    :oxygen => @min_oxygen = 8.0
-    :ammonia => @max_ammonia = 0.15
-    :free_ammonia => @max_free_ammonia = 0.0008
-    :nitrite => @max_nitrite = 0.1
-    :nitrate => @max_nitrate = 0.5
-  }
-}
-
-test "a meal is trimmed for any one measure that it would take beyond its limit" {
-  measure = each(Measure.all)
-  var plan = careful_plan()
-  plan.tolerances[1].feeding.tighten(measure)
-  limits = plan.tolerances[1].feeding
-
-  ration = Farm(plan).rations([2 * kilogram, 0, 0])[0]
-  expect ration.micrograms > 0 and ration.verdict == :trimmed(:water(measure))
-  expect limits.breach(worst_after(plan, [ration.micrograms, 0, 0], 0)) is none
-  expect limits.breach(worst_after(plan, [ration.micrograms + kilogram / 5, 0, 0], 0)) == measure
-}
-
-test "a meal is trimmed to the most tenths that the oxygen will bear" {
-  plan = careful_plan()
-  rations = Farm(plan).rations([4 * kilogram, kilogram, 0])
-  expect rations[0] == cut_to(2_800_000_000, :water(:oxygen))
-  expect rations[1] == full(kilogram)
-  expect worst_after(plan, [2_800_000_000, kilogram, 0], 0).oxygen >= 6.0
-  expect worst_after(plan, [3_200_000_000, kilogram, 0], 0).oxygen < 6.0
-}
-
-test "a tank that can bear less than a tenth of its meal is still fed" {
-  var plan = careful_plan()
-  plan.pumps = [pump_to([(0, 130.0)])]
-  ration = Farm(plan).rations([4 * kilogram, 0, 0])[0]
-  expect 0 < ration.micrograms < 400_000_000
-  expect worst_after(plan, [ration.micrograms, 0, 0], 0).oxygen >= 6.0
-  expect worst_after(plan, [ration.micrograms * 3 / 2, 0, 0], 0).oxygen < 6.0
-}
-
-test "tanks share a weak filter equally" {
-  var plan = careful_plan()
-  plan.tanks[1] = plan.tanks[0]
-  plan.pumps = [pump_to([(0, 1000.0), (1, 1000.0)])]
-  plan.filter.capacity = Capacity { ammonia_g_per_day: 0.0, nitrite_g_per_day: 0.0 }
-  share = cut_to(800_000_000, :water(:ammonia))
-  expect Farm(plan).rations([2 * kilogram, 2 * kilogram, 0])[..2] == [share, share]
-}
-
-test "a tank whose pump has just stopped gets nothing, and doesn't starve the others" {
-  var farm = Farm(careful_plan())
-  farm.set_pump(0, false)
-  nothing = cut_to(0, :water(:oxygen))
-  expect farm.rations([each(1, 15, kilogram), kilogram / 2, 0])[..2]
-    == [nothing, full(kilogram / 2)]
-}
-
-test "a tank that's short of oxygen on its own account doesn't starve the others" {
-  var plan = careful_plan()
-  plan.tanks[1].water.oxygen_mg_per_l = 2.0
-  expect Farm(plan).rations([kilogram, kilogram, 0])[0] == full(kilogram)
-}
-
-test "hardy fish aren't fed so much that the fry next door are endangered" {
-  var plan = careful_plan()
-  plan.tolerances[0].feeding.max_ammonia = 0.05
-  plan.tolerances[0].danger.max_ammonia = 0.1
-  ration = Farm(plan).rations([2 * kilogram, 0, 0])[0]
-  expect ration.verdict == :trimmed(:other_tank(1))
-  expect worst_after(plan, [ration.micrograms, 0, 0], 1).ammonia <= 0.1
-  expect worst_after(plan, [ration.micrograms + kilogram / 5, 0, 0], 1).ammonia > 0.1
-}
-
-test "for nitrite, hardy fish are held to the feeding limit of the fry next door" {
-  var plan = careful_plan()
-  plan.tolerances[0].feeding.max_nitrite = 0.05
-  plan.tolerances[0].danger.max_nitrite = 0.1
-  ration = Farm(plan).rations([2 * kilogram, 0, 0])[0]
-  expect ration.verdict == :trimmed(:other_tank(1))
-  expect worst_after(plan, [ration.micrograms, 0, 0], 1).nitrite <= 0.05
-  expect worst_after(plan, [ration.micrograms + kilogram / 5, 0, 0], 1).nitrite > 0.05
-}
-
-test "a round is trimmed for any one waste that would endanger another tank's fish" {
-  measure = each(Measure.ammonia, :free_ammonia, :nitrite, :nitrate)
-  var plan = careful_plan()
-  plan.tolerances[0].feeding.tighten(measure)
-  plan.tolerances[0].danger.tighten(measure)
-  limits = plan.tolerances[0].danger
-
-  ration = Farm(plan).rations([2 * kilogram, 0, 0])[0]
-  expect ration.micrograms > 0 and ration.verdict == :trimmed(:other_tank(1))
-  expect limits.breach(worst_after(plan, [ration.micrograms, 0, 0], 1)) is none
-  expect limits.breach(worst_after(plan, [ration.micrograms + kilogram / 5, 0, 0], 1)) == measure
-}
-
-test "a round isn't served if it would add to the danger that another tank is in" {
-  var plan = careful_plan()
-  plan.tanks[0].water.nitrate_mg_per_l = 100.0
-  plan.tolerances[0].feeding.max_nitrate = 10.0
-  plan.tolerances[0].danger.max_nitrate = 10.0
-  expect worst_after(plan, [0, 0, 0], 1).nitrate > 10.0
-  expect Farm(plan).rations([kilogram, 0, 0])[0] == cut_to(0, :other_tank(1))
-}
-
-// Returns how many of the next 720 minutes a tank's nitrite spends above a level.
-fn minutes_of_nitrite(take farm: Farm, tank: Int, mg_per_l: F64) -> Int {
-  var minutes = 0
-  for _ in 0..720 {
-    farm.advance(1)
-    if farm.read_tank(tank).water.nitrite > mg_per_l { minutes += 1 }
-  }
-
-  minutes
-}
-
-test "fry whose water is about to clear aren't put back in danger by the meal next door" {
-  var plan = careful_plan()
-  plan.tanks[1] = tank_of(100, 50.0)
-  plan.tanks[1].water = WaterPlan { ..clean, liters: 1000.0, nitrite_mg_per_l: 0.5 }
-  plan.tolerances[0].feeding.tighten(:nitrite)
-  plan.tolerances[0].danger.tighten(:nitrite)
-
-  var farm = Farm(plan)
-  ration = farm.feed([2 * kilogram, 0, 0])[0]
-  expect minutes_of_nitrite(farm, 1, 0.1) == minutes_of_nitrite(Farm(plan), 1, 0.1)
-  expect ration.micrograms > 0 and ration.verdict == :trimmed(:other_tank(1))
-}
-
-test "a tank that will run out of oxygen anyway loses no minutes to the meal next door" {
-  var plan = careful_plan()
-  plan.tanks = [
-    TankPlan {
-      water: WaterPlan { ..clean, aeration_per_hour: 20.0 },
-      fish: Fish { count: 400, grams_each: 1000.0 },
-    },
-    TankPlan {
-      water: WaterPlan { ..clean, liters: 80_000.0 },
-      fish: Fish { count: 1500, grams_each: 1000.0 },
-    },
-  ]
-
-  plan.pumps = [pump_to([(0, 300.0), (1, 300.0)])]
-  plan.filter.water = clean
-
-  var farm = Farm(plan)
-  unfed = farm.minutes_available([], 720)
-  _ = farm.feed([4 * kilogram, 0])
-  expect unfed[1].runs_out == :oxygen and farm.minutes_available([], 720) == unfed
-}
-
-test "a meal is trimmed if the fish would grow into limits that its ammonia is beyond" {
-  var plan = careful_plan()
-  plan.tanks[0] = tank_of(400, 50.0)
-  plan.tanks[1].fish.grams_each = 99.9
-  plan.tolerances[1].feeding.tighten(:ammonia)
-  plan.tolerances[1].danger.tighten(:ammonia)
-
-  var farm = Farm(plan)
-  rations = farm.feed([1000, 2 * kilogram, 0])
-  expect farm.minutes_available([], 720)[1] == lasts(720)
-  expect rations[1].micrograms > 0 and rations[1].verdict == :trimmed(:water(:ammonia))
-  expect rations[0] == full(1000)
-}
-
-test "the tank that a round was trimmed for is named" {
-  var plan = careful_plan()
-  plan.tanks.swap(1, 2)
-  plan.tolerances[0].feeding.tighten(:nitrite)
-  plan.tolerances[0].danger.tighten(:nitrite)
-  expect Farm(plan).rations([2 * kilogram, 0, 0])[0].verdict == :trimmed(:other_tank(2))
-}
-
-test "the measure that runs out is named" {
-  measure = each(Measure.all)
-  var plan = small_plan()
-  plan.tolerances[1].feeding.tighten(measure)
-  plan.tolerances[1].danger.tighten(measure)
-  var farm = Farm(plan)
-  _ = farm.feed([2 * kilogram, 0, 0])
-  expect farm.minutes_available([], 720)[0].runs_out == measure
-}
-
-test "the minutes heed the limits of the size that the fish grow into" {
-  var plan = small_plan()
-  plan.tanks[1].fish.grams_each = 99.9
-  plan.tolerances[1].feeding.max_ammonia = 0.0
-  plan.tolerances[1].danger.max_ammonia = 0.0
-  var farm = Farm(plan)
-  _ = farm.feed([0, kilogram, 0])
-
-  reserve = farm.minutes_available([], 720)[1]
-  farm.advance(reserve.minutes)
-  expect reserve.runs_out == :ammonia and farm.read_tank(1).grams_each < 100.0
-  farm.advance(1)
-  expect farm.read_tank(1).grams_each >= 100.0
 }

@@ -3,8 +3,49 @@
 import /sturgeon { Farm, Plan }
 import /src/measurement { filter_nitrate, tank_ammonia, tank_nitrite }
 import /src/outlook { Reserve }
+import /src/plan { WaterPlan }
 import ./demo_farm { demo_plan }
-import ./helpers { full, gram, in_tank, suffocates }
+import ./helpers { full, gram, in_tank, lasts, suffocates }
+import ./small_farm { clean, small_plan }
+
+test "water that's planned at its limits reads just those levels, and is fed" {
+  var plan = small_plan()
+  plan.tanks[0].water = WaterPlan { liters: 700.0, oxygen_mg_per_l: 14.0, nitrite_mg_per_l: 0.35 }
+  plan.tolerances[1].feeding.min_oxygen = 14.0
+  plan.tolerances[1].feeding.max_nitrite = 0.35
+  farm = Farm(plan)
+  expect farm.read_tank(0).water.oxygen == 14.0 and farm.read_tank(0).water.nitrite == 0.35
+  expect farm.rations([1000, 0, 0])[0] == full(1000)
+}
+
+test "water that's planned at a limit is within it in a tank of an odd size" {
+  var plan = small_plan()
+  plan.tanks[0].water = WaterPlan { ..clean, liters: 1001.0, nitrite_mg_per_l: 0.35 }
+  plan.tolerances[1].feeding.max_nitrite = 0.35
+  plan.tolerances[1].danger.max_nitrite = 0.35
+  farm = Farm(plan)
+  expect farm.rations([1000, 0, 0])[0] == full(1000)
+  expect farm.minutes_available([], 60)[0] == lasts(60)
+}
+
+test "waste that's planned to three places, in whole liters, reads back exactly" (
+  size: u16,
+  thousandths: [u16; 3],
+) {
+  [ammonia, nitrite, nitrate] =
+    thousandths.map(level => F64(level) / 1000.0) else panic("there are three")
+  var plan = small_plan()
+  plan.tanks[0].water = WaterPlan {
+    ..clean,
+    liters: F64(size) + 1.0,
+    ammonia_mg_per_l: ammonia,
+    nitrite_mg_per_l: nitrite,
+    nitrate_mg_per_l: nitrate,
+  }
+
+  water = Farm(plan).read_tank(0).water
+  expect (water.ammonia, water.nitrite, water.nitrate) == (ammonia, nitrite, nitrate)
+}
 
 const liters_per_gallon = 3.785_411_784
 
