@@ -11,6 +11,11 @@ fn circuit_of(
   fresh_liters_per_day: F64 = 0.0,
   filter_water: Water = water_of(5000.0, aeration_per_hour: 10.0),
 ) -> Circuit {
+  // As in a plan, the fish haven't eaten, and the books can count them and the waste.
+  require tanks.all(tank => tank.stock.undigested() == 0)
+  require tanks.sum(tank => tank.stock.count) <= max_fish
+  require tanks.sum(tank => tank.water.waste.total()) + filter_water.waste.total() <= max_micrograms
+
   capacity = Capacity { ammonia_g_per_day: 800.0, nitrite_g_per_day: 800.0 }
   filter = Filter(filter_water, capacity, 3000.0)
   diet = Diet { protein_percent: 45.0, conversion_ratio: 1.25 }
