@@ -1,7 +1,9 @@
 // The calls one at a time: plans, pumps, conditions, fish, and meals with no look-ahead.
 
 import ./src/plan { WaterPlan }
+import ./src/problem { describe }
 import ./src/tolerance { Measure }
+import ./tests/demo_farm { demo_farm, demo_plan }
 import ./tests/helpers { cut_to, full, kilogram, suffocates, withheld }
 import ./tests/small_farm { clean, pump_to, small_plan, tank_of }
 
@@ -178,6 +180,32 @@ test "a call about something that isn't there is refused" {
   expect farm.advance(-1) fails :negative
 }
 
+// Returns the words for the problem that a call is refused for.
+fn refusal_of(call: fn() fails Problem) -> Text? {
+  call() catch problem { return describe(problem) }
+  none
+}
+
+test "a refusal is put into words" {
+  var farm = demo_farm()
+  expect refusal_of(() => farm.advance(-1)) == "a count of fish, feed or minutes is negative"
+  expect refusal_of(() => farm.move_fish(0, 0, 1))
+    == "fish can't be moved to the tank that they're in"
+  expect refusal_of(() => { _ = farm.rations([1, 1]) }) == "there has to be one meal for each tank"
+  expect refusal_of(() => farm.add_fish(2, Fish { count: 1_000_000_000_000, grams_each: 1.0 }))
+    == "that's more fish, feed or waste than the farm's books can count"
+}
+
+test "a farm with no tanks has no meals or minutes, and its filter still runs" {
+  var farm = Farm(Plan { ..demo_plan(), tanks: [], pumps: [] })
+  expect farm.feed([]).is_empty() and farm.minutes_available([], 600).is_empty()
+  farm.advance(1440)
+  FilterReading { water, capacity } = farm.read_filter()
+  expect water.nitrate.is_near(20.11, 0.005)
+  expect capacity.ammonia_g_per_day.is_near(1267.0, 0.5)
+  expect capacity.nitrite_g_per_day.is_near(1292.0, 0.5)
+}
+
 test "a call can advance a leap year, a plan can look 30 days ahead, and any more is refused" {
   var farm = Farm(Plan { ..small_plan(), tanks: [], pumps: [], look_ahead_minutes: 43_200 })
   expect farm.advance(527_040) succeeds
@@ -245,6 +273,19 @@ test "fish that aren't there can't be moved" {
   expect farm.remove_fish(2, 1) fails :too_few_fish(0)
   expect farm.add_fish(2, Fish { count: 1, grams_each: 0.0 }) fails :out_of_range(:grams_each)
   expect farm.add_fish(2, Fish { count: max_fish, grams_each: 1.0 }) fails :too_much
+}
+
+test "moving, removing or adding no fish changes nothing, but a move still needs two tanks" {
+  var farm = demo_farm()
+  match each(0..4) {
+    0 => farm.move_fish(2, 0, 0)
+    1 => farm.move_fish(0, 2, 0)
+    2 => farm.remove_fish(2, 0)
+    else => farm.add_fish(0, Fish { count: 0, grams_each: 0.0 })
+  }
+
+  expect farm.readings() == demo_farm().readings() and farm.books() == demo_farm().books()
+  expect farm.move_fish(2, 2, 0) fails :same_tank
 }
 
 test "good water gets its meal, as was foretold, and an empty tank gets none" {

@@ -137,6 +137,12 @@ test "a change can last 30 days, and a call that's refused leaves it in force" {
   expect farm.read_aeration(0) == air(0.0, 0)
 }
 
+test "a change with several things wrong is refused for the first" {
+  var farm = demo_farm()
+  expect farm.set_aeration(3, -1.0, -1) fails :no_such_tank(3)
+  expect farm.set_aeration(0, -1.0, -1) fails :out_of_range(:aeration_per_hour)
+}
+
 fn in_a_power_cut(farm: Farm) -> List<Reserve> { farm.minutes_available([0, 1], 600) }
 
 test "more air gives its own tank more minutes" {

@@ -4,6 +4,7 @@ import /sturgeon { Farm }
 import /src/outlook { Reserve }
 import /src/plan { TankPlan }
 import /src/tolerance { Measure }
+import ./demo_farm { demo_farm }
 import ./helpers { kilogram, lasts, suffocates }
 import ./small_farm { clean, pump_to, small_plan, tank_of, tighten }
 
@@ -70,6 +71,12 @@ test "a pump that has already stopped stays stopped in the forecast" {
   expect farm.minutes_available([1], 600)[1] == suffocates(149)
   expect farm.minutes_available([2], 600) fails :no_such_pump(2)
   expect farm.minutes_available([1], -1) fails :negative
+}
+
+test "a pump that's named twice counts once" {
+  farm = demo_farm()
+  expect farm.minutes_available([1, 0, 1], 600) == [suffocates(135), suffocates(172), lasts(600)]
+  expect farm.minutes_available([1, 0, 1], 600) == farm.minutes_available([0, 1], 600)
 }
 
 test "the measure that runs out is named" {

@@ -254,6 +254,33 @@ test "the same fish keep the same share of their meals, in a small tank and a la
     == [900 * gram, 0, 5400 * gram]
 }
 
+// Returns the demo's farm, with this much nitrate in every tank and the filter.
+fn farm_with_nitrate(mg_per_l: F64, fresh_liters_per_day: F64) -> Farm {
+  var plan = demo_plan()
+  for edit tank in plan.tanks { tank.water.nitrate_mg_per_l = mg_per_l }
+  plan.filter.water.nitrate_mg_per_l = mg_per_l
+  plan.conditions.fresh_liters_per_day = fresh_liters_per_day
+  Farm(plan)
+}
+
+test "hardy fish are cut for the fry's nitrate, whether or not the fry are being fed" {
+  farm = farm_with_nitrate(149.5, fresh_liters_per_day: 0.0)
+  expect farm.rations([4 * kilogram, 2 * kilogram, 0])[..2]
+    == [cut_to(800 * gram, :other_tank(1)), cut_to(400 * gram, :water(:nitrate))]
+  expect farm.rations([4 * kilogram, 0, 0])[0] == cut_to(1600 * gram, :other_tank(1))
+}
+
+test "fry that are beyond their nitrate limit stop every meal, unless fresh water keeps it down" {
+  wanted = [4 * kilogram, 2 * kilogram, 0]
+  flushed = farm_with_nitrate(160.0, fresh_liters_per_day: 6000.0)
+  expect flushed.rations(wanted)[..2] == [full(4 * kilogram), withheld(:nitrate)]
+
+  var closed = farm_with_nitrate(160.0, fresh_liters_per_day: 0.0)
+  expect closed.rations(wanted)[..2] == [cut_to(0, :other_tank(1)), withheld(:nitrate)]
+  closed.remove_fish(1, 3000)
+  expect closed.rations(wanted)[0] == full(4 * kilogram)
+}
+
 // Serves a round with a filter whose second stage hasn't started. Returns what was served, and the
 // fry's nitrite in each hour of the next five days.
 fn feed_young_filter(look_ahead_minutes: Int, wanted: [Int]) -> (List<Int>, List<F64>) {
@@ -299,6 +326,18 @@ test "healthy tanks aren't cut for a meal that another tank hasn't the oxygen fo
   rations = Farm(crowded_plan(inlet_oxygen)).rations([2 * kilogram, 1200 * gram, 16 * kilogram])
   expect rations[..2] == [full(2000 * gram), full(1200 * gram)]
   expect rations[2].micrograms / gram == grams and rations[2].verdict == :trimmed(:water(:oxygen))
+}
+
+test "meals that don't all pass uncut keep their cuts, and get more if that tank asks for none" {
+  farm = Farm(crowded_plan(0.0))
+  expect farm.rations([6 * kilogram, 3600 * gram, 16 * kilogram]) == [
+    cut_to(1800 * gram, :water(:nitrite)),
+    cut_to(1080 * gram, :water(:nitrite)),
+    cut_to(0, :water(:oxygen)),
+  ]
+
+  expect farm.rations([6 * kilogram, 3600 * gram, 0])
+    == [cut_to(5400 * gram, :water(:ammonia)), cut_to(3240 * gram, :water(:ammonia)), full(0)]
 }
 
 test "those healthy tanks still get no more than they have room for" {
