@@ -2,7 +2,6 @@
 // if nobody touched it.
 
 import ./circuit { Circuit }
-import ./climate { Climate }
 import ./standing { Standing }
 import ./tank { Tank }
 import ./tolerance { Limits, Measure, Tolerances, is_within }
@@ -21,8 +20,9 @@ pub data Reserve {
 pub spec fn is_safe(circuit: Circuit, at: Int, tolerances: Tolerances) -> Bool {
   0 <= at < circuit.tanks.size and {
     tank = circuit.tanks[at]
-    danger = tolerances.row_for(tank.stock.grams_each).danger
-    tank.stock.count == 0 or is_within(tank.water.quality(circuit.climate), danger)
+    if tolerances.for_fish_in(tank) is some(row) {
+      is_within(tank.water.quality(circuit.climate), row.danger)
+    }
   }
 }
 
@@ -34,9 +34,9 @@ spec fn reads_safe(
   tolerances: Tolerances,
 ) -> Bool {
   0 <= at < circuit.tanks.size == standing.size and {
-    stock = circuit.tanks[at].stock
-    danger = tolerances.row_for(stock.grams_each).danger
-    stock.count == 0 or standing[at].keeps_to(danger, circuit.climate)
+    if tolerances.for_fish_in(circuit.tanks[at]) is some(row) {
+      standing[at].keeps_to(row.danger, circuit.climate)
+    }
   }
 }
 
@@ -78,7 +78,9 @@ pub fn reserves(
 
   // The readings are judged only here, and don't enter the forecast.
   var found = List.filled_by(circuit.tanks.size, at => {
-    runs_out = danger_now(circuit.tanks[at], standing[at], tolerances, circuit.climate)
+    tank = circuit.tanks[at]
+    water = standing[at].worst_with(tank.water.quality(circuit.climate), circuit.climate)
+    runs_out = danger_in(water, tank, tolerances)
     Reserve { minutes: if runs_out is none { horizon } else { 0 }, runs_out }
   })
 
@@ -111,7 +113,7 @@ pub fn reserves(
 
       if tank.stock.count == 0 or found[at].runs_out is not none { continue }
 
-      if danger_in(tank, tolerances, circuit.climate) is some(measure) {
+      if danger_in(tank.water.quality(circuit.climate), tank, tolerances) is some(measure) {
         found[at] = Reserve { minutes: max(minute - 1, 0), runs_out: measure }
       } else {
         is_any_left = true
@@ -143,29 +145,18 @@ spec fn is_true_so_far(
     and every minute in 0..now { is_safe(circuit.after(minute), at, tolerances) }
 }
 
-// Returns the first measure that endangers a tank's fish, in its water or its standing readings.
-fn danger_now(
-  tank: Tank,
-  readings: Standing,
-  tolerances: Tolerances,
-  climate: Climate,
-) -> Measure? {
-  if tank.stock.count == 0 { return none }
-
-  water = readings.worst_with(tank.water.quality(climate), climate)
-  tolerances.row_for(tank.stock.grams_each).danger.breach(water)
-}
-
-fn danger_in(tank: Tank, tolerances: Tolerances, climate: Climate) -> Measure? {
-  tolerances.row_for(tank.stock.grams_each).danger.breach(tank.water.quality(climate))
+// Returns the first measure of this water that endangers a tank's fish, if it has any.
+fn danger_in(water: Quality, tank: Tank, tolerances: Tolerances) -> Measure? {
+  (try tolerances.for_fish_in(tank)).danger.breach(water)
 }
 
 // Says that a tank has no fish, or that one measure is within the danger limit for their size.
 spec fn is_safe_from(measure: Measure, circuit: Circuit, at: Int, tolerances: Tolerances) -> Bool {
   0 <= at < circuit.tanks.size and {
     tank = circuit.tanks[at]
-    danger = tolerances.row_for(tank.stock.grams_each).danger
-    tank.stock.count == 0 or danger.admits(tank.water.quality(circuit.climate), measure)
+    if tolerances.for_fish_in(tank) is some(row) {
+      row.danger.admits(tank.water.quality(circuit.climate), measure)
+    }
   }
 }
 
@@ -228,18 +219,17 @@ fn added_danger(fed: Circuit, unfed: Circuit, at: Size, tolerances: Tolerances) 
     if is_safe_from(measure, unfed, at, tolerances) { is_safe_from(measure, fed, at, tolerances) }
   }
 
-  tank = fed.tanks[at]
-  if danger_in(tank, tolerances, fed.climate) is none { return none }
+  danger = (try tolerances.for_fish_in(fed.tanks[at])).danger
+  water = fed.tanks[at].water.quality(fed.climate)
+  if danger.breach(water) is none { return none }
 
+  // Without the meals, the fish may not have grown into the same row.
+  unfed_row = tolerances.for_fish_in(unfed.tanks[at])
+  unfed_water = unfed.tanks[at].water.quality(unfed.climate)
   Measure.all.first_where(measure => {
-    suffers(tank, measure, tolerances, fed.climate)
-      and not suffers(unfed.tanks[at], measure, tolerances, unfed.climate)
+    is_so_anyway = unfed_row is some(row) and not row.danger.admits(unfed_water, measure)
+    not danger.admits(water, measure) and not is_so_anyway
   })
-}
-
-fn suffers(tank: Tank, measure: Measure, tolerances: Tolerances, climate: Climate) -> Bool {
-  danger = tolerances.row_for(tank.stock.grams_each).danger
-  tank.stock.count > 0 and not danger.admits(tank.water.quality(climate), measure)
 }
 
 // Says that a tank's water is within some limits now, and in each of the next `minutes`.

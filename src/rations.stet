@@ -35,15 +35,26 @@ pub type Cause =
 
 pub data Ration { micrograms: Micrograms, verdict: Verdict }
 
-// Says that a tank's water and its standing readings are within the feeding limits for its fish.
+// Says that a tank has fish, and that its water and its standing readings are within their feeding
+// limits.
 pub spec fn is_fit_to_feed(
   tank: Tank,
   readings: Standing,
   tolerances: Tolerances,
   climate: Climate,
 ) -> Bool {
-  feeding = tolerances.row_for(tank.stock.grams_each).feeding
-  is_within(tank.water.quality(climate), feeding) and readings.keeps_to(feeding, climate)
+  tolerances.for_fish_in(tank) is some(row)
+    and is_within(tank.water.quality(climate), row.feeding)
+    and readings.keeps_to(row.feeding, climate)
+}
+
+// The most that a tank's fish have room for.
+spec fn appetite_of(tank: Tank, tolerances: Tolerances) -> Int {
+  if tolerances.for_fish_in(tank) is some(row) {
+    tank.stock.appetite(row.full_gut_percent)
+  } else {
+    0
+  }
 }
 
 // Says what holds of every ration, however it was trimmed.
@@ -56,14 +67,12 @@ spec fn is_allowed(
   climate: Climate,
 ) -> Bool {
   is_fit = is_fit_to_feed(tank, readings, tolerances, climate)
-  full_gut_percent = tolerances.row_for(tank.stock.grams_each).full_gut_percent
   ration.micrograms <= wanted
-    and ration.micrograms <= tank.stock.appetite(full_gut_percent)
-    and (ration.micrograms == 0 or (is_fit and tank.stock.count > 0))
+    and ration.micrograms <= appetite_of(tank, tolerances)
+    and (ration.micrograms == 0 or is_fit)
     and (ration.verdict is :no_fish) == (tank.stock.count == 0)
     and (ration.verdict is :withheld(_)) == (tank.stock.count > 0 and not is_fit)
-    and (ration.verdict is :in_full)
-      == (tank.stock.count > 0 and is_fit and ration.micrograms == wanted)
+    and (ration.verdict is :in_full) == (is_fit and ration.micrograms == wanted)
 }
 
 pub spec fn are_allowed(
@@ -89,8 +98,8 @@ pub spec fn are_borne(
   minutes: Int,
 ) -> Bool {
   rations.size == before.tanks.size and every at, tank in before.tanks {
-    feeding = tolerances.row_for(tank.stock.grams_each).feeding
-    rations[at].micrograms == 0 or stays_within(fed, at, feeding, minutes)
+    rations[at].micrograms == 0
+      or (tolerances.for_fish_in(tank) is some(row) and stays_within(fed, at, row.feeding, minutes))
   }
 }
 
@@ -104,13 +113,14 @@ pub spec fn crowd_out_none(
   minutes: Int,
 ) -> Bool {
   every at, tank in before.tanks {
-    feeding = tolerances.row_for(tank.stock.grams_each).feeding
-    tank.stock.count == 0 or every nitrite: F64 {
-      every nitrate: F64 {
-        if nitrite >= feeding.max_nitrite
-            and nitrate >= feeding.max_nitrate
-            and stays_under(before, at, nitrite, nitrate, minutes) {
-          stays_under(fed, at, nitrite, nitrate, minutes)
+    if tolerances.for_fish_in(tank) is some(row) {
+      every nitrite: F64 {
+        every nitrate: F64 {
+          if nitrite >= row.feeding.max_nitrite
+              and nitrate >= row.feeding.max_nitrate
+              and stays_under(before, at, nitrite, nitrate, minutes) {
+            stays_under(fed, at, nitrite, nitrate, minutes)
+          }
         }
       }
     }
@@ -127,10 +137,11 @@ pub spec fn endanger_none(
   minutes: Int,
 ) -> Bool {
   every at, tank in before.tanks {
-    danger = tolerances.row_for(tank.stock.grams_each).danger
-    tank.stock.count == 0 or every line: Limits {
-      if line.is_no_stricter_than(danger) and stays_within(before, at, line, minutes) {
-        stays_within(fed, at, line, minutes)
+    if tolerances.for_fish_in(tank) is some(row) {
+      every line: Limits {
+        if line.is_no_stricter_than(row.danger) and stays_within(before, at, line, minutes) {
+          stays_within(fed, at, line, minutes)
+        }
       }
     }
   }
@@ -171,12 +182,12 @@ pub spec fn are_harmless(
   can_eat(circuit.tanks, rations)
     and total(rations) <= circuit.room_in_books()
     and every at, tank in circuit.tanks {
-      row = tolerances.row_for(tank.stock.grams_each)
       fed = served(circuit, rations)
-      tank.stock.count == 0
-        or (stays_within(fed, at, row.feeding, minutes)
+      if tolerances.for_fish_in(tank) is some(row) {
+        stays_within(fed, at, row.feeding, minutes)
           and stays_within(fed, at, row.danger, minutes)
-          and every minute in 0..=minutes { is_safe(fed.after(minute), at, tolerances) })
+          and every minute in 0..=minutes { is_safe(fed.after(minute), at, tolerances) }
+      }
     }
 }
 
@@ -190,10 +201,9 @@ pub spec fn are_untrimmed(
   tolerances: Tolerances,
 ) -> Bool {
   are_allowed(rations, wanted, circuit, standing, tolerances) and every at, tank in circuit.tanks {
-    appetite = tank.stock.appetite(tolerances.row_for(tank.stock.grams_each).full_gut_percent)
-    tank.stock.count == 0
-      or not is_fit_to_feed(tank, standing[at], tolerances, circuit.climate)
-      or rations[at].micrograms == min(wanted[at], appetite)
+    if is_fit_to_feed(tank, standing[at], tolerances, circuit.climate) {
+      rations[at].micrograms == min(wanted[at], appetite_of(tank, tolerances))
+    }
   }
 }
 
@@ -287,8 +297,8 @@ fn restore(
   if trimmed.any(ration => ration.micrograms == 0 and ration.verdict is :trimmed(:water(_))) {
     worst_if_unfed = worst_water(circuit, look_ahead_minutes)
     is_hopeless = List.filled_by(trimmed.size, at => {
-      feeding = tolerances.row_for(circuit.tanks[at].stock.grams_each).feeding
-      feeding.breach(worst_if_unfed[at]) is not none
+      tolerances.for_fish_in(circuit.tanks[at]) is some(row)
+        and row.feeding.breach(worst_if_unfed[at]) is not none
     })
 
     if try_uncut(circuit, tolerances, offers, trimmed, is_hopeless, look_ahead_minutes)
@@ -392,7 +402,7 @@ fn find_objections(
   fed = served(circuit, rations)
   worst = worst_water(fed, look_ahead_minutes)
   own = List.filled_by(rations.size, at => {
-    limits = tolerances.row_for(circuit.tanks[at].stock.grams_each).feeding
+    limits = (try tolerances.for_fish_in(circuit.tanks[at])).feeding
     if rations[at].micrograms == 0 { return none }
     some(Cause.water(try limits.breach(worst[at])))
   })
@@ -438,24 +448,16 @@ fn find_crowded_out(
 
   claim if result is none {
     every at, tank in circuit.tanks {
-      tank.stock.count == 0
-        or is_spared(
-          worst_if_fed[at],
-          tolerances.row_for(tank.stock.grams_each).feeding,
-          circuit,
-          at,
-          look_ahead_minutes,
-        )
+      if tolerances.for_fish_in(tank) is some(row) {
+        is_spared(worst_if_fed[at], row.feeding, circuit, at, look_ahead_minutes)
+      }
     }
   }
 
   claim if result is some(at) {
     at < circuit.tanks.size
-      and circuit.tanks[at].stock.count > 0
-      and not is_within(
-        worst_if_fed[at],
-        tolerances.row_for(circuit.tanks[at].stock.grams_each).feeding,
-      )
+      and tolerances.for_fish_in(circuit.tanks[at]) is some(row)
+      and not is_within(worst_if_fed[at], row.feeding)
   }
 
   var worst_if_unfed: List<Quality>? = none
@@ -465,18 +467,13 @@ fn find_crowded_out(
     }
 
     invariant every other, earlier in circuit.tanks[..at] {
-      earlier.stock.count == 0
-        or is_spared(
-          worst_if_fed[other],
-          tolerances.row_for(earlier.stock.grams_each).feeding,
-          circuit,
-          other,
-          look_ahead_minutes,
-        )
+      if tolerances.for_fish_in(earlier) is some(row) {
+        is_spared(worst_if_fed[other], row.feeding, circuit, other, look_ahead_minutes)
+      }
     }
 
-    feeding = tolerances.row_for(tank.stock.grams_each).feeding
-    if tank.stock.count == 0 or feeding.admits_shared_waste(worst_if_fed[at]) { continue }
+    feeding = tolerances.for_fish_in(tank)?.feeding else continue
+    if feeding.admits_shared_waste(worst_if_fed[at]) { continue }
     if rations[at].micrograms > 0 { return at }
 
     // Water that never gets worse than it is now needs no second forecast.
@@ -519,22 +516,16 @@ fn find_endangered(
 
   claim if result is none {
     every at, tank in circuit.tanks {
-      tank.stock.count == 0
-        or is_excused(
-          worst_if_fed[at],
-          tolerances.row_for(tank.stock.grams_each).danger,
-          worst_water(circuit, look_ahead_minutes)[at],
-        )
+      if tolerances.for_fish_in(tank) is some(row) {
+        is_excused(worst_if_fed[at], row.danger, worst_water(circuit, look_ahead_minutes)[at])
+      }
     }
   }
 
   claim if result is some(at) {
     at < circuit.tanks.size
-      and circuit.tanks[at].stock.count > 0
-      and not is_within(
-        worst_if_fed[at],
-        tolerances.row_for(circuit.tanks[at].stock.grams_each).danger,
-      )
+      and tolerances.for_fish_in(circuit.tanks[at]) is some(row)
+      and not is_within(worst_if_fed[at], row.danger)
   }
 
   var worst_if_unfed: List<Quality>? = none
@@ -543,8 +534,8 @@ fn find_endangered(
       identical(known, worst_water(circuit, look_ahead_minutes))
     }
 
-    danger = tolerances.row_for(tank.stock.grams_each).danger
-    if tank.stock.count == 0 or danger.breach(worst_if_fed[at]) is none { continue }
+    danger = tolerances.for_fish_in(tank)?.danger else continue
+    if danger.breach(worst_if_fed[at]) is none { continue }
 
     // This second forecast is seldom needed, so it isn't made until now.
     unfed = worst_if_unfed.take() else worst_water(circuit, look_ahead_minutes)
@@ -585,9 +576,7 @@ fn offer(
 
   claim is_allowed(result, wanted, tank, readings, tolerances, climate)
 
-  if tank.stock.count == 0 { return Ration { micrograms: 0, verdict: :no_fish } }
-
-  row = tolerances.row_for(tank.stock.grams_each)
+  row = tolerances.for_fish_in(tank) else return Ration { micrograms: 0, verdict: :no_fish }
   if row.feeding.breach(readings.worst_with(tank.water.quality(climate), climate))
       is some(measure) {
     return Ration { micrograms: 0, verdict: :withheld(measure) }

@@ -1,6 +1,7 @@
 // The farm's table of what fish of each size can stand.
 
 import ./problem { Problem }
+import ./tank { Tank }
 import ./water { Quality }
 
 pub type Measure = oxygen | ammonia | free_ammonia | nitrite | nitrate
@@ -154,4 +155,14 @@ pub fn Tolerances.row_for(self, grams_each: F64) -> Tolerance {
   var at = @rows.size - 1
   while at > 0 and grams_each < @rows[at].from_grams { at -= 1 }
   @rows[at]
+}
+
+// Returns the row for a tank's fish at their present size. An empty tank has no limits to keep.
+pub fn Tolerances.for_fish_in(self, tank: Tank) -> Tolerance? {
+  // Both the code and the claims' words use this, so it has claims of its own.
+  claim (result is none) == (tank.stock.count == 0)
+  claim if result is some(row) { identical(row, @row_for(tank.stock.grams_each)) }
+
+  if tank.stock.count == 0 { return none }
+  @row_for(tank.stock.grams_each)
 }
