@@ -4,7 +4,7 @@
 import ./circuit { Circuit }
 import ./standing { Standing }
 import ./tank { Tank }
-import ./tolerance { Limits, Measure, Tolerances, is_within }
+import ./tolerance { Limits, Measure, Scope, Tolerances, is_within, is_within_for }
 import ./water { Quality }
 
 // How long a tank's water stays within its danger limits.
@@ -233,76 +233,66 @@ fn added_danger(fed: Circuit, unfed: Circuit, at: Size, tolerances: Tolerances) 
 }
 
 // Says that a tank's water is within some limits now, and in each of the next `minutes`.
-pub spec fn stays_within(circuit: Circuit, at: Int, limits: Limits, minutes: Int) -> Bool {
-  0 <= at < circuit.tanks.size and every minute in 0..=max(minutes, 0) {
-    later = circuit.after(minute)
-    is_within(later.tanks[at].water.quality(later.climate), limits)
-  }
-}
-
-// Says that a tank's nitrite and nitrate are no higher than these levels now, or in any of the next
-// `minutes`.
-pub spec fn stays_under(
+pub spec fn stays_within(
   circuit: Circuit,
   at: Int,
-  nitrite: F64,
-  nitrate: F64,
+  limits: Limits,
   minutes: Int,
+  scope: Scope,
 ) -> Bool {
   0 <= at < circuit.tanks.size and every minute in 0..=max(minutes, 0) {
     later = circuit.after(minute)
-    water = later.tanks[at].water.quality(later.climate)
-    water.nitrite <= nitrite and water.nitrate <= nitrate
+    is_within_for(later.tanks[at].water.quality(later.climate), limits, scope)
   }
 }
 
-// Says that a list has the worst water of each tank, so that it's within just the limits that the
-// tank stays within.
-pub spec fn is_worst_water(worst: [Quality], circuit: Circuit, minutes: Int) -> Bool {
-  worst.size == circuit.tanks.size and every at, water in worst {
-    every limits: Limits {
-      is_within(water, limits) == stays_within(circuit, at, limits, minutes)
+// Says that a tank's water in `fed` stays within the limits, or else gets no worse than its worst
+// in `unfed`. That is, wherever a line is drawn at the limits or past them, if the tank would have
+// kept to it for these minutes, it still does.
+pub spec fn stays_within_or_no_worse(
+  fed: Circuit,
+  unfed: Circuit,
+  at: Int,
+  limits: Limits,
+  minutes: Int,
+  scope: Scope,
+) -> Bool {
+  every line: Limits {
+    if line.is_no_stricter_than(limits) and stays_within(unfed, at, line, minutes, scope) {
+      stays_within(fed, at, line, minutes, scope)
     }
   }
 }
 
-// Says that this water has the highest nitrite and nitrate that a tank reaches.
-pub spec fn has_worst_waste(water: Quality, circuit: Circuit, at: Int, minutes: Int) -> Bool {
-  every nitrite: F64 {
-    every nitrate: F64 {
-      (water.nitrite <= nitrite and water.nitrate <= nitrate)
-        == stays_under(circuit, at, nitrite, nitrate, minutes)
+// Says that this is a tank's worst water, so that it's within just the limits that the tank stays
+// within.
+pub spec fn is_worst_water(water: Quality, circuit: Circuit, at: Int, minutes: Int) -> Bool {
+  every limits: Limits {
+    every scope: Scope {
+      is_within_for(water, limits, scope) == stays_within(circuit, at, limits, minutes, scope)
     }
   }
+}
+
+pub spec fn are_worst_waters(worst: [Quality], circuit: Circuit, minutes: Int) -> Bool {
+  worst.size == circuit.tanks.size
+    and every at, water in worst { is_worst_water(water, circuit, at, minutes) }
 }
 
 // Returns the worst that each measure gets in each tank, from now until `minutes` have passed.
 pub fn worst_water(take circuit: Circuit, minutes: Int) -> List<Quality> {
-  claim is_worst_water(result, old circuit, minutes)
-  claim every at, water in result { has_worst_waste(water, old circuit, at, minutes) }
+  claim are_worst_waters(result, old circuit, minutes)
 
   var worst = circuit.tanks.map(tank => tank.water.quality(circuit.climate))
   for minute in 0..minutes {
     invariant identical(circuit, (old circuit).after(minute))
-    invariant is_worst_water(worst, old circuit, minute)
-    invariant every at, water in worst { has_worst_waste(water, old circuit, at, minute) }
+    invariant are_worst_waters(worst, old circuit, minute)
 
     circuit.step()
     prove identical(circuit, (old circuit).after(minute + 1))
     for at, tank in circuit.tanks {
       invariant every other, water in worst {
-        every limits: Limits {
-          is_within(water, limits) == stays_within(
-            old circuit,
-            other,
-            limits,
-            if other < at { minute + 1 } else { minute },
-          )
-        }
-      }
-
-      invariant every other, water in worst {
-        has_worst_waste(water, old circuit, other, if other < at { minute + 1 } else { minute })
+        is_worst_water(water, old circuit, other, if other < at { minute + 1 } else { minute })
       }
 
       worst[at] = worst[at].worst_with(tank.water.quality(circuit.climate))

@@ -4,13 +4,13 @@ import ./amounts { Micrograms }
 import ./circuit { Circuit }
 import ./climate { Climate }
 import ./outlook {
-  added_dangers, has_worst_waste, is_as_safe, is_safe, is_worst_water, stays_under, stays_within,
+  added_dangers, are_worst_waters, is_as_safe, is_safe, stays_within, stays_within_or_no_worse,
   worst_water,
 }
 import ./problem { Problem }
 import ./standing { Standing }
 import ./tank { Tank }
-import ./tolerance { Limits, Measure, Tolerances, is_excused, is_within }
+import ./tolerance { Limits, Measure, Scope, Tolerance, Tolerances, is_within }
 import ./water { Quality }
 
 // Why a ration is the size that it is.
@@ -99,13 +99,13 @@ pub spec fn are_borne(
 ) -> Bool {
   rations.size == before.tanks.size and every at, tank in before.tanks {
     rations[at].micrograms == 0
-      or (tolerances.for_fish_in(tank) is some(row) and stays_within(fed, at, row.feeding, minutes))
+      or (tolerances.for_fish_in(tank) is some(row)
+        and stays_within(fed, at, row.feeding, minutes, :every_measure))
   }
 }
 
-// Says that the meals take no fish's nitrite or nitrate beyond their feeding limit, or further
-// beyond it than it would go anyway. That is, wherever lines are drawn at those limits or past
-// them, a tank that would have kept under them for these minutes still does.
+// Says that the meals take no fish's nitrite or nitrate beyond their feeding limit, or past the
+// worst that it would have reached anyway.
 pub spec fn crowd_out_none(
   before: Circuit,
   fed: Circuit,
@@ -114,22 +114,13 @@ pub spec fn crowd_out_none(
 ) -> Bool {
   every at, tank in before.tanks {
     if tolerances.for_fish_in(tank) is some(row) {
-      every nitrite: F64 {
-        every nitrate: F64 {
-          if nitrite >= row.feeding.max_nitrite
-              and nitrate >= row.feeding.max_nitrate
-              and stays_under(before, at, nitrite, nitrate, minutes) {
-            stays_under(fed, at, nitrite, nitrate, minutes)
-          }
-        }
-      }
+      stays_within_or_no_worse(fed, before, at, row.feeding, minutes, :shared_waste)
     }
   }
 }
 
-// Says that the meals take no fish beyond a danger limit, or further beyond it than they'd go
-// anyway. That is, wherever a line is drawn at the danger limits or past them, a tank that would
-// have kept to it for these minutes still does.
+// Says that the meals take no measure beyond any fish's danger limit, or past the worst that it
+// would have reached anyway.
 pub spec fn endanger_none(
   before: Circuit,
   fed: Circuit,
@@ -138,11 +129,7 @@ pub spec fn endanger_none(
 ) -> Bool {
   every at, tank in before.tanks {
     if tolerances.for_fish_in(tank) is some(row) {
-      every line: Limits {
-        if line.is_no_stricter_than(row.danger) and stays_within(before, at, line, minutes) {
-          stays_within(fed, at, line, minutes)
-        }
-      }
+      stays_within_or_no_worse(fed, before, at, row.danger, minutes, :every_measure)
     }
   }
 }
@@ -184,8 +171,8 @@ pub spec fn are_harmless(
     and every at, tank in circuit.tanks {
       fed = served(circuit, rations)
       if tolerances.for_fish_in(tank) is some(row) {
-        stays_within(fed, at, row.feeding, minutes)
-          and stays_within(fed, at, row.danger, minutes)
+        stays_within(fed, at, row.feeding, minutes, :every_measure)
+          and stays_within(fed, at, row.danger, minutes, :every_measure)
           and every minute in 0..=minutes { is_safe(fed.after(minute), at, tolerances) }
       }
     }
@@ -408,7 +395,8 @@ fn find_objections(
   })
 
   // Every meal adds to the nitrite and nitrate that all the tanks share, so all are cut together.
-  if find_crowded_out(circuit, tolerances, rations, worst, look_ahead_minutes) is some(at) {
+  if find_worsened(:shared_waste, circuit, tolerances, rations, fed, worst, look_ahead_minutes)
+      is some(at) {
     return own.map(objection => some(objection else Cause.other_tank(at)))
   }
 
@@ -426,7 +414,7 @@ fn find_objections(
   if outgrown.any(objection => objection is not none) { return outgrown }
 
   endangered = dangers.find_where(danger => danger is not none)
-    else find_endangered(circuit, tolerances, worst, look_ahead_minutes)
+    else find_worsened(:danger, circuit, tolerances, rations, fed, worst, look_ahead_minutes)
   List.filled(rations.size, endangered.map(at => Cause.other_tank(at)))
 }
 
@@ -435,21 +423,45 @@ spec fn are_unopposed(rations: [Ration], objections: [Cause?]) -> Bool {
     and every at, ration in rations { ration.micrograms == 0 or objections[at] is none }
 }
 
-// Returns the first tank whose nitrite or nitrate the meals would take beyond its feeding limit.
-// One that gets no feed counts only if they'd take it further beyond than it would go without them.
-fn find_crowded_out(
+// The limits that protect a tank's fish from the whole round, whether or not they're being fed.
+table Protection | scope: Scope {
+  shared_waste   | :shared_waste
+  danger         | :every_measure
+}
+
+fn Protection.limits_in(self, row: Tolerance) -> Limits {
+  match self {
+    :shared_waste => row.feeding
+    :danger => row.danger
+  }
+}
+
+// Returns the first tank that the meals would take beyond these limits. One that gets no feed
+// counts only if they'd take it past the worst that it would have reached. But then the least that
+// they add counts, so one tank in trouble can stop every meal.
+fn find_worsened(
+  protection: Protection,
   circuit: Circuit,
   tolerances: Tolerances,
   rations: [Ration],
+  fed: Circuit,
   worst_if_fed: [Quality],
   look_ahead_minutes: Int,
 ) -> Size? {
   proved require worst_if_fed.size == rations.size == circuit.tanks.size
+  proved require are_worst_waters(worst_if_fed, fed, look_ahead_minutes)
 
   claim if result is none {
     every at, tank in circuit.tanks {
       if tolerances.for_fish_in(tank) is some(row) {
-        is_spared(worst_if_fed[at], row.feeding, circuit, at, look_ahead_minutes)
+        stays_within_or_no_worse(
+          fed,
+          circuit,
+          at,
+          protection.limits_in(row),
+          look_ahead_minutes,
+          protection.scope,
+        )
       }
     }
   }
@@ -457,89 +469,42 @@ fn find_crowded_out(
   claim if result is some(at) {
     at < circuit.tanks.size
       and tolerances.for_fish_in(circuit.tanks[at]) is some(row)
-      and not is_within(worst_if_fed[at], row.feeding)
+      and not is_within(worst_if_fed[at], protection.limits_in(row))
   }
 
   var worst_if_unfed: List<Quality>? = none
   for at, tank in circuit.tanks {
     invariant if worst_if_unfed is some(known) {
-      identical(known, worst_water(circuit, look_ahead_minutes))
+      are_worst_waters(known, circuit, look_ahead_minutes)
     }
 
     invariant every other, earlier in circuit.tanks[..at] {
       if tolerances.for_fish_in(earlier) is some(row) {
-        is_spared(worst_if_fed[other], row.feeding, circuit, other, look_ahead_minutes)
+        stays_within_or_no_worse(
+          fed,
+          circuit,
+          other,
+          protection.limits_in(row),
+          look_ahead_minutes,
+          protection.scope,
+        )
       }
     }
 
-    feeding = tolerances.for_fish_in(tank)?.feeding else continue
-    if feeding.admits_shared_waste(worst_if_fed[at]) { continue }
+    limits = protection.limits_in(tolerances.for_fish_in(tank) else continue)
+    if limits.admits_all(worst_if_fed[at], protection.scope) { continue }
     if rations[at].micrograms > 0 { return at }
 
     // Water that never gets worse than it is now needs no second forecast.
     now = tank.water.quality(circuit.climate)
     prove identical(now, circuit.after(0).tanks[at].water.quality(circuit.after(0).climate))
-    if feeding.loosened_for(now).admits_shared_waste(worst_if_fed[at]) { continue }
+    if limits.loosened_for(now).admits_all(worst_if_fed[at], protection.scope) { continue }
 
     unfed = worst_if_unfed.take() else worst_water(circuit, look_ahead_minutes)
-    prove has_worst_waste(unfed[at], circuit, at, look_ahead_minutes)
-    if not feeding.loosened_for(unfed[at]).admits_shared_waste(worst_if_fed[at]) { return at }
-    worst_if_unfed = unfed
-  }
-
-  none
-}
-
-// Says that this water is under any lines, at the limits or past them, that a tank's nitrite and
-// nitrate would have kept under.
-spec fn is_spared(water: Quality, limits: Limits, unfed: Circuit, at: Int, minutes: Int) -> Bool {
-  every nitrite: F64 {
-    every nitrate: F64 {
-      if nitrite >= limits.max_nitrite
-          and nitrate >= limits.max_nitrate
-          and stays_under(unfed, at, nitrite, nitrate, minutes) {
-        water.nitrite <= nitrite and water.nitrate <= nitrate
-      }
-    }
-  }
-}
-
-// Returns a tank that the meals would take beyond a danger limit, or further beyond it than it
-// would go without them. So a tank that's in trouble of its own doesn't starve the others.
-fn find_endangered(
-  circuit: Circuit,
-  tolerances: Tolerances,
-  worst_if_fed: [Quality],
-  look_ahead_minutes: Int,
-) -> Size? {
-  proved require worst_if_fed.size == circuit.tanks.size
-
-  claim if result is none {
-    every at, tank in circuit.tanks {
-      if tolerances.for_fish_in(tank) is some(row) {
-        is_excused(worst_if_fed[at], row.danger, worst_water(circuit, look_ahead_minutes)[at])
-      }
-    }
-  }
-
-  claim if result is some(at) {
-    at < circuit.tanks.size
-      and tolerances.for_fish_in(circuit.tanks[at]) is some(row)
-      and not is_within(worst_if_fed[at], row.danger)
-  }
-
-  var worst_if_unfed: List<Quality>? = none
-  for at, tank in circuit.tanks {
-    invariant if worst_if_unfed is some(known) {
-      identical(known, worst_water(circuit, look_ahead_minutes))
+    if not limits.loosened_for(unfed[at]).admits_all(worst_if_fed[at], protection.scope) {
+      return at
     }
 
-    danger = tolerances.for_fish_in(tank)?.danger else continue
-    if danger.breach(worst_if_fed[at]) is none { continue }
-
-    // This second forecast is seldom needed, so it isn't made until now.
-    unfed = worst_if_unfed.take() else worst_water(circuit, look_ahead_minutes)
-    if danger.loosened_for(unfed[at]).breach(worst_if_fed[at]) is not none { return at }
     worst_if_unfed = unfed
   }
 

@@ -16,21 +16,25 @@ pub data Limits {
   max_nitrate: F64,
 }
 
-pub spec fn is_within(water: Quality, limits: Limits) -> Bool {
-  water.oxygen >= limits.min_oxygen
-    and water.ammonia <= limits.max_ammonia
-    and water.free_ammonia <= limits.max_free_ammonia
-    and water.nitrite <= limits.max_nitrite
+// The measures that a rule looks at.
+pub type Scope =
+  | every_measure
+  // Nitrite and nitrate. The filter makes those, and sends them to every tank, whichever was fed.
+  | shared_waste
+
+// This repeats the comparisons in `admits`, so that the claims would catch a slip there.
+pub spec fn is_within_for(water: Quality, limits: Limits, scope: Scope) -> Bool {
+  water.nitrite <= limits.max_nitrite
     and water.nitrate <= limits.max_nitrate
+    and if scope is :every_measure {
+      water.oxygen >= limits.min_oxygen
+        and water.ammonia <= limits.max_ammonia
+        and water.free_ammonia <= limits.max_free_ammonia
+    }
 }
 
-// Says that each measure is within its limit, or else no worse than it is in `anyway`.
-pub spec fn is_excused(water: Quality, limits: Limits, anyway: Quality) -> Bool {
-  (water.oxygen >= limits.min_oxygen or water.oxygen >= anyway.oxygen)
-    and (water.ammonia <= limits.max_ammonia or water.ammonia <= anyway.ammonia)
-    and (water.free_ammonia <= limits.max_free_ammonia or water.free_ammonia <= anyway.free_ammonia)
-    and (water.nitrite <= limits.max_nitrite or water.nitrite <= anyway.nitrite)
-    and (water.nitrate <= limits.max_nitrate or water.nitrate <= anyway.nitrate)
+pub spec fn is_within(water: Quality, limits: Limits) -> Bool {
+  is_within_for(water, limits, :every_measure)
 }
 
 // Says that none of these limits is stricter than the other's.
@@ -53,10 +57,14 @@ pub fn Limits.admits(self, water: Quality, measure: Measure) -> Bool {
   }
 }
 
-// Says that nitrite and nitrate are within their limits. The filter makes those, and sends them to
-// every tank, whichever was fed.
-pub fn Limits.admits_shared_waste(self, water: Quality) -> Bool {
-  @admits(water, :nitrite) and @admits(water, :nitrate)
+// Says that each measure in the scope is within its limit.
+pub fn Limits.admits_all(self, water: Quality, scope: Scope) -> Bool {
+  claim result == is_within_for(water, self, scope)
+
+  match scope {
+    :every_measure => @breach(water) is none
+    :shared_waste => @admits(water, :nitrite) and @admits(water, :nitrate)
+  }
 }
 
 // Returns the first measure that's beyond its limit.
@@ -68,9 +76,15 @@ pub fn Limits.breach(self, water: Quality) -> Measure? {
 
 // Returns the limits, loosened just enough for this water to be within them.
 pub fn Limits.loosened_for(self, water: Quality) -> Limits {
-  // They let nothing through but what's within the old limits, or no worse than this water.
-  claim every other: Quality {
-    if is_within(other, result) { is_excused(other, self, water) }
+  // They let nothing past any line, at the old limits or past them, that this water is within.
+  claim every line: Limits {
+    every scope: Scope {
+      if line.is_no_stricter_than(self) and is_within_for(water, line, scope) {
+        every other: Quality {
+          if is_within_for(other, result, scope) { is_within_for(other, line, scope) }
+        }
+      }
+    }
   }
 
   worst = @worst_water().worst_with(water)

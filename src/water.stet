@@ -2,7 +2,7 @@
 
 import ./amounts { Micrograms, max_micrograms, portion }
 import ./climate { Climate }
-import ./tolerance { Limits, is_within }
+import ./tolerance { Limits, Scope, is_within_for }
 
 // Each kind of waste is counted by its nitrogen, which stays the same as one turns into the next.
 pub data Waste { ammonia: Micrograms = 0, nitrite: Micrograms = 0, nitrate: Micrograms = 0 }
@@ -71,7 +71,10 @@ pub data Quality {
 pub fn Quality.worst_with(self, other: Quality) -> Quality {
   // So it can stand for both of them, whatever the limits are.
   claim every limits: Limits {
-    is_within(result, limits) == (is_within(self, limits) and is_within(other, limits))
+    every scope: Scope {
+      is_within_for(result, limits, scope)
+        == (is_within_for(self, limits, scope) and is_within_for(other, limits, scope))
+    }
   }
 
   Quality {
