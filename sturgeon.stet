@@ -17,8 +17,8 @@ import ./src/problem {
   max_standing_minutes,
 }
 import ./src/rations {
-  Ration, add_no_danger, are_allowed, are_borne, are_harmless, are_untrimmed, crowd_out_none,
-  endanger_none, is_fit_to_feed, is_sensible, offer_all,
+  Ration, add_no_minute_of_danger, are_allowed, keep_fed_tanks_within_limits, are_harmless,
+  are_untrimmed, worsen_no_shared_waste, worsen_no_danger, is_fit_to_feed, is_sensible, offer_all,
 }
 import ./src/standing { Standing }
 import ./src/stock { Count, Diet, max_fish, share_of }
@@ -462,22 +462,22 @@ export fn Farm.feed(edit self, wanted: [Int]) -> List<Ration> fails Problem {
 
   // No meal takes its own tank beyond the feeding limits during the look-ahead.
   claim if succeeds {
-    are_borne(result, before.circuit, @circuit, @tolerances, @look_ahead_minutes)
+    keep_fed_tanks_within_limits(result, before.circuit, @circuit, @tolerances, @look_ahead_minutes)
   }
 
   // Nor does the round take any tank's nitrite or nitrate beyond them, whether it was fed or not.
   claim if succeeds {
-    crowd_out_none(before.circuit, @circuit, @tolerances, @look_ahead_minutes)
+    worsen_no_shared_waste(before.circuit, @circuit, @tolerances, @look_ahead_minutes)
   }
 
   // Nor does it endanger any tank's fish in that time.
   claim if succeeds {
-    endanger_none(before.circuit, @circuit, @tolerances, @look_ahead_minutes)
+    worsen_no_danger(before.circuit, @circuit, @tolerances, @look_ahead_minutes)
   }
 
   // At no minute of that time are any fish in a danger that they wouldn't be in without the round.
   claim if succeeds {
-    add_no_danger(before.circuit, @circuit, @tolerances, @look_ahead_minutes)
+    add_no_minute_of_danger(before.circuit, @circuit, @tolerances, @look_ahead_minutes)
   }
 
   // It serves just what `rations` foretold, and is refused just when that is.

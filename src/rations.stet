@@ -90,7 +90,7 @@ pub spec fn are_allowed(
 
 // Says that each tank that's fed stays within its feeding limits for some minutes. `fed` is the
 // circuit just after the meals were served.
-pub spec fn are_borne(
+pub spec fn keep_fed_tanks_within_limits(
   rations: [Ration],
   before: Circuit,
   fed: Circuit,
@@ -106,7 +106,7 @@ pub spec fn are_borne(
 
 // Says that the meals take no fish's nitrite or nitrate beyond their feeding limit, or past the
 // worst that it would have reached anyway.
-pub spec fn crowd_out_none(
+pub spec fn worsen_no_shared_waste(
   before: Circuit,
   fed: Circuit,
   tolerances: Tolerances,
@@ -121,7 +121,7 @@ pub spec fn crowd_out_none(
 
 // Says that the meals take no measure beyond any fish's danger limit, or past the worst that it
 // would have reached anyway.
-pub spec fn endanger_none(
+pub spec fn worsen_no_danger(
   before: Circuit,
   fed: Circuit,
   tolerances: Tolerances,
@@ -135,7 +135,7 @@ pub spec fn endanger_none(
 }
 
 // Says that at none of these minutes are any fish in a danger that they wouldn't be in anyway.
-pub spec fn add_no_danger(
+pub spec fn add_no_minute_of_danger(
   before: Circuit,
   fed: Circuit,
   tolerances: Tolerances,
@@ -152,10 +152,10 @@ spec fn pass_every_rule(
   tolerances: Tolerances,
   minutes: Int,
 ) -> Bool {
-  are_borne(rations, before, fed, tolerances, minutes)
-    and crowd_out_none(before, fed, tolerances, minutes)
-    and endanger_none(before, fed, tolerances, minutes)
-    and add_no_danger(before, fed, tolerances, minutes)
+  keep_fed_tanks_within_limits(rations, before, fed, tolerances, minutes)
+    and worsen_no_shared_waste(before, fed, tolerances, minutes)
+    and worsen_no_danger(before, fed, tolerances, minutes)
+    and add_no_minute_of_danger(before, fed, tolerances, minutes)
 }
 
 // Says that with these rations served, every tank with fish would stay within both its sets of
