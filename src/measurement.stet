@@ -120,30 +120,21 @@ pub spec fn are_modelled(values: [F64], measurements: [Measurement], circuit: Ci
   }
 }
 
-// Says that each value is for something that was measured, and is no better than any measurement of
-// that tank's water.
+// Says that there's a value for just the things that were measured. Each is no higher than one that
+// was given for it, and a tank's water is no better than any that was.
 spec fn are_the_worst(values: Map<Subject, F64>, measurements: [Measurement]) -> Bool {
-  (every subject, _ in values { measurements.any(given => given.is_of(subject)) })
-    and every given in measurements {
-      if subject_of(given.kind, given.tank) is some(:tank_water(at, substance)) {
-        values.get(:tank_water(at, substance)) is some(worst)
-          and substance.is_as_bad(worst, given.value)
-      }
-    }
-}
-
-// Says that each thing that was measured has a value, which is no higher than one that was given.
-spec fn are_given(values: Map<Subject, F64>, measurements: [Measurement]) -> Bool {
   (every subject, value in values {
     measurements.any(given => given.is_of(subject) and value <= given.value)
   })
     and every given in measurements {
-      if subject_of(given.kind, given.tank) is some(subject) { values.has(subject) }
+      if subject_of(given.kind, given.tank) is some(subject) {
+        values.get(subject) is some(worst)
+          and if subject is :tank_water(_, substance) { substance.is_as_bad(worst, given.value) }
+      }
     }
 }
 
 pub fn Survey.new(measurements: [Measurement], circuit: Circuit) -> Survey fails Problem {
-  claim if succeeds { are_given(result.values, measurements) }
   claim if succeeds {
     are_modelled(result.modelled, measurements, circuit)
       and are_the_worst(result.values, measurements)
@@ -153,7 +144,6 @@ pub fn Survey.new(measurements: [Measurement], circuit: Circuit) -> Survey fails
   var survey = Survey {}
   for at, measurement in measurements {
     invariant are_the_worst(survey.values, measurements[..at])
-    invariant are_given(survey.values, measurements[..at])
 
     subject = measurement.checked_subject(circuit)
     var value = measurement.value
