@@ -16,10 +16,13 @@ import ./src/problem {
   Problem, Quantity, checked_minutes, max_aeration_minutes, max_look_ahead_minutes, max_minutes,
   max_standing_minutes,
 }
-import ./src/rations {
-  Ration, add_no_minute_of_danger, are_allowed, keep_fed_tanks_within_limits, are_harmless,
-  are_untrimmed, worsen_no_shared_waste, worsen_no_danger, is_fit_to_feed, is_sensible, offer_all,
+import ./src/rations { Ration }
+import ./src/round/offering { offer_all }
+import ./src/round/rules {
+  add_no_minute_of_danger, are_allowed, are_harmless, are_untrimmed, is_fit_to_feed, is_sensible,
+  keep_fed_tanks_within_limits, worsen_no_danger, worsen_no_shared_waste,
 }
+import ./src/round/trimming
 import ./src/standing { Standing }
 import ./src/stock { Count, Diet, max_fish, share_of }
 import ./src/tolerance { Tolerance, Tolerances }
@@ -517,7 +520,7 @@ export fn Farm.rations(self, wanted: [Int]) -> List<Ration> fails Problem {
     succeeds and are_untrimmed(result, wanted, @circuit, @standing, @tolerances)
   }
 
-  rations.decide(@circuit, @standing, @tolerances, wanted, @look_ahead_minutes)
+  trimming.decide(@circuit, @standing, @tolerances, wanted, @look_ahead_minutes)
 }
 
 // Moves fish of a tank's mean weight to another tank, with their share of the undigested feed.
