@@ -1,68 +1,67 @@
 // Undoes the cuts that were made for feed that's never served.
 
-import ../circuit { Circuit }
-import ../outlook { worst_water }
 import ../problem { Problem }
 import ../rations { Ration, can_eat, served, total }
-import ../tolerance { Tolerances }
 import ./judging { find_objections }
+import ./look_ahead { LookAhead }
 import ./rules { pass_every_rule }
 
 // Meals are cut together, so good ones may have been cut for feed that was then cut away itself.
 // This gives them back, if they all pass beside the meals that were cut for oxygen or to nothing.
-pub fn restore(
-  circuit: Circuit,
-  tolerances: Tolerances,
-  offers: [Ration],
-  trimmed: [Ration],
-  look_ahead_minutes: Int,
-) -> List<Ration> fails Problem {
-  proved require can_eat(circuit.tanks, offers) and are_cut_from(trimmed, offers)
+pub fn restore(edit ahead: LookAhead, offers: [Ration], trimmed: [Ration]) -> List<Ration>
+    fails Problem {
+  proved require can_eat(ahead.circuit.tanks, offers) and are_cut_from(trimmed, offers)
 
-  claim if total(offers) <= circuit.room_in_books() { succeeds }
+  claim if total(offers) <= ahead.circuit.room_in_books() { succeeds }
   claim if succeeds { are_picked_from(result, trimmed, offers) }
   claim if succeeds and not identical(result, trimmed) {
-    total(result) <= circuit.room_in_books()
-      and pass_every_rule(result, circuit, served(circuit, result), tolerances, look_ahead_minutes)
+    total(result) <= ahead.circuit.room_in_books()
+      and pass_every_rule(
+        result,
+        ahead.circuit,
+        served(ahead.circuit, result),
+        ahead.tolerances,
+        ahead.minutes,
+      )
   }
 
   // Good meals can go to nothing along with a hopeless one. So the first try leaves a tank with
   // nothing only if it would pass a feeding limit with no meals at all.
   if trimmed.any(ration => ration.micrograms == 0 and ration.verdict is :trimmed(:water(_))) {
-    worst_if_unfed = worst_water(circuit, look_ahead_minutes)
     is_hopeless = List.filled_by(trimmed.size, at => {
-      tolerances.for_fish_in(circuit.tanks[at]) is some(row)
-        and row.feeding.breach(worst_if_unfed[at]) is not none
+      ahead.tolerances.for_fish_in(ahead.circuit.tanks[at]) is some(row)
+        and row.feeding.breach(ahead.worst_if_unfed(at)) is not none
     })
 
-    if try_uncut(circuit, tolerances, offers, trimmed, is_hopeless, look_ahead_minutes)
-        is some(uncut) {
-      return uncut
-    }
+    if try_uncut(edit ahead, offers, trimmed, is_hopeless) is some(uncut) { return uncut }
   }
 
   gets_nothing = trimmed.map(ration => ration.micrograms == 0)
-  try_uncut(circuit, tolerances, offers, trimmed, gets_nothing, look_ahead_minutes) else trimmed
+  try_uncut(edit ahead, offers, trimmed, gets_nothing) else trimmed
 }
 
 // Returns the round with its cuts undone, except those for oxygen and those that are to stay, if
 // that passes every rule.
 fn try_uncut(
-  circuit: Circuit,
-  tolerances: Tolerances,
+  edit ahead: LookAhead,
   offers: [Ration],
   trimmed: [Ration],
   stays_cut: [Bool],
-  look_ahead_minutes: Int,
 ) -> List<Ration>? fails Problem {
-  proved require can_eat(circuit.tanks, offers) and are_cut_from(trimmed, offers)
+  proved require can_eat(ahead.circuit.tanks, offers) and are_cut_from(trimmed, offers)
   proved require stays_cut.size == trimmed.size
 
-  claim if total(offers) <= circuit.room_in_books() { succeeds }
+  claim if total(offers) <= ahead.circuit.room_in_books() { succeeds }
   claim if succeeds and result is some(uncut) {
     are_picked_from(uncut, trimmed, offers)
-      and total(uncut) <= circuit.room_in_books()
-      and pass_every_rule(uncut, circuit, served(circuit, uncut), tolerances, look_ahead_minutes)
+      and total(uncut) <= ahead.circuit.room_in_books()
+      and pass_every_rule(
+        uncut,
+        ahead.circuit,
+        served(ahead.circuit, uncut),
+        ahead.tolerances,
+        ahead.minutes,
+      )
   }
 
   uncut = List.filled_by(trimmed.size, at => {
@@ -73,7 +72,7 @@ fn try_uncut(
   // Both of these rounds have been tried already.
   if uncut == trimmed or uncut == offers { return none }
 
-  for at, objection in find_objections(circuit, tolerances, uncut, look_ahead_minutes) {
+  for at, objection in find_objections(edit ahead, uncut) {
     if uncut[at].micrograms > 0 and objection is not none { return none }
   }
 

@@ -7,6 +7,7 @@ import ../rations { Ration, served, total }
 import ../standing { Standing }
 import ../tolerance { Tolerances }
 import ./judging { are_unopposed, find_objections }
+import ./look_ahead { LookAhead }
 import ./offering { offer_all }
 import ./restoring { restore }
 import ./rules { are_allowed, are_harmless, are_untrimmed, is_sensible, pass_every_rule }
@@ -43,7 +44,7 @@ pub fn decide(
   if wanted.any(meal => meal < 0) { fail :negative }
 
   offers = offer_all(circuit, standing, tolerances, wanted)
-  var rations = copy offers
+  var ahead = LookAhead(circuit, tolerances, look_ahead_minutes), rations = copy offers
   loop {
     decreases total(rations)
     invariant are_allowed(rations, wanted, circuit, standing, tolerances)
@@ -51,7 +52,7 @@ pub fn decide(
       identical(rations, offers)
     }
 
-    objections = find_objections(circuit, tolerances, rations, look_ahead_minutes)
+    objections = find_objections(edit ahead, rations)
     spec tried = rations
     var is_any_cut = false
     for at, edit ration in rations {
@@ -65,9 +66,7 @@ pub fn decide(
       }
     }
 
-    if not is_any_cut {
-      return restore(circuit, tolerances, offers, rations, look_ahead_minutes)
-    }
+    if not is_any_cut { return restore(edit ahead, offers, rations) }
   }
 }
 
