@@ -9,20 +9,15 @@ import ../water { Quality }
 import ./look_ahead { LookAhead }
 import ./rules { are_harmless, pass_every_rule }
 
-// Tries out some rations, and returns the reason to cut each one, if it has any.
+// Tries out some rations, and returns the reason to cut each one, if it has any. Only a tank that's
+// being fed has one.
 pub fn find_objections(edit ahead: LookAhead, rations: [Ration]) -> List<Cause?> fails Problem {
   proved require can_eat(ahead.circuit.tanks, rations)
 
   claim fails == (total(rations) > ahead.circuit.room_in_books())
   claim if succeeds { result.size == rations.size }
   claim if succeeds and are_unopposed(rations, result) {
-    pass_every_rule(
-      rations,
-      ahead.circuit,
-      served(ahead.circuit, rations),
-      ahead.tolerances,
-      ahead.minutes,
-    )
+    pass_look_ahead(rations, served(ahead.circuit, rations), ahead)
   }
 
   claim if succeeds and are_harmless(rations, ahead.circuit, ahead.tolerances, ahead.minutes) {
@@ -34,33 +29,67 @@ pub fn find_objections(edit ahead: LookAhead, rations: [Ration]) -> List<Cause?>
 
   fed = served(ahead.circuit, rations)
   worst = worst_water(fed, ahead.minutes)
-  own = List.filled_by(rations.size, at => {
-    limits = (try ahead.tolerances.for_fish_in(ahead.circuit.tanks[at])).feeding
-    if rations[at].micrograms == 0 { return none }
-    some(Cause.water(try limits.breach(worst[at])))
+
+  // The feeding limits come first, since a cut for those may be all that's needed.
+  objections = feeding_objections(edit ahead, rations, fed, worst)
+  if objections.any(objection => objection is not none) { return objections }
+  danger_objections(edit ahead, rations, fed, worst)
+}
+
+// Cuts a meal for any feeding limit that its own tank would pass. Every meal adds to the nitrite
+// and nitrate that the tanks share, so if any tank has too much of those, all are cut together.
+fn feeding_objections(
+  edit ahead: LookAhead,
+  rations: [Ration],
+  fed: Circuit,
+  worst: [Quality],
+) -> List<Cause?> {
+  proved require worst.size == rations.size == ahead.circuit.tanks.size
+  proved require are_worst_waters(worst, fed, ahead.minutes)
+
+  breaches = List.filled_by(worst.size, at => {
+    (try ahead.tolerances.for_fish_in(ahead.circuit.tanks[at])).feeding.breach(worst[at])
   })
 
-  // Every meal adds to the nitrite and nitrate that all the tanks share, so all are cut together.
-  if find_worsened(edit ahead, :shared_waste, rations, fed, worst) is some(at) {
-    return own.map(objection => some(objection else Cause.other_tank(at)))
-  }
+  blame(rations, breaches, find_worsened(edit ahead, :shared_waste, rations, fed, worst))
+}
 
-  // Otherwise a tank that can't take its own meal is cut first, since that may be all that's wrong.
-  if own.any(objection => objection is not none) { return own }
+// Cuts every meal for a danger that the round would add to any tank. But a fed tank that keeps to
+// its feeding limits is in danger only if its fish grow into stricter ones. That's its own meal's
+// doing, so that meal alone is cut first.
+fn danger_objections(
+  edit ahead: LookAhead,
+  rations: [Ration],
+  fed: Circuit,
+  worst: [Quality],
+) -> List<Cause?> {
+  proved require worst.size == rations.size == ahead.circuit.tanks.size
+  proved require are_worst_waters(worst, fed, ahead.minutes)
 
-  // A tank that's fed and keeps to its feeding limits can still be in danger, if its fish grow into
-  // stricter ones. That too is its own meal's doing.
   dangers = added_dangers(fed, ahead.circuit, ahead.tolerances, ahead.minutes)
-  outgrown = List.filled_by(rations.size, at => {
-    if rations[at].micrograms == 0 { return none }
-    some(Cause.water(try dangers[at]))
-  })
-
+  outgrown = blame(rations, dangers, cut_all_for: none)
   if outgrown.any(objection => objection is not none) { return outgrown }
 
   endangered = dangers.find_where(danger => danger is not none)
     else find_worsened(edit ahead, :danger, rations, fed, worst)
-  List.filled(rations.size, endangered.map(at => Cause.other_tank(at)))
+  blame(rations, dangers, endangered)
+}
+
+// Gives each meal its reason: the measure that goes wrong in its own tank, or else the tank that
+// they're all cut for.
+fn blame(rations: [Ration], measures: [Measure?], cut_all_for: Size?) -> List<Cause?> {
+  proved require measures.size == rations.size
+
+  List.filled_by(rations.size, at => {
+    if rations[at].micrograms == 0 { return none }
+    measures[at].map(measure => Cause.water(measure))
+      else cut_all_for.map(tank => Cause.other_tank(tank))
+  })
+}
+
+// Says that the rations, which leave the circuit as `fed`, keep every rule of this look-ahead.
+pub spec fn pass_look_ahead(rations: [Ration], fed: Circuit, ahead: LookAhead) -> Bool {
+  pass_every_rule(rations, ahead.circuit, fed, ahead.tolerances, ahead.minutes)
 }
 
 pub spec fn are_unopposed(rations: [Ration], objections: [Cause?]) -> Bool {
