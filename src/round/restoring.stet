@@ -2,12 +2,11 @@
 
 import ../problem { Problem }
 import ../rations { Ration, can_eat, served, total }
-import ./judging { find_objections }
+import ./judging { find_objections, pass_look_ahead }
 import ./look_ahead { LookAhead }
-import ./rules { pass_every_rule }
 
 // Meals are cut together, so good ones may have been cut for feed that was then cut away itself.
-// This gives them back, if they all pass beside the meals that were cut for oxygen or to nothing.
+// This gives them back, if they all pass beside the meals that stay cut.
 pub fn restore(edit ahead: LookAhead, offers: [Ration], trimmed: [Ration]) -> List<Ration>
     fails Problem {
   proved require can_eat(ahead.circuit.tanks, offers) and are_cut_from(trimmed, offers)
@@ -16,67 +15,49 @@ pub fn restore(edit ahead: LookAhead, offers: [Ration], trimmed: [Ration]) -> Li
   claim if succeeds { are_picked_from(result, trimmed, offers) }
   claim if succeeds and not identical(result, trimmed) {
     total(result) <= ahead.circuit.room_in_books()
-      and pass_every_rule(
-        result,
-        ahead.circuit,
-        served(ahead.circuit, result),
-        ahead.tolerances,
-        ahead.minutes,
-      )
+      and pass_look_ahead(result, served(ahead.circuit, result), ahead)
   }
 
-  // Good meals can go to nothing along with a hopeless one. So the first try leaves a tank with
-  // nothing only if it would pass a feeding limit with no meals at all.
-  if trimmed.any(ration => ration.micrograms == 0 and ration.verdict is :trimmed(:water(_))) {
-    is_hopeless = List.filled_by(trimmed.size, at => {
-      ahead.tolerances.for_fish_in(ahead.circuit.tanks[at]) is some(row)
-        and row.feeding.breach(ahead.worst_if_unfed(at)) is not none
-    })
+  for stays_cut in ways_to_stay_cut(edit ahead, trimmed) {
+    uncut = List.filled_by(trimmed.size, at => if stays_cut[at] { trimmed[at] } else { offers[at] })
 
-    if try_uncut(edit ahead, offers, trimmed, is_hopeless) is some(uncut) { return uncut }
+    // Both of these rounds have been tried already.
+    if uncut == trimmed or uncut == offers { continue }
+    if find_objections(edit ahead, uncut).all(objection => objection is none) { return uncut }
   }
 
-  gets_nothing = trimmed.map(ration => ration.micrograms == 0)
-  try_uncut(edit ahead, offers, trimmed, gets_nothing) else trimmed
+  trimmed
 }
 
-// Returns the round with its cuts undone, except those for oxygen and those that are to stay, if
-// that passes every rule.
-fn try_uncut(
-  edit ahead: LookAhead,
-  offers: [Ration],
-  trimmed: [Ration],
-  stays_cut: [Bool],
-) -> List<Ration>? fails Problem {
-  proved require can_eat(ahead.circuit.tanks, offers) and are_cut_from(trimmed, offers)
-  proved require stays_cut.size == trimmed.size
+// Returns each choice of which meals stay cut, in the order to try them. Those are the meals that
+// were cut for oxygen or to nothing. But good meals can go to nothing along with a hopeless one, so
+// the first choice gives them back too.
+fn ways_to_stay_cut(edit ahead: LookAhead, trimmed: [Ration]) -> List<List<Bool>> {
+  proved require trimmed.size == ahead.circuit.tanks.size
 
-  claim if total(offers) <= ahead.circuit.room_in_books() { succeeds }
-  claim if succeeds and result is some(uncut) {
-    are_picked_from(uncut, trimmed, offers)
-      and total(uncut) <= ahead.circuit.room_in_books()
-      and pass_every_rule(
-        uncut,
-        ahead.circuit,
-        served(ahead.circuit, uncut),
-        ahead.tolerances,
-        ahead.minutes,
-      )
+  claim every stays_cut in result { stays_cut.size == trimmed.size }
+
+  oxygen_or_nothing = trimmed.map(ration => is_cut_for_oxygen(ration) or ration.micrograms == 0)
+  if not trimmed.any(ration => ration.micrograms == 0 and ration.verdict is :trimmed(:water(_))) {
+    return [oxygen_or_nothing]
   }
 
-  uncut = List.filled_by(trimmed.size, at => {
-    is_for_oxygen = trimmed[at].verdict is :trimmed(:water(:oxygen))
-    if is_for_oxygen or stays_cut[at] { trimmed[at] } else { offers[at] }
-  })
+  oxygen_or_hopeless = List.filled_by(
+    trimmed.size,
+    at => is_cut_for_oxygen(trimmed[at]) or is_hopeless(edit ahead, at),
+  )
 
-  // Both of these rounds have been tried already.
-  if uncut == trimmed or uncut == offers { return none }
+  [oxygen_or_hopeless, oxygen_or_nothing]
+}
 
-  for at, objection in find_objections(edit ahead, uncut) {
-    if uncut[at].micrograms > 0 and objection is not none { return none }
-  }
+fn is_cut_for_oxygen(ration: Ration) -> Bool { ration.verdict is :trimmed(:water(:oxygen)) }
 
-  uncut
+// Says that a tank would pass a feeding limit with no meals at all.
+fn is_hopeless(edit ahead: LookAhead, at: Size) -> Bool {
+  proved require at < ahead.circuit.tanks.size
+
+  row = ahead.tolerances.for_fish_in(ahead.circuit.tanks[at]) else return false
+  row.feeding.breach(ahead.worst_if_unfed(at)) is not none
 }
 
 spec fn are_cut_from(trimmed: [Ration], offers: [Ration]) -> Bool {
