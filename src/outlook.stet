@@ -79,8 +79,9 @@ pub fn reserves(
   // The readings are judged only here, and don't enter the forecast.
   var found = List.filled_by(circuit.tanks.size, at => {
     tank = circuit.tanks[at]
+    row = tolerances.for_fish_in(tank) else return Reserve { minutes: horizon, runs_out: none }
     water = standing[at].worst_with(tank.water.quality(circuit.climate), circuit.climate)
-    runs_out = danger_in(water, tank, tolerances)
+    runs_out = row.danger.breach(water)
     Reserve { minutes: if runs_out is none { horizon } else { 0 }, runs_out }
   })
 
@@ -111,9 +112,10 @@ pub fn reserves(
         circuit.tanks[other].stock.count == 0 or found[other].runs_out is not none
       }
 
-      if tank.stock.count == 0 or found[at].runs_out is not none { continue }
+      if found[at].runs_out is not none { continue }
 
-      if danger_in(tank.water.quality(circuit.climate), tank, tolerances) is some(measure) {
+      row = tolerances.for_fish_in(tank) else continue
+      if row.danger.breach(tank.water.quality(circuit.climate)) is some(measure) {
         found[at] = Reserve { minutes: max(minute - 1, 0), runs_out: measure }
       } else {
         is_any_left = true
@@ -143,11 +145,6 @@ spec fn is_true_so_far(
   reserve.minutes == horizon
     and reads_safe(circuit, standing, at, tolerances)
     and every minute in 0..now { is_safe(circuit.after(minute), at, tolerances) }
-}
-
-// Returns the first measure of this water that endangers a tank's fish, if it has any.
-fn danger_in(water: Quality, tank: Tank, tolerances: Tolerances) -> Measure? {
-  (try tolerances.for_fish_in(tank)).danger.breach(water)
 }
 
 // Says that a tank has no fish, or that one measure is within the danger limit for their size.
@@ -205,8 +202,9 @@ pub fn added_dangers(
     }
 
     prove identical(fed, (old fed).after(minute)) and identical(unfed, (old unfed).after(minute))
-    found =
-      List.filled_by(found.size, at => found[at] else added_danger(fed, unfed, at, tolerances))
+    for at, edit danger in found {
+      if danger is none { danger = added_danger(fed, unfed, at, tolerances) }
+    }
   }
 
   found

@@ -161,7 +161,7 @@ pub spec fn Tolerances.covers(self, at: Int, grams_each: F64) -> Bool {
     and (at + 1 == @rows.size or grams_each < @rows[at + 1].from_grams)
 }
 
-pub fn Tolerances.row_for(self, grams_each: F64) -> Tolerance {
+pub fn Tolerances.row_for(self, grams_each: F64) -> read Tolerance {
   claim every at, row in @rows {
     if @covers(at, grams_each) { identical(result, row) }
   }
@@ -172,7 +172,9 @@ pub fn Tolerances.row_for(self, grams_each: F64) -> Tolerance {
 }
 
 // Returns the row for a tank's fish at their present size. An empty tank has no limits to keep.
-pub fn Tolerances.for_fish_in(self, tank: Tank) -> Tolerance? {
+pub fn Tolerances.for_fish_in(self, tank: Tank) -> read Tolerance? {
+  from self
+
   // Both the code and the claims' words use this, so it has claims of its own.
   claim (result is none) == (tank.stock.count == 0)
   claim if result is some(row) { identical(row, @row_for(tank.stock.grams_each)) }

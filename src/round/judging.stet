@@ -51,7 +51,8 @@ fn feeding_objections(
     (try ahead.tolerances.for_fish_in(ahead.circuit.tanks[at])).feeding.breach(worst[at])
   })
 
-  blame(rations, breaches, find_worsened(edit ahead, :shared_waste, rations, fed, worst))
+  crowded_out = find_worsened(edit ahead, :shared_waste, rations, proof_only(fed), worst)
+  blame(rations, breaches, cut_all_for: crowded_out)
 }
 
 // Cuts every meal for a danger that the round would add to any tank. But a fed tank that keeps to
@@ -60,19 +61,24 @@ fn feeding_objections(
 fn danger_objections(
   edit ahead: LookAhead,
   rations: [Ration],
-  fed: Circuit,
+  take fed: Circuit,
   worst: [Quality],
 ) -> List<Cause?> {
   proved require worst.size == rations.size == ahead.circuit.tanks.size
   proved require are_worst_waters(worst, fed, ahead.minutes)
 
+  // The forecast uses `fed` up rather than copy it, and after that only the proof needs it.
+  spec just_fed = fed
   dangers = added_dangers(fed, ahead.circuit, ahead.tolerances, ahead.minutes)
-  outgrown = blame(rations, dangers, cut_all_for: none)
-  if outgrown.any(objection => objection is not none) { return outgrown }
+  for at, danger in dangers {
+    if danger is not none and rations[at].micrograms > 0 {
+      return blame(rations, dangers, cut_all_for: none)
+    }
+  }
 
   endangered = dangers.find_where(danger => danger is not none)
-    else find_worsened(edit ahead, :danger, rations, fed, worst)
-  blame(rations, dangers, endangered)
+    else find_worsened(edit ahead, :danger, rations, proof_only(just_fed), worst)
+  blame(rations, dangers, cut_all_for: endangered)
 }
 
 // Gives each meal its reason: the measure that goes wrong in its own tank, or else the tank that
@@ -103,7 +109,7 @@ table Protection | scope: Scope {
   danger         | :every_measure
 }
 
-fn Protection.limits_in(self, row: Tolerance) -> Limits {
+fn Protection.limits_in(self, row: Tolerance) -> read Limits {
   match self {
     :shared_waste => row.feeding
     :danger => row.danger
@@ -124,7 +130,7 @@ fn find_worsened(
   edit ahead: LookAhead,
   protection: Protection,
   rations: [Ration],
-  fed: Circuit,
+  fed: ProofOnly<Circuit>,
   worst_if_fed: [Quality],
 ) -> Size? {
   proved require worst_if_fed.size == rations.size == ahead.circuit.tanks.size

@@ -18,6 +18,8 @@ pub fn restore(edit ahead: LookAhead, offers: [Ration], trimmed: [Ration]) -> Li
       and pass_look_ahead(result, served(ahead.circuit, result), ahead)
   }
 
+  if trimmed == offers { return trimmed }
+
   for stays_cut in ways_to_stay_cut(edit ahead, trimmed) {
     uncut = List.filled_by(trimmed.size, at => if stays_cut[at] { trimmed[at] } else { offers[at] })
 
