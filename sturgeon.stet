@@ -16,6 +16,7 @@ import ./src/problem {
   Problem, Quantity, checked_minutes, max_aeration_minutes, max_look_ahead_minutes, max_minutes,
   max_standing_minutes,
 }
+import ./src/pumps { Pump, are_stopped, has_flows_of, set_flows }
 import ./src/rations { Ration }
 import ./src/round/offering { offer_all }
 import ./src/round/rules {
@@ -27,12 +28,6 @@ import ./src/standing { Standing }
 import ./src/stock { Count, Diet, max_fish, share_of }
 import ./src/tolerance { Tolerance, Tolerances }
 import ./src/water { Quality, Substance, Water }
-
-// A pipe from a pump to a tank.
-pub data Outlet { tank: Int, liters_per_minute: F64 }
-
-// A pump sends water from the filter to some tanks, which overflow back into the filter.
-pub data Pump { outlets: List<Outlet>, is_stopped: Bool = false }
 
 pub data Plan {
   tanks: List<TankPlan>,
@@ -126,17 +121,6 @@ pub type Farm {
     @circuit.books.found == old @circuit.books.found
       and @circuit.books.written_off == old @circuit.books.written_off
   }
-
-// Says that nothing about the water differs, unless it's the tanks' aeration.
-spec fn has_same_water(circuit: Circuit, before: Circuit) -> Bool {
-  identical(circuit.filter, before.filter)
-    and circuit.tanks.size == before.tanks.size
-    and every at, tank in circuit.tanks {
-      aeration_per_hour = tank.water.aeration_per_hour
-      identical(tank.water, Water { ..before.tanks[at].water, aeration_per_hour })
-        and identical(tank.inlet_oxygen_mg_per_l, before.tanks[at].inlet_oxygen_mg_per_l)
-    }
-}
 
 // Starts a farm. It keeps its own copy of the plan.
 export fn Farm.new(plan: Plan) -> Farm fails Problem {
@@ -294,68 +278,6 @@ export fn Farm.minutes_available(self, stopped: [Int], horizon: Int) -> List<Res
 
   if horizon < 0 { fail :negative }
   outlook.reserves(@without(stopped).circuit, @standing, @tolerances, min(horizon, max_minutes))
-}
-
-// Returns the farm as it would be if these pumps stopped.
-fn Farm.without(self, stopped: [Int]) -> Farm fails Problem {
-  claim succeeds == @has_pumps(stopped)
-  claim if succeeds { result.is_stopped_from(self, stopped) }
-
-  var pumps = copy @pumps
-  for pump in stopped {
-    if not 0 <= pump < pumps.size { fail :no_such_pump(pump) }
-    pumps[pump].is_stopped = true
-  }
-
-  // The flows are worked out just once, since a power cut names every pump.
-  var circuit = copy @circuit
-  set_flows(edit circuit, pumps)
-  Farm { ..self, circuit, pumps }
-}
-
-spec fn Farm.has_pumps(self, pumps: [Int]) -> Bool { pumps.all(pump => 0 <= pump < @pumps.size) }
-
-// Says that this farm differs from `before` only in that these pumps are stopped. Its flows follow
-// from that, as every farm's do.
-spec fn Farm.is_stopped_from(self, before: Farm, stopped: [Int]) -> Bool {
-  are_stopped(@pumps, before.pumps, stopped)
-    and identical(@tolerances, before.tolerances)
-    and @circuit.is_same_but_for_flows(before.circuit)
-}
-
-spec fn are_stopped(pumps: [Pump], before: [Pump], stopped: [Int]) -> Bool {
-  pumps.size == before.size and every at, was in before {
-    identical(pumps[at], Pump { ..was, is_stopped: was.is_stopped or stopped.has(at) })
-  }
-}
-
-fn set_flows(edit circuit: Circuit, pumps: [Pump]) {
-  claim has_flows_of(circuit, pumps)
-  claim circuit.is_same_but_for_flows(old circuit)
-
-  for tank in 0..circuit.tanks.size { circuit.set_flow(tank, flow_to(tank, pumps)) }
-}
-
-spec fn has_flows_of(circuit: Circuit, pumps: [Pump]) -> Bool {
-  every at, tank in circuit.tanks { identical(tank.liters_per_minute, flow_to(at, pumps)) }
-}
-
-fn flow_to(tank: Int, pumps: [Pump]) -> F64 {
-  // Nothing comes from a pump that's stopped, or down another tank's pipe.
-  claim if pumps.all(pump => pump.is_stopped or pump.outlets.all(outlet => outlet.tank != tank)) {
-    result == 0.0
-  }
-
-  var liters_per_minute = 0.0
-  for pump in pumps {
-    for outlet in pump.outlets {
-      if outlet.tank == tank and not pump.is_stopped {
-        liters_per_minute += outlet.liters_per_minute
-      }
-    }
-  }
-
-  liters_per_minute
 }
 
 // Changes the temperature, the pH and the supply of fresh water, all at once.
@@ -598,29 +520,6 @@ export fn Farm.remove_fish(edit self, tank: Int, count: Int) fails Problem {
   @circuit.remove_fish(tank, netted)
 }
 
-fn Farm.checked_tank(self, tank: Int) -> Size fails Problem {
-  if not 0 <= tank < @circuit.tanks.size { fail :no_such_tank(tank) }
-  tank
-}
-
-// Returns the count if the tank has that many fish.
-fn Farm.checked_count(self, tank: Int, count: Int) -> Count fails Problem {
-  held = @circuit.tanks[@checked_tank(tank)].stock.count
-  if count < 0 { fail :negative }
-  if count > held { fail :too_few_fish(held) }
-  count
-}
-
-spec fn Farm.has_tank(self, tank: Int) -> Bool { 0 <= tank < @circuit.tanks.size }
-
-spec fn Farm.fish(self, tank: Int) -> Int {
-  if @has_tank(tank) { @circuit.tanks[tank].stock.count } else { 0 }
-}
-
-spec fn Farm.undigested(self, tank: Int) -> Int {
-  if @has_tank(tank) { @circuit.tanks[tank].stock.undigested() } else { 0 }
-}
-
 pub data TankReading {
   water: Quality,
   fish: Count,
@@ -716,4 +615,67 @@ export fn Farm.books(self) -> Books {
     <= result.first_waste.nitrite + result.found.nitrite + result.ammonia_removed
 
   @circuit.books
+}
+
+// Those are all the calls. The rest of this file serves them and their claims.
+
+// Returns the farm as it would be if these pumps stopped.
+fn Farm.without(self, stopped: [Int]) -> Farm fails Problem {
+  claim succeeds == @has_pumps(stopped)
+  claim if succeeds { result.is_stopped_from(self, stopped) }
+
+  var pumps = copy @pumps
+  for pump in stopped {
+    if not 0 <= pump < pumps.size { fail :no_such_pump(pump) }
+    pumps[pump].is_stopped = true
+  }
+
+  // The flows are worked out just once, since a power cut names every pump.
+  var circuit = copy @circuit
+  set_flows(edit circuit, pumps)
+  Farm { ..self, circuit, pumps }
+}
+
+spec fn Farm.has_pumps(self, pumps: [Int]) -> Bool { pumps.all(pump => 0 <= pump < @pumps.size) }
+
+// Says that this farm differs from `before` only in that these pumps are stopped. Its flows follow
+// from that, as every farm's do.
+spec fn Farm.is_stopped_from(self, before: Farm, stopped: [Int]) -> Bool {
+  are_stopped(@pumps, before.pumps, stopped)
+    and identical(@tolerances, before.tolerances)
+    and @circuit.is_same_but_for_flows(before.circuit)
+}
+
+fn Farm.checked_tank(self, tank: Int) -> Size fails Problem {
+  if not 0 <= tank < @circuit.tanks.size { fail :no_such_tank(tank) }
+  tank
+}
+
+// Returns the count if the tank has that many fish.
+fn Farm.checked_count(self, tank: Int, count: Int) -> Count fails Problem {
+  held = @circuit.tanks[@checked_tank(tank)].stock.count
+  if count < 0 { fail :negative }
+  if count > held { fail :too_few_fish(held) }
+  count
+}
+
+spec fn Farm.has_tank(self, tank: Int) -> Bool { 0 <= tank < @circuit.tanks.size }
+
+spec fn Farm.fish(self, tank: Int) -> Int {
+  if @has_tank(tank) { @circuit.tanks[tank].stock.count } else { 0 }
+}
+
+spec fn Farm.undigested(self, tank: Int) -> Int {
+  if @has_tank(tank) { @circuit.tanks[tank].stock.undigested() } else { 0 }
+}
+
+// Says that nothing about the water differs, unless it's the tanks' aeration.
+spec fn has_same_water(circuit: Circuit, before: Circuit) -> Bool {
+  identical(circuit.filter, before.filter)
+    and circuit.tanks.size == before.tanks.size
+    and every at, tank in circuit.tanks {
+      aeration_per_hour = tank.water.aeration_per_hour
+      identical(tank.water, Water { ..before.tanks[at].water, aeration_per_hour })
+        and identical(tank.inlet_oxygen_mg_per_l, before.tanks[at].inlet_oxygen_mg_per_l)
+    }
 }

@@ -1,9 +1,10 @@
 // Runs generated farms through generated days, and checks what a caller can see after each event.
 
-import /sturgeon { Farm, Outlet, Plan, Pump, TankReading }
+import /sturgeon { Farm, Plan, TankReading }
 import /src/filter { Capacity }
 import /src/measurement { Measurement, ammonia_capacity, mean_weight, nitrite_capacity }
 import /src/plan { Conditions, FilterPlan, Fish, TankPlan, WaterPlan }
+import /src/pumps { Outlet, Pump }
 import /src/stock { Diet }
 import /src/tolerance { Limits, Tolerance }
 import /src/water { Quality }

@@ -1,8 +1,9 @@
 // Draws rounds of meals on farms whose filters can barely take them, and judges each by serving it
 // with no look-ahead and watching the water.
 
-import /sturgeon { Farm, Outlet, Plan, Pump }
+import /sturgeon { Farm, Plan }
 import /src/plan { Fish, TankPlan, WaterPlan }
+import /src/pumps { Outlet, Pump }
 import /src/rations { Cause }
 import /src/tolerance { Limits, Measure, Tolerance }
 import /src/water { Quality }

@@ -1,8 +1,9 @@
 // The farm of hosts/c/demo.c, newly opened, for the tests in this folder.
 
-import /sturgeon { Farm, Outlet, Plan, Pump }
+import /sturgeon { Farm, Plan }
 import /src/filter { Capacity }
 import /src/plan { Conditions, FilterPlan, Fish, TankPlan, WaterPlan }
+import /src/pumps { Outlet, Pump }
 import /src/stock { Diet }
 import /src/tolerance { Limits, Tolerance }
 

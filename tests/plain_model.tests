@@ -2,12 +2,13 @@
 // two seconds. This shares no code with the library, so it shows what the library's one-minute
 // steps and whole micrograms cost in accuracy.
 
-import /sturgeon { Farm, Outlet, Plan, Pump }
+import /sturgeon { Farm, Plan }
 import /src/filter { Capacity }
 import /src/measurement {
   Measurement, ammonia_capacity, filter_nitrate, mean_weight, tank_nitrite, tank_oxygen,
 }
 import /src/plan { Conditions, FilterPlan, Fish, TankPlan, WaterPlan }
+import /src/pumps { Outlet, Pump }
 import /src/stock { Diet }
 import /src/tolerance { Limits, Tolerance }
 import /src/water { Quality }

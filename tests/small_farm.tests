@@ -1,8 +1,9 @@
 // A farm of round numbers, whose answers can be worked out by hand. It has no look-ahead.
 
-import /sturgeon { Outlet, Plan, Pump }
+import /sturgeon { Plan }
 import /src/filter { Capacity }
 import /src/plan { Conditions, FilterPlan, Fish, TankPlan, WaterPlan }
+import /src/pumps { Outlet, Pump }
 import /src/stock { Diet }
 import /src/tolerance { Limits, Measure, Tolerance }
 
