@@ -9,7 +9,9 @@ part promises
 import ./src/amounts { Micrograms }
 import ./src/circuit { Aeration, Books, Circuit }
 import ./src/filter { Capacity }
-import ./src/measurement { Measurement, Subject, Survey, are_modelled, corrected, subject_of }
+import ./src/measurement {
+  Measurement, Subject, Survey, are_modelled, corrected, record_readings, subject_of,
+}
 import ./src/outlook { Reserve, comes_true }
 import ./src/plan { Conditions, FilterPlan, Fish, TankPlan }
 import ./src/problem {
@@ -342,24 +344,7 @@ export fn Farm.measure(edit self, measurements: [Measurement], minutes: Int) -> 
   _ = checked_minutes(minutes, max_standing_minutes)
   survey = Survey(measurements, @circuit)
   @circuit = corrected(@circuit, survey.values)
-  for subject, value in survey.values {
-    invariant every at, readings in @standing {
-      every substance: Substance {
-        key = Subject.tank_water(at, substance)
-        if survey.values.get(key) is some(worst) and not _rest.has(key) and minutes > 0 {
-          readings.reading(substance) is some(reading)
-            and reading.minutes_left == minutes
-            and identical(reading.mg_per_l, worst)
-        }
-      }
-    }
-
-    if subject is :tank_water(at, substance) {
-      @standing[at].record(substance, value, minutes)
-      @has_had_readings = true
-    }
-  }
-
+  if record_readings(edit @standing, survey.values, minutes) { @has_had_readings = true }
   survey.modelled
 }
 

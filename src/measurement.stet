@@ -1,10 +1,11 @@
-// What the farm has measured, and how that's checked and corrects the model.
+// What the farm has measured: how that's checked, corrects the model, and is left standing.
 
 import ./amounts { Micrograms }
 import ./circuit { Circuit }
 import ./filter { Stage }
 import ./plan { dissolved }
 import ./problem { Problem, Quantity }
+import ./standing { Standing }
 import ./water { Substance, Water }
 
 // The kinds of measurement are plain numbers, because a made-up case of a variant would end the
@@ -219,4 +220,43 @@ fn with_level(water: Water, substance: Substance, mg_per_l: F64, room: Microgram
 
   if next.waste.excess_over(water.waste).total() > room { fail :too_much }
   next
+}
+
+// Has each value for a tank's water stand for these minutes, and says whether there were any.
+pub fn record_readings(edit standing: [Standing], values: Map<Subject, F64>, minutes: Int) -> Bool {
+  proved require every subject, _ in values {
+    if subject is :tank_water(at, _) { 0 <= at < standing.size }
+  }
+
+  claim result or identical(standing, old standing)
+  claim every at, readings in standing {
+    every substance: Substance {
+      if values.get(:tank_water(at, substance)) is some(value) {
+        minutes <= 0 or readings.has(substance, value, minutes)
+      } else {
+        identical(readings.reading(substance), (old standing)[at].reading(substance))
+      }
+    }
+  }
+
+  var is_any_recorded = false
+  for subject, value in values {
+    invariant every at, readings in standing {
+      every substance: Substance {
+        key = Subject.tank_water(at, substance)
+        if values.get(key) is some(value) {
+          _rest.has(key) or minutes <= 0 or readings.has(substance, value, minutes)
+        } else {
+          identical(readings.reading(substance), (old standing)[at].reading(substance))
+        }
+      }
+    }
+
+    if subject is :tank_water(at, substance) {
+      standing[at].record(substance, value, minutes)
+      is_any_recorded = true
+    }
+  }
+
+  is_any_recorded
 }

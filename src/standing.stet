@@ -29,6 +29,12 @@ pub spec fn Standing.reading(self, substance: Substance) -> StandingReading? {
   }
 }
 
+pub spec fn Standing.has(self, substance: Substance, mg_per_l: F64, minutes_left: Int) -> Bool {
+  @reading(substance) is some(reading)
+    and identical(reading.mg_per_l, mg_per_l)
+    and reading.minutes_left == minutes_left
+}
+
 // Replaces one reading. With no minutes, the old one ends and nothing stands in its place.
 pub fn Standing.record(edit self, substance: Substance, mg_per_l: F64, minutes: Int) {
   reading: StandingReading? = if minutes > 0 {
