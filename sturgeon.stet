@@ -64,7 +64,7 @@ pub type Farm {
   claim has_flows_of(@circuit, @pumps)
   // No pump starts or stops by itself.
   claim every method except [set_pump] { identical(@pumps, old @pumps) }
-  // A call that's refused changes nothing.
+  // A call that's refused changes nothing. This covers them all, so none claims it for itself.
   claim every method {
     if fails { identical(self, old self) }
   }
@@ -191,7 +191,6 @@ export fn Farm.new(plan: Plan) -> Farm fails Problem {
 export fn Farm.advance(edit self, minutes: Int) fails Problem {
   claim terminates
   claim succeeds == (0 <= minutes <= max_minutes)
-  claim if fails { identical(self, old self) }
   claim every tank: Int { @fish(tank) == (old self).fish(tank) }
   claim if succeeds { identical(@circuit, (old @circuit).after(minutes)) }
   claim if succeeds { @circuit.has_air_after(old @circuit, minutes) }
@@ -213,7 +212,6 @@ export fn Farm.advance(edit self, minutes: Int) fails Problem {
 // Starts or stops a pump.
 export fn Farm.set_pump(edit self, pump: Int, is_running: Bool) fails Problem {
   claim fails == (not 0 <= pump < old @pumps.size)
-  claim if fails { identical(self, old self) }
   claim @pumps.size == old @pumps.size
   claim if succeeds {
     every at, was in old @pumps {
@@ -232,6 +230,9 @@ export fn Farm.set_pump(edit self, pump: Int, is_running: Bool) fails Problem {
 // Gives a tank this aeration, in place of the plan's, for `minutes`, up to 43200 (30 days). It
 // replaces any earlier call for that tank, so 0 minutes puts the plan's back at once.
 export fn Farm.set_aeration(edit self, tank: Int, per_hour: F64, minutes: Int) fails Problem {
+  // The most aeration is what a plan allows, and 43,200 minutes is 30 days. They're spelled out,
+  // and not taken from src/problem.stet as the code's are, so that a slip there would break this
+  // claim.
   claim succeeds == (@has_tank(tank) and 0.0 <= per_hour <= 10_000.0 and 0 <= minutes <= 43_200)
   claim if succeeds {
     air = @circuit.aeration(tank)
@@ -284,8 +285,6 @@ export fn Farm.minutes_available(self, stopped: [Int], horizon: Int) -> List<Res
 
 // Changes the temperature, the pH and the supply of fresh water, all at once.
 export fn Farm.set_conditions(edit self, conditions: Conditions) fails Problem {
-  claim if fails { identical(self, old self) }
-
   climate = conditions.climate()
   @circuit.fresh_liters_per_day = Quantity.liters_per_day.checked(conditions.fresh_liters_per_day)
   @circuit.climate = climate
@@ -361,9 +360,7 @@ export fn Farm.feed(edit self, wanted: [Int]) -> List<Ration> fails Problem {
       or @undigested(at) == before.undigested(at)
   }
 
-  claim if fails {
-    identical(self, before)
-  } else {
+  claim if succeeds {
     are_allowed(result, wanted, before.circuit, before.standing, before.tolerances)
       and every at, ration in result {
         @undigested(at) == before.undigested(at) + ration.micrograms
@@ -436,7 +433,6 @@ export fn Farm.move_fish(edit self, from: Int, to: Int, count: Int) fails Proble
 
   claim succeeds
     == (@has_tank(from) and @has_tank(to) and from != to and 0 <= count <= before.fish(from))
-  claim if fails { identical(self, before) }
   claim if succeeds {
     @fish(from) == before.fish(from) - count and @fish(to) == before.fish(to) + count
   }
@@ -461,9 +457,7 @@ export fn Farm.move_fish(edit self, from: Int, to: Int, count: Int) fails Proble
 
 // Brings new fish onto the farm.
 export fn Farm.add_fish(edit self, tank: Int, fish: Fish) fails Problem {
-  claim if fails {
-    identical(self, old self)
-  } else {
+  claim if succeeds {
     @fish(tank) == (old self).fish(tank) + fish.count
       and @circuit.books.fish == old @circuit.books.fish + fish.count
   }
@@ -483,9 +477,7 @@ export fn Farm.add_fish(edit self, tank: Int, fish: Fish) fails Problem {
 // Takes fish off the farm, whether harvested or dead, with their share of the undigested feed.
 export fn Farm.remove_fish(edit self, tank: Int, count: Int) fails Problem {
   claim succeeds == (@has_tank(tank) and 0 <= count <= (old self).fish(tank))
-  claim if fails {
-    identical(self, old self)
-  } else {
+  claim if succeeds {
     @fish(tank) == (old self).fish(tank) - count
       and @circuit.books.fish == old @circuit.books.fish - count
   }
