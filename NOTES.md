@@ -28,8 +28,7 @@
 These are the ones that neither SPEC.md nor README.md gives.
 
 **Limits**
-- Each row of the tolerance table has two sets of limits: `feeding` for meals, and `danger` for the
-  minutes. A farm that has only one set can give it twice.
+- A farm that has only one set of limits can give it as both `feeding` and `danger`.
 - The measures are oxygen, total ammonia, free ammonia, nitrite and nitrate. Any one of them can
   withhold a meal or end a tank's minutes. The one that's named is the first, in that order, that's
   beyond its limit in the modelled water or a standing reading.
@@ -47,8 +46,8 @@ These are the ones that neither SPEC.md nor README.md gives.
   that's in force. Feed that's withheld or trimmed isn't owed later.
 
 **Minutes available**
-- They assume that no more meals are served. Aerators keep running, even if every pump stops, but an
-  inlet's oxygenator does nothing without flow. A pump that's named twice counts once.
+- They assume that no more meals are served, and an inlet's oxygenator does nothing without flow.
+- A pump that's named twice counts once.
 - A tank with no fish gets the horizon and no cause.
 
 **Measurements**
@@ -65,8 +64,8 @@ These are the ones that neither SPEC.md nor README.md gives.
   filter's readings don't stand.
 - Total ammonia is also judged as free ammonia, at the temperature and pH of the moment when I ask.
 - A tank with no fish is answered as if nothing stood.
-- A good reading never excuses bad modelled water, and no reading cuts another tank's meal by
-  standing.
+- A good reading never excuses bad modelled water, and a standing reading never cuts another tank's
+  meal.
 
 **Changes of air**
 - One works in an empty tank, and with the pumps stopped.
@@ -87,8 +86,8 @@ These are the ones that neither SPEC.md nor README.md gives.
   value that was given.
 - Every tank overflows into the one filter. Fresh water enters there, clean and saturated with oxygen
   at sea level. Temperature and pH are the same everywhere, and stay as the farm sets them.
-- Each stage of the filter is kept between 0.2% of `max_g_per_day` and all of it, even if the plan's
-  starting capacity is outside that.
+- Neither stage of the filter grows past `max_g_per_day`. A starting capacity outside a stage's bounds
+  isn't refused, and is brought within them.
 
 **Input**
 - A plan may have no tanks and no pumps.

@@ -261,6 +261,10 @@ export fn Farm.set_aeration(edit self, tank: Int, per_hour: F64, minutes: Int) f
 // Name one pump for a breakdown, all of them for a power cut, or none for things as they are. It
 // looks no further ahead than `horizon` minutes, and never more than 527040 (366 days). A tank has
 // none while a standing reading is beyond a danger limit.
+//
+// The minutes count on the aerators, which keep running even if every pump stops. If a power cut
+// would stop a tank's air too, they can be far too many. For such a tank, first use
+// `set_aeration` to give it an aeration of 0 for the horizon.
 export fn Farm.minutes_available(self, stopped: [Int], horizon: Int) -> List<Reserve>
     fails Problem {
   claim terminates

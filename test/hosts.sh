@@ -11,6 +11,13 @@ compile() {
 compile tests
 dist/tests
 
+# README.md has to show just this program, and just what it prints.
+block_of() { sed -n "/^\`\`\`$1\$/,/^\`\`\`\$/p" README.md | sed '1d;$d'; }
+compile example
+dist/example > dist/example.txt
+block_of c | diff -u - hosts/c/example.c
+block_of text | diff -u - dist/example.txt
+
 compile demo
 dist/demo > dist/demo.txt
 diff -u hosts/c/demo.txt dist/demo.txt
