@@ -1,5 +1,6 @@
 // Promises that take more than one call to state. Each function makes the calls that a C program
-// would, and is proved for every farm. None of them is exported.
+// would, and is proved for every farm. None of them is exported. They look up a tank's limits from
+// what `read_tank` reports, as that program would, and so don't use `for_fish_in`.
 
 part of sturgeon
 
